@@ -1,0 +1,19 @@
+// The forms in which a post can reach a reader.
+import json { Json }
+
+// Written text isn't listed, because every reader accepts it, by sight, speech or braille. `video`
+// is the moving picture alone, and `audio` is any sound, including a video's.
+pub type Form = image | video | audio | description | transcript | caption
+pub Form is Json
+
+// The forms that one reader accepts.
+pub type Forms = List<Form>
+
+// Drops repeats and fixes the order, so that readers who accept the same forms have equal lists.
+pub fn normalized(forms: [Form]) -> Forms {
+  claim every form: Form { result.has(form) == forms.has(form) }
+
+  Form.all.filter(form => forms.has(form))
+}
+
+expect normalized([:caption, :image, :caption]) == [:image, :caption]

@@ -1,0 +1,20 @@
+// Tests of the whole server, which find each route by themselves.
+import server/access_test { Customer }
+import server/request_search
+import server/scenarios
+import ./scenes { blind, log_in, reader, with_server }
+
+// Sends a working request to each route that the searches couldn't work out by themselves.
+fn set_up_member(name: Str) -> Customer {
+  (member, spare) = (reader(name, blind), log_in(name))
+  Customer { people: [member], leavers: [(spare, spare.new_request("POST", "/logout", ""))] }
+}
+
+test "strangers are kept out, and members out of each other's private data" with scenarios {
+  set_time_limit(5m)
+  access_test.run(with_server, set_up_member)
+}
+
+test "no sequence of requests breaks a rule" (seed: request_search.Seed) with scenarios {
+  request_search.run(with_server, seed, set_up_member)
+}

@@ -1,0 +1,29 @@
+// Helpers for the tests that run the real server on a simulated network, disk and clock.
+import server/scenarios { TestClient, anonymous, as_user }
+import ./main
+
+pub const blind = `["audio","description","transcript"]`
+pub const deaf = `["image","video","description","caption"]`
+pub const sees_and_hears = `["image","video","audio"]`
+
+pub fn with_server(scene: fn()) { scenarios.run(main.main, scene) }
+
+pub fn sign_up(name: Str) -> TestClient {
+  as_user(name).with_login(anonymous().post("/join", "name={name}&password={name}+password", :form))
+}
+
+pub fn log_in(name: Str) -> TestClient {
+  as_user(name)
+    .with_login(anonymous().post("/login", "name={name}&password={name}+password", :form))
+}
+
+pub fn accept(client: TestClient, forms: Str) {
+  expect client.put("/me/forms", "\{\"accepts\":{forms}}").status() == 204
+}
+
+// Signs up a member who accepts these forms.
+pub fn reader(name: Str, forms: Str) -> TestClient {
+  client = sign_up(name)
+  accept(client, forms)
+  client
+}
