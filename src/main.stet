@@ -2,6 +2,7 @@
 // must always hold, and README.md says what checks each of those rules.
 
 import cores
+import error
 import settings
 import system
 import server/auth
@@ -9,7 +10,7 @@ import server/config
 import server/http
 import server/members
 import server/saved_state
-import ./accounts
+import ./accounts { JoinCode }
 import ./profile
 import ./state { database }
 
@@ -28,11 +29,13 @@ pub fn main() {
   system.private_file_modes()  // so that this machine's other users can't read what it saves
   host = settings.host("HOST") else "127.0.0.1"
   port = settings.port("PORT") else 8080
-  http_config = http.Config { max_body: 65_536 }
+  secret = settings.secret("JOIN_CODE") else fail error.other("JOIN_CODE isn't set")
+  http_config = http.Config { max_body: 65_536, staff_role: 1 }
 
   // Check the settings first, since opening the data may upgrade it, and that can't be undone.
   http_config.validate(host)
-  with saved_state.Store = database.open() {
+  with saved_state.Store = database.open(), settings.Given = settings.give(JoinCode { secret }) {
+    members.add_admin_from_env("ADMIN_NAME", "ADMIN_PASSWORD", database)
     cores.each(config.core_count(port), _ => {
       http.serve(
         host,

@@ -7,7 +7,12 @@ import ./scenes { blind, log_in, reader, with_server }
 // Sends a working request to each route that the searches couldn't work out by themselves.
 fn set_up_member(name: Str) -> Customer {
   (member, spare) = (reader(name, blind), log_in(name))
-  Customer { people: [member], leavers: [(spare, spare.new_request("POST", "/logout", ""))] }
+  Customer {
+    people: [member],
+    staff: [log_in("admin")],
+    staff_only: ["/members/*"],
+    leavers: [(spare, spare.new_request("POST", "/logout", ""))],
+  }
 }
 
 test "strangers are kept out, and members out of each other's private data" with scenarios {

@@ -6,10 +6,14 @@ pub const blind = `["audio","description","transcript"]`
 pub const deaf = `["image","video","description","caption"]`
 pub const sees_and_hears = `["image","video","audio"]`
 
-pub fn with_server(scene: fn()) { scenarios.run(main.main, scene) }
+pub fn with_server(scene: fn()) {
+  settings = ["JOIN_CODE=studio-secret", "ADMIN_NAME=admin", "ADMIN_PASSWORD=admin password"]
+  scenarios.run(main.main, settings: settings, scene)
+}
 
 pub fn sign_up(name: Str) -> TestClient {
-  as_user(name).with_login(anonymous().post("/join", "name={name}&password={name}+password", :form))
+  form = "name={name}&password={name}+password&code=studio-secret"
+  as_user(name).with_login(anonymous().post("/join", form, :form))
 }
 
 pub fn log_in(name: Str) -> TestClient {

@@ -5,14 +5,22 @@ import settings
 import unix
 import web
 
-data Login is Json { name: Text, password: Text }
+data Login is Json { name: Text, password: Text, code: Text }
 data Joined is Json { token: Text }
 data Profile is Json { accepts: List<Text> }
+
+const join_code = "studio-secret"
 
 // Starts the server, and waits until it says that it's ready.
 fn start() -> exec.Child {
   program = settings.program("PROGRAM") else panic("PROGRAM isn't set")
-  options = exec.Start { output: :pipe, error: :inherit, overrides: exec.any_environment() }
+  options = exec.Start {
+    output: :pipe,
+    error: :inherit,
+    env: [exec.Variable { name: "JOIN_CODE", value: join_code }],
+    overrides: exec.any_environment(),
+  }
+
   :started(server) = exec.start(program, options) else panic("the server didn't start")
   if Exec.stream(server, :output)?.next() is none { panic("the server didn't start") }
   server
@@ -21,7 +29,7 @@ fn start() -> exec.Child {
 fn main() {
   url = settings.url("URL") else panic("URL isn't set")
   var api = web.Client { site: web.site(url) }, server = start()
-  login = Login { name: "ann", password: "a long password" }
+  login = Login { name: "ann", password: "a long password", code: join_code }
   token = api.post_json<Joined>("/join", json.encode(login)).token
   api.auth = web.bearer_from_secret(copy token, url)
   _ = api.request("/me/forms", web.Request { method: "PUT", body: :json(`{"accepts":["audio"]}`) })
