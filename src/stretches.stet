@@ -1,0 +1,41 @@
+// Stretches of a clip, and what some of them leave uncovered.
+import json { Json }
+
+const longest_clip_ms = 24 * 60 * 60 * 1000
+
+pub type Position = Int where 0 <= it <= longest_clip_ms
+pub type Length = Int where 1 <= it <= longest_clip_ms
+
+// The end isn't included, so two stretches that touch leave no hole.
+pub data Stretch { start_ms: Position, end_ms: Position } where start_ms < end_ms
+pub Stretch is Json
+
+pub spec fn includes(stretches: [Stretch], instant: Int) -> Bool {
+  any stretch in stretches { stretch.start_ms <= instant < stretch.end_ms }
+}
+
+// Returns the holes that `covered` leaves in a clip, in order and each as long as it can be.
+// `covered` may overlap, and be in any order.
+pub fn uncovered(length: Length, covered: [Stretch]) -> List<Stretch> {
+  claim every instant: Int {
+    includes(result, instant) == (0 <= instant < length and not includes(covered, instant))
+  }
+
+  in_order = covered.sorted_by(stretch => stretch.start_ms)
+  var holes = List<Stretch>(), reached: Position = 0
+  for done, stretch in in_order {
+    invariant every instant: Int {
+      includes(holes, instant)
+        == (0 <= instant < min(reached, length) and not includes(in_order, instant))
+    }
+
+    invariant every i in 0..done { in_order[i].end_ms <= reached }
+
+    hole_end = min(stretch.start_ms, length)
+    if reached < hole_end { holes.push(Stretch { start_ms: reached, end_ms: hole_end }) }
+    reached = max(reached, stretch.end_ms)
+  }
+
+  if reached < length { holes.push(Stretch { start_ms: reached, end_ms: length }) }
+  holes
+}
