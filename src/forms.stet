@@ -17,3 +17,26 @@ pub fn normalized(forms: [Form]) -> Forms {
 }
 
 expect normalized([:caption, :image, :caption]) == [:image, :caption]
+
+// One side of a recording. A reader gets it as it is if they accept its form, and otherwise needs
+// alternatives to it.
+pub table Track | form: Form {
+  image         | :image
+  video         | :video
+  audio         | :audio
+}
+
+pub Track is Json
+
+// The forms that a helper can add.
+pub table AlternativeForm | form: Form {
+  description             | :description
+  transcript              | :transcript
+  caption                 | :caption
+}
+
+pub AlternativeForm is Json
+
+// The claims about availability use these two tables, so they wouldn't notice a slip in one.
+expect Track.all.all(track => track.form.name == track.name)
+expect AlternativeForm.all.all(alternative => alternative.form.name == alternative.name)

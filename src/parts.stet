@@ -1,0 +1,142 @@
+// One part of a post, and how much of it reaches a reader.
+import json { Json }
+import unicode
+import ./forms { AlternativeForm, Form, Track }
+import ./stretches { Length, Stretch }
+
+// A blank description would close a gap and tell the reader nothing.
+pub type Words = Text
+  where it.size <= 10_000 and not unicode.trim(it).is_empty(), "must have 1 to 10,000 bytes of text"
+
+// A post's version goes up each time that a part or an alternative is put in it.
+pub type Version = Int where it >= 1
+
+pub data Writing { text: Words }
+pub data Picture { file: Text }
+pub data Clip { file: Text, duration_ms: Length }
+
+pub type Content = text(Writing) | image(Picture) | audio(Clip) | video(Clip) | silent_video(Clip)
+pub Content is Json { tag = :member("kind") }
+
+// A video's picture and its sound are covered separately, so captions don't describe it.
+pub fn Content.tracks(self) -> List<Track> {
+  claim every track: Track { result.has(track) == has_track(self, track) }
+
+  match self {
+    :text(_) => []
+    :image(_) => [:image]
+    :audio(_) => [:audio]
+    :video(_) => [:video, :audio]
+    :silent_video(_) => [:video]
+  }
+}
+
+// Returns the track that an alternative stands in for, or none if it doesn't suit this content.
+pub table track_for(content: Content, form: AlternativeForm) -> Track? {
+  :audio(_)                     | _                       => :audio
+  :video(_)                     | :transcript or :caption => :audio
+  :video(_) or :silent_video(_) | :description            => :video
+  :image(_)                     | :description            => :image
+  _                             | _                       => none
+}
+
+pub fn Content.duration_ms(self) -> Length? {
+  match self {
+    :audio(clip) | :video(clip) | :silent_video(clip) => clip.duration_ms
+    :text(_) | :image(_) => none
+  }
+}
+
+// What has no duration counts as one instant, so it's covered either wholly or not at all.
+pub fn Content.length(self) -> Length { @duration_ms() else 1 }
+
+// `added_in` is also its id within the post. Its words are stored apart, to keep a post small.
+pub data Alternative { added_in: Version, form: AlternativeForm, stretch: Stretch, author: Text }
+
+// `set_in` is the version in which the part got this content.
+pub data Part {
+  content: Content,
+  is_essential: Bool,
+  set_in: Version,
+  alternatives: List<Alternative> = [],
+}
+
+// A stale alternative was written for content that has since been replaced.
+pub fn Part.is_stale(self, alternative: Alternative) -> Bool { alternative.added_in <= @set_in }
+
+// Whether a reader who accepts these forms is given this alternative.
+pub fn Part.offers(self, alternative: Alternative, accepted: [Form]) -> Bool {
+  not @is_stale(alternative) and accepted.has(alternative.form.form)
+}
+
+// Returns the stretches of a track that don't reach the reader, going by the alternatives that had
+// been added by version `as_of`.
+pub fn Part.missing(self, track: Track, accepted: [Form], as_of: Version) -> List<Stretch> {
+  proved require has_track(@content, track)
+  claim every instant: Int {
+    stretches.includes(result, instant)
+      == (is_within(@content, instant) and not reaches(self, track, instant, accepted, as_of))
+  }
+
+  if accepted.has(track.form) { return [] }
+  usable = @alternatives.filter(alternative => {
+    @offers(alternative, accepted)
+      and alternative.added_in <= as_of
+      and track_for(@content, alternative.form) == track
+  })
+
+  stretches.uncovered(@content.length(), usable.map(alternative => alternative.stretch))
+}
+
+pub fn Part.is_covered(self, accepted: [Form], as_of: Version) -> Bool {
+  claim result == reaches_fully(self, accepted, as_of)
+
+  for track in @content.tracks() {
+    if @missing(track, accepted, as_of).first() is some(hole) {
+      prove not reaches(self, track, hole.start_ms, accepted, as_of)
+      return false
+    }
+  }
+
+  true
+}
+
+// ## What the claims mean by "covered"
+// These restate the rules above on purpose, and call none of them.
+
+pub spec fn has_track(content: Content, track: Track) -> Bool {
+  match track {
+    :image => content is :image(_)
+    :video => content is :video(_) | :silent_video(_)
+    :audio => content is :video(_) | :audio(_)
+  }
+}
+
+pub spec fn is_within(content: Content, instant: Int) -> Bool {
+  match content {
+    :audio(clip) | :video(clip) | :silent_video(clip) => 0 <= instant < clip.duration_ms
+    :text(_) | :image(_) => instant == 0
+  }
+}
+
+// A description tells what's seen, or what's heard if there's nothing to see.
+pub spec fn conveys(form: AlternativeForm, content: Content, track: Track) -> Bool {
+  if form is :description { track is not :audio or content is :audio(_) } else { track is :audio }
+}
+
+pub spec fn reaches(part: Part, track: Track, instant: Int, accepted: [Form], as_of: Int) -> Bool {
+  accepted.has(track.form) or any alternative in part.alternatives {
+    part.set_in < alternative.added_in <= as_of
+      and accepted.has(alternative.form.form)
+      and conveys(alternative.form, part.content, track)
+      and alternative.stretch.start_ms <= instant < alternative.stretch.end_ms
+  }
+}
+
+pub spec fn reaches_fully(part: Part, accepted: [Form], as_of: Int) -> Bool {
+  every track: Track, instant: Int {
+    if has_track(part.content, track) and is_within(part.content, instant) {
+      reaches(part, track, instant, accepted, as_of)
+    }
+  }
+}
