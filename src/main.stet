@@ -13,10 +13,12 @@ import server/saved_state
 import ./accounts { JoinCode }
 import ./profile
 import ./state { database }
+import ./threads
 
 fn add_routes(edit router: http.Router<Text>) {
   accounts.add_routes(edit router)
   profile.add_routes(edit router)
+  threads.add_routes(edit router)
   router.health("/healthz", () => true)
 }
 
@@ -30,7 +32,7 @@ pub fn main() {
   host = settings.host("HOST") else "127.0.0.1"
   port = settings.port("PORT") else 8080
   secret = settings.secret("JOIN_CODE") else fail error.other("JOIN_CODE isn't set")
-  http_config = http.Config { max_body: 65_536, staff_role: 1 }
+  http_config = http.Config { max_body: 1 << 20, staff_role: 1 }
 
   // Check the settings first, since opening the data may upgrade it, and that can't be undone.
   http_config.validate(host)

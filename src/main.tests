@@ -2,11 +2,14 @@
 import server/access_test { Customer }
 import server/request_search
 import server/scenarios
-import ./scenes { blind, log_in, reader, with_server }
+import ./scenes { blind, log_in, reader, reply_to, start_thread, text, with_server }
 
 // Sends a working request to each route that the searches couldn't work out by themselves.
 fn set_up_member(name: Str) -> Customer {
   (member, spare) = (reader(name, blind), log_in(name))
+  thread = start_thread(member, [text("{name} found a bug")])
+  _ = reply_to(member, thread, 1, [text("{name} found another")])
+
   Customer {
     people: [member],
     staff: [log_in("admin")],
@@ -17,7 +20,7 @@ fn set_up_member(name: Str) -> Customer {
 
 test "strangers are kept out, and members out of each other's private data" with scenarios {
   set_time_limit(5m)
-  access_test.run(with_server, set_up_member)
+  access_test.run(with_server, set_up_member, [:shared("/threads/*")])
 }
 
 test "no sequence of requests breaks a rule" (seed: request_search.Seed) with scenarios {

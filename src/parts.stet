@@ -18,6 +18,16 @@ pub data Clip { file: Text, duration_ms: Length }
 pub type Content = text(Writing) | image(Picture) | audio(Clip) | video(Clip) | silent_video(Clip)
 pub Content is Json { tag = :member("kind") }
 
+pub fn Content.kind(self) -> Text {
+  match self {
+    :text(_) => "text"
+    :image(_) => "image"
+    :audio(_) => "audio"
+    :video(_) => "video"
+    :silent_video(_) => "silent_video"
+  }
+}
+
 // A video's picture and its sound are covered separately, so captions don't describe it.
 pub fn Content.tracks(self) -> List<Track> {
   claim every track: Track { result.has(track) == has_track(self, track) }
@@ -49,6 +59,9 @@ pub fn Content.duration_ms(self) -> Length? {
 
 // What has no duration counts as one instant, so it's covered either wholly or not at all.
 pub fn Content.length(self) -> Length { @duration_ms() else 1 }
+
+// That instant means nothing to a client, so only a clip's stretches are sent.
+pub fn Content.if_timed(self, stretch: Stretch) -> Stretch? { @duration_ms().map(_ => stretch) }
 
 // `added_in` is also its id within the post. Its words are stored apart, to keep a post small.
 pub data Alternative { added_in: Version, form: AlternativeForm, stretch: Stretch, author: Text }

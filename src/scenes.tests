@@ -1,4 +1,5 @@
 // Helpers for the tests that run the real server on a simulated network, disk and clock.
+import json
 import server/scenarios { TestClient, anonymous, as_user }
 import ./main
 
@@ -30,4 +31,19 @@ pub fn reader(name: Str, forms: Str) -> TestClient {
   client = sign_up(name)
   accept(client, forms)
   client
+}
+
+pub fn text(words: Str) -> Text {
+  json.object().put("kind", "text").put("text", words).finish()
+}
+
+// Starts a thread whose first post has these parts, and returns the thread's path.
+pub fn start_thread(author: TestClient, parts: [Text]) -> Text {
+  reply = author.post("/threads", "\{\"title\":\"A bug\",\"parts\":[{parts.join(",")}]}")
+  "/threads/{reply.text_at("thread")}"
+}
+
+// Returns the new post's number.
+pub fn reply_to(author: TestClient, thread: Str, post: Int, parts: [Text]) -> Int {
+  author.post("{thread}/posts/{post}/replies", "\{\"parts\":[{parts.join(",")}]}").int_at("post")
 }

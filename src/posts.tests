@@ -1,0 +1,18 @@
+import ./parts { Picture, Writing }
+
+fn listed(content: Content, essential: Bool = true) -> NewPart {
+  NewPart { content: format.Flat(content), essential }
+}
+
+fn post_of(new_parts: NewParts) -> Post { Post("ann", Moment.epoch(), none, new_parts) }
+
+const greeting = Content.text(Writing { text: "hello" })
+const screenshot = Content.image(Picture { file: "f" })
+
+test "only essential parts decide whether a post is available" {
+  expect not post_of([listed(greeting), listed(screenshot)]).is_available([])
+  expect post_of([listed(greeting), listed(screenshot)]).is_available([:image])
+  expect post_of([listed(greeting), listed(screenshot, essential: false)]).is_available([])
+}
+
+expect post_of([listed(screenshot, essential: false)]) fails error.Error { status: 400, .. }

@@ -1,0 +1,68 @@
+// A post as one reader gets it: in the forms that they accept, with what's missing marked.
+import json { Json }
+import server/members { Members }
+import ./forms { Form, Track }
+import ./parts { Part, Version }
+import ./posts { Number, Post }
+import ./stretches { Length, Stretch }
+
+// `author` is left out once they've left.
+pub data PostView is Json {
+  number: Number,
+  author: Text?,
+  posted_at: Moment,
+  reply_to: Number?,
+  version: Version,
+  available: Bool,
+  parts: List<PartView>,
+}
+
+pub data PartView {
+  number: Number,
+  kind: Text,
+  essential: Bool,
+  text: Text?,
+  duration_ms: Length?,
+  missing: List<Missing>,
+}
+
+// An image has no stretch.
+pub data Missing { track: Track, stretch: Stretch? }
+
+pub fn of_post(number: Number, post: Post, accepted: [Form], members: Members) -> PostView {
+  claim result.available == post.is_available(accepted)
+
+  var part_views = List<PartView>()
+  for i, part in post.parts {
+    part_views.push(of_part(i + 1, part, accepted, post.version))
+  }
+
+  PostView {
+    number,
+    author: members.get(post.author)?.name,
+    posted_at: post.posted_at,
+    reply_to: post.reply_to?.post,
+    version: post.version,
+    available: post.is_available(accepted),
+    parts: part_views,
+  }
+}
+
+fn of_part(number: Number, part: Part, accepted: [Form], version: Version) -> PartView {
+  content = part.content
+  var missing = List<Missing>()
+  for track in content.tracks() {
+    for hole in part.missing(track, accepted, version) {
+      missing.push(Missing { track, stretch: content.if_timed(hole) })
+    }
+  }
+
+  PartView {
+    number,
+    kind: content.kind(),
+    essential: part.is_essential,
+    text: if content is :text(writing) { writing.text } else { none },
+    duration_ms: content.duration_ms(),
+    missing,
+  }
+}

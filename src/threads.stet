@@ -1,0 +1,81 @@
+// The routes for starting a thread, replying and reading.
+import error
+import json { Json }
+import server/http { Created, Reply, Request, Response, SignedIn }
+import server/verbs { Verbs }
+import ./posts { NewParts, Number, Post, ReplyTo }
+import ./reader_view { PostView }
+import ./state { database, Title }
+
+pub fn add_routes(edit router: http.Router<Text>) {
+  router.write("POST /threads", start)
+  router.write("POST /threads/:thread/posts/:post/replies", reply)
+  router.read("GET /threads", list)
+  router.read("GET /threads/:thread", show)
+}
+
+data NewThread is Json { title: Title, parts: NewParts }
+data NewReply is Json { parts: NewParts, stands_alone: Bool = false }
+data Posted is Json { thread: Text, post: Number }
+
+fn start(caller: SignedIn<Text>, request: Request, new: NewThread) -> Response {
+  database.write(request, caller, (state, tx) => {
+    thread = tx.new_id()
+    state.add_thread(thread, new.title)
+    post = state.add_post(thread, Post(tx.user_id, tx.now, none, new.parts))
+    Created(Posted { thread, post }).respond()
+  })
+}
+
+fn reply(
+  caller: SignedIn<Text>,
+  request: Request,
+  thread: Str,
+  post: Number,
+  new: NewReply,
+) -> Response {
+  database.write(request, caller, (state, tx) => {
+    if not state.posts.has((thread, post)) { fail error.not_found() }
+    reply_to = ReplyTo { post, stands_alone: new.stands_alone }
+    number = state.add_post(thread, Post(tx.user_id, tx.now, reply_to, new.parts))
+    Created(Posted { thread, post: number }).respond()
+  })
+}
+
+type PageSize = Int where 1 <= it <= 200
+data Paging is http.Query { from: Text = "", limit: PageSize = 50 }
+
+data Summary is Json { id: Text, title: Text, posts: Int, unavailable: Int }
+data ThreadList is Json { threads: List<Summary>, next: Text? }
+
+fn list(caller: SignedIn<Text>, request: Request, paging: Paging) -> ThreadList {
+  database.read(request, state => {
+    accepted = state.own_forms(caller)
+    page = state.threads.all().reversed().page(paging.from, paging.limit, (id, thread) => {
+      var summary = Summary { id, title: thread.title, posts: 0, unavailable: 0 }
+      for row in state.posts.all().under(id) {
+        summary.posts += 1
+        if not row.value().is_available(accepted) { summary.unavailable += 1 }
+      }
+
+      summary
+    })
+
+    ThreadList { threads: page.items, next: page.next }
+  })
+}
+
+data ThreadView is Json { id: Text, title: Text, posts: List<PostView>, next: Text? }
+
+fn show(caller: SignedIn<Text>, request: Request, thread: Str, paging: Paging) -> ThreadView {
+  members = database.members()
+  database.read(request, state => {
+    title = error.found(state.threads.get(thread)).title
+    accepted = state.own_forms(caller)
+    page = state.posts.all().under(thread).page(paging.from, paging.limit, ((_, number), post) => {
+      reader_view.of_post(number, post, accepted, members)
+    })
+
+    ThreadView { id: thread, title, posts: page.items, next: page.next }
+  })
+}
