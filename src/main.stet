@@ -11,6 +11,7 @@ import server/http
 import server/members
 import server/saved_state
 import ./accounts { JoinCode }
+import ./media
 import ./profile
 import ./state { database }
 import ./threads
@@ -18,6 +19,7 @@ import ./threads
 fn add_routes(edit router: http.Router<Text>) {
   accounts.add_routes(edit router)
   profile.add_routes(edit router)
+  media.add_routes(edit router)
   threads.add_routes(edit router)
   router.health("/healthz", () => true)
 }
@@ -36,7 +38,8 @@ pub fn main() {
 
   // Check the settings first, since opening the data may upgrade it, and that can't be undone.
   http_config.validate(host)
-  with saved_state.Store = database.open(), settings.Given = settings.give(JoinCode { secret }) {
+  with saved_state.Store = database.open(saved_state.Options { files: media.quota }),
+      settings.Given = settings.give(JoinCode { secret }) {
     members.add_admin_from_env("ADMIN_NAME", "ADMIN_PASSWORD", database)
     cores.each(config.core_count(port), _ => {
       http.serve(

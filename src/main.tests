@@ -7,7 +7,7 @@ import ./scenes { blind, log_in, reader, reply_to, start_thread, text, with_serv
 // Sends a working request to each route that the searches couldn't work out by themselves.
 fn set_up_member(name: Str) -> Customer {
   (member, spare) = (reader(name, blind), log_in(name))
-  thread = start_thread(member, [text("{name} found a bug")])
+  thread = start_thread(member, [text("{name} found a bug"), scenes.video(member, 2)])
   _ = reply_to(member, thread, 1, [text("{name} found another")])
 
   Customer {
@@ -20,7 +20,7 @@ fn set_up_member(name: Str) -> Customer {
 
 test "strangers are kept out, and members out of each other's private data" with scenarios {
   set_time_limit(5m)
-  access_test.run(with_server, set_up_member, [:shared("/threads/*")])
+  access_test.run(with_server, set_up_member, [:shared("/threads/*"), :shared("/files/:id")])
 }
 
 test "no sequence of requests breaks a rule" (seed: request_search.Seed) with scenarios {

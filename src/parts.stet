@@ -28,6 +28,25 @@ pub fn Content.kind(self) -> Text {
   }
 }
 
+pub fn Content.file(self) -> Text? {
+  match self {
+    :text(_) => none
+    :image(picture) => picture.file
+    :audio(clip) | :video(clip) | :silent_video(clip) => clip.file
+  }
+}
+
+// A video that was listed as an image would be called available to someone who can't hear it.
+pub fn Content.suits(self, media_type: Str) -> Bool {
+  family = media_type.cut('/').0.lower_ascii()
+  match self {
+    :text(_) => false
+    :image(_) => family == "image"
+    :audio(_) => family == "audio"
+    :video(_) | :silent_video(_) => family == "video"
+  }
+}
+
 // A video's picture and its sound are covered separately, so captions don't describe it.
 pub fn Content.tracks(self) -> List<Track> {
   claim every track: Track { result.has(track) == has_track(self, track) }

@@ -2,7 +2,7 @@
 import json { Json }
 import server/members { Members }
 import ./forms { Form, Track }
-import ./parts { Part, Version }
+import ./parts { Content, Part, Version }
 import ./posts { Number, Post }
 import ./stretches { Length, Stretch }
 
@@ -23,8 +23,12 @@ pub data PartView {
   essential: Bool,
   text: Text?,
   duration_ms: Length?,
+  original: Original?,
   missing: List<Missing>,
 }
+
+// `tracks` has those that the reader accepts, so a client knows to play a video's sound alone.
+pub data Original { url: Text, tracks: List<Track> }
 
 // An image has no stretch.
 pub data Missing { track: Track, stretch: Stretch? }
@@ -63,6 +67,12 @@ fn of_part(number: Number, part: Part, accepted: [Form], version: Version) -> Pa
     essential: part.is_essential,
     text: if content is :text(writing) { writing.text } else { none },
     duration_ms: content.duration_ms(),
+    original: original_of(content, accepted),
     missing,
   }
+}
+
+fn original_of(content: Content, accepted: [Form]) -> Original? {
+  tracks = content.tracks().filter(track => accepted.has(track.form))
+  if tracks.is_empty() { none } else { Original { url: "/files/{try content.file()}", tracks } }
 }

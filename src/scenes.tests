@@ -37,6 +37,31 @@ pub fn text(words: Str) -> Text {
   json.object().put("kind", "text").put("text", words).finish()
 }
 
+// Returns the file's id.
+pub fn upload(client: TestClient, media_type: Str, contents: Str = "bytes") -> Text {
+  client.with_header("content-type", media_type)
+    .call_with_bytes("POST", "/files", contents)
+    .text_at("file")
+}
+
+pub fn image_part(file: Str) -> Text {
+  json.object().put("kind", "image").put("file", file).finish()
+}
+
+pub fn clip_part(kind: Str, file: Str, duration_ms: Int) -> Text {
+  json.object().put("kind", kind).put("file", file).put("duration_ms", duration_ms).finish()
+}
+
+pub fn screenshot(author: TestClient) -> Text { image_part(upload(author, "image/png")) }
+
+pub fn sound(author: TestClient, duration_ms: Int) -> Text {
+  clip_part("audio", upload(author, "audio/ogg"), duration_ms)
+}
+
+pub fn video(author: TestClient, duration_ms: Int) -> Text {
+  clip_part("video", upload(author, "video/webm"), duration_ms)
+}
+
 // Starts a thread whose first post has these parts, and returns the thread's path.
 pub fn start_thread(author: TestClient, parts: [Text]) -> Text {
   reply = author.post("/threads", "\{\"title\":\"A bug\",\"parts\":[{parts.join(",")}]}")

@@ -1,8 +1,11 @@
 // The stored data, and the rules that every change to it has to follow.
+import error
+import server/attachments
 import server/http { SignedIn }
 import server/saved_state { Tx }
 import server/store
 import ./forms { Forms }
+import ./parts { Content }
 import ./posts { Number, Post }
 
 pub type Title = Text
@@ -10,11 +13,23 @@ pub type Title = Text
 
 pub data Thread { title: Title }
 
+pub type MediaType = Text
+  where it.size <= 200
+      and ["image/", "audio/", "video/"].any(family => it.lower_ascii().starts_with(family)),
+    "must be an image, audio or video type"
+
+pub data MediaFile { file: attachments.File, media_type: MediaType, uploaded_at: Moment }
+
+const unposted_upload_lifetime = 24h
+
 // What a member accepts can reveal a disability, so that table is private to this module.
 pub type State {
   pub readonly threads: store.Table<Text, Thread> = store.Table(),
   pub readonly posts: store.Table<(Text, Int), Post> = store.Table(),  // by thread and number
-  accepted_forms: store.Table<Text, Forms> = store.Table(),            // by member
+  pub readonly files: store.Table<Text, MediaFile> = store.Table(),    // each belongs to one part
+  // not yet posted, by member and id
+  uploads: store.Table<(Text, Text), MediaFile> = store.Table(),
+  accepted_forms: store.Table<Text, Forms> = store.Table(),  // by member
 }
 
 pub State is store.Tables
@@ -23,10 +38,11 @@ pub const database = saved_state.Database<State>.new()
 
 pub State is saved_state.Stored {
   keeps_members = true
+  keeps_files = true
 
   fn rules(before: State, after: State, edit tx: Tx) {
     // A new table won't compile until it's listed here.
-    State { threads: _, posts: _, accepted_forms } = after
+    State { threads: _, posts: _, files: _, uploads: _, accepted_forms } = after
 
     only_own_forms =
       accepted_forms.all_changes(before.accepted_forms, (member, _, _) => member == tx.user_id)
@@ -49,8 +65,35 @@ pub fn State.set_forms(edit self, tx: Tx, accepted: Forms) {
 // Deletes what was private to a removed member. The library calls it as that member.
 pub fn State.remove_member(edit self, edit tx: Tx, _member_id: Str) {
   // A new table won't compile until it's listed here. What they wrote stays, for its readers.
-  State { threads: _, posts: _, accepted_forms: _ } = self
+  State { threads: _, posts: _, files: _, uploads: _, accepted_forms: _ } = self
+  _ = @uploads.remove_range(:under(tx.user_id))
   @accepted_forms.remove(tx.user_id)
+}
+
+// ## Files
+
+// This also drops the member's old uploads that were never posted, or they'd fill their quota.
+pub fn State.add_upload(edit self, tx: Tx, id: Str, take upload: MediaFile) {
+  for (key, earlier) in @uploads.all().under(tx.user_id).to_list() {
+    if tx.now - earlier.uploaded_at > unposted_upload_lifetime { @uploads.remove(key) }
+  }
+
+  @uploads.insert((tx.user_id, id), upload)
+}
+
+// Makes the upload that this content names one that every member can fetch.
+fn State.post_upload(edit self, member: Str, content: Content) {
+  id = content.file() else return
+  upload = @uploads.get((member, id))
+    else fail error.bad_request("A part needs a new upload of your own.", code: "no_such_upload")
+
+  error.check(
+    content.suits(upload.media_type),
+    "A part's kind doesn't suit its file.",
+    code: "wrong_kind",
+  )
+  @uploads.remove((member, id))
+  @files.insert(id, upload)
 }
 
 // ## Posts
@@ -59,6 +102,8 @@ pub fn State.add_thread(edit self, id: Str, title: Title) { @threads.insert(id, 
 
 // Posts are never removed, so a thread's numbers have no holes.
 pub fn State.add_post(edit self, thread: Str, take post: Post) -> Number {
+  for part in post.parts { @post_upload(post.author, part.content) }
+
   number = @posts.count_under(thread) + 1
   @posts.insert((thread, number), post)
   number

@@ -1,0 +1,67 @@
+import server/scenarios { TestClient, day, kill, start, wait }
+import ./scenes {
+  blind, clip_part, deaf, image_part, reader, sign_up, start_thread, text, with_server,
+}
+
+test "each reader gets the tracks of a video that they accept, and the other is marked"
+    with scenarios {
+  with_server(() => {
+    (ann, bo, cy) = (sign_up("ann"), reader("bo", blind), reader("cy", deaf))
+    thread =
+      start_thread(ann, [clip_part("video", scenes.upload(ann, "video/webm", "frames"), 900)])
+    kill()
+    start([])
+
+    part = "posts.0.parts.0"
+    expect bo.get(thread).json_at("{part}.original.tracks") == `["audio"]`
+    expect bo.get(thread).json_at("{part}.missing")
+      == `[{"track":"video","stretch":{"start_ms":0,"end_ms":900}}]`
+    expect cy.get(thread).json_at("{part}.original.tracks") == `["video"]`
+    expect cy.get(thread).text_at("{part}.missing.0.track") == "audio"
+    expect not ann.get(thread).contains("/files/")
+    expect cy.get("/threads").int_at("threads.0.unavailable") == 1
+
+    file = cy.get(cy.get(thread).text_at("{part}.original.url"))
+    expect file.body == "frames" and file.header("content-type") == "video/webm"
+  })
+}
+
+fn try_posting(author: TestClient, parts: [Text]) -> scenarios.Reply {
+  author.post("/threads", "\{\"title\":\"A bug\",\"parts\":[{parts.join(",")}]}")
+}
+
+test "an upload is private until it's posted, once, by its owner and as the right kind"
+    with scenarios {
+  with_server(() => {
+    (ann, bo) = (sign_up("ann"), sign_up("bo"))
+    file = scenes.upload(ann, "image/png")
+    expect bo.get("/files/{file}").status() == 404
+    expect try_posting(bo, [image_part(file)]).text_at("error") == "no_such_upload"
+    expect try_posting(ann, [clip_part("audio", file, 5)]).text_at("error") == "wrong_kind"
+    expect try_posting(ann, [image_part(file), image_part(file)]).status() == 400
+    expect try_posting(ann, [text("look"), image_part(file)]).status() == 201
+    expect try_posting(ann, [image_part(file)]).text_at("error") == "no_such_upload"
+    expect bo.get("/files/{file}").status() == 200
+  })
+}
+
+test "an empty file, or one that isn't media, is refused" with scenarios {
+  with_server(() => {
+    ann = sign_up("ann")
+    for (media_type, contents) in [("text/html", "<p>"), ("image/png", "")] {
+      client = ann.with_header("content-type", media_type)
+      expect client.call_with_bytes("POST", "/files", contents).status() == 400
+    }
+  })
+}
+
+test "an upload that isn't posted within a day makes way for the next" with scenarios {
+  with_server(() => {
+    ann = sign_up("ann")
+    forgotten = scenes.upload(ann, "image/png")
+    wait(day + 1s)
+    (first, second) = (scenes.upload(ann, "image/png"), scenes.upload(ann, "image/png"))
+    expect try_posting(ann, [image_part(forgotten)]).status() == 400
+    expect try_posting(ann, [image_part(first), image_part(second)]).status() == 201
+  })
+}
