@@ -11,6 +11,7 @@ import server/http
 import server/members
 import server/saved_state
 import ./accounts { JoinCode }
+import ./alternatives
 import ./media
 import ./profile
 import ./state { database }
@@ -21,6 +22,7 @@ fn add_routes(edit router: http.Router<Text>) {
   profile.add_routes(edit router)
   media.add_routes(edit router)
   threads.add_routes(edit router)
+  alternatives.add_routes(edit router)
   router.health("/healthz", () => true)
 }
 

@@ -7,8 +7,12 @@ import ./scenes { blind, log_in, reader, reply_to, start_thread, text, with_serv
 // Sends a working request to each route that the searches couldn't work out by themselves.
 fn set_up_member(name: Str) -> Customer {
   (member, spare) = (reader(name, blind), log_in(name))
-  thread = start_thread(member, [text("{name} found a bug"), scenes.video(member, 2)])
+  thread = start_thread(member, [scenes.video(member, 2), text("{name} found a bug")])
   _ = reply_to(member, thread, 1, [text("{name} found another")])
+  _ = reply_to(member, thread, 1, [scenes.screenshot(member)])
+  for form in ["description", "caption"] {
+    _ = scenes.help(member, "{thread}/posts/1", form, "{name} helps")
+  }
 
   Customer {
     people: [member],

@@ -97,8 +97,22 @@ pub data Part {
 pub fn Part.is_stale(self, alternative: Alternative) -> Bool { alternative.added_in <= @set_in }
 
 // Whether a reader who accepts these forms is given this alternative.
-pub fn Part.offers(self, alternative: Alternative, accepted: [Form]) -> Bool {
+fn Part.offers(self, alternative: Alternative, accepted: [Form]) -> Bool {
   not @is_stale(alternative) and accepted.has(alternative.form.form)
+}
+
+// Returns the alternatives that a reader is given, in the order that they play.
+pub fn Part.offered(self, accepted: [Form]) -> List<Alternative> {
+  claim every alternative: Alternative {
+    result.has(alternative)
+      == (@alternatives.has(alternative)
+        and alternative.added_in > @set_in
+        and accepted.has(alternative.form.form))
+  }
+
+  @alternatives
+    .filter(alternative => @offers(alternative, accepted))
+    .sorted_by(alternative => alternative.stretch.start_ms)
 }
 
 // Returns the stretches of a track that don't reach the reader, going by the alternatives that had

@@ -3,13 +3,19 @@ import error
 import format
 import json { Json }
 import server/store
-import ./forms { Form }
-import ./parts { Content, Part, Version }
+import ./forms { AlternativeForm, Form }
+import ./parts { Alternative, Content, Part, Version, Words }
+import ./stretches { Stretch }
 
 // A part as its author sends it.
 pub data NewPart is Json { content: format.Flat<Content>, essential: Bool = true }
 
 pub type NewParts = List<NewPart> where 1 <= it.size <= 20, "must have 1 to 20 parts"
+
+// An alternative as a helper sends it. With no stretch, it's for the whole part.
+pub data NewAlternative is Json { form: AlternativeForm, text: Words, stretch: Stretch? }
+
+const max_alternatives = 2_000
 
 // Posts are numbered from 1 within their thread, and parts within their post.
 pub type Number = Int where it >= 1
@@ -26,6 +32,10 @@ pub type Post {
 }
   // Otherwise a bare screenshot that's marked optional would be "available" to everyone.
   claim @parts.any(part => part.is_essential)
+  claim every part in @parts {
+    part.set_in <= @version
+      and every alternative in part.alternatives { alternative.added_in <= @version }
+  }
 
 pub Post is store.Row
 
@@ -48,4 +58,60 @@ pub fn Post.is_available(self, accepted: [Form]) -> Bool {
   }
 
   @parts.all(part => not part.is_essential or part.is_covered(accepted, @version))
+}
+
+fn Post.index_of(self, part: Number) -> Size {
+  if part > @parts.size { fail error.not_found() }
+  part - 1
+}
+
+// Returns the alternative's id.
+pub fn Post.add_alternative(edit self, helper: Str, part: Number, new: NewAlternative) -> Version {
+  index = @index_of(part)
+  stretch = stretch_for(@parts[index].content, new)
+  if @parts.sum(each => each.alternatives.size) >= max_alternatives {
+    fail error.conflict(
+      "The post has too many alternatives. Withdraw some.",
+      code: "too_many_alternatives",
+    )
+  }
+
+  @version += 1
+  @parts[index].alternatives.push(Alternative {
+    added_in: @version,
+    form: new.form,
+    stretch,
+    author: helper,
+  })
+
+  @version
+}
+
+fn stretch_for(content: Content, new: NewAlternative) -> Stretch {
+  if parts.track_for(content, new.form) is none {
+    fail error.bad_request(
+      "Captions and transcripts are for sound, and descriptions for images and clips.",
+      code: "unsuited_form",
+    )
+  }
+
+  stretch = new.stretch else return Stretch { start_ms: 0, end_ms: content.length() }
+  is_inside = content.duration_ms() is some(duration_ms) and stretch.end_ms <= duration_ms
+  error.check(is_inside, "A stretch has to lie within a clip.", code: "bad_stretch")
+  stretch
+}
+
+// The post's author may do this too, so that a wrong description doesn't outlast its helper.
+pub fn Post.withdraw_alternative(edit self, member: Str, id: Int) {
+  for edit part in @parts {
+    at = part.alternatives.find_where(alternative => alternative.added_in == id) else continue
+    if member != part.alternatives[at].author and member != @author {
+      fail error.forbidden("Only its helper or the post's author can withdraw it.")
+    }
+
+    part.alternatives.remove(at)
+    return
+  }
+
+  fail error.not_found()
 }

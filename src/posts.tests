@@ -16,3 +16,11 @@ test "only essential parts decide whether a post is available" {
 }
 
 expect post_of([listed(screenshot, essential: false)]) fails error.Error { status: 400, .. }
+
+test "a post has at most 2,000 alternatives" {
+  var post = post_of([listed(screenshot)])
+  description = NewAlternative { form: :description, text: "a door", stretch: none }
+  for _ in 0..2_000 { _ = post.add_alternative("bo", 1, description) }
+  expect post.add_alternative("bo", 1, description) fails error.Error { status: 409, .. }
+  expect post.add_alternative("bo", 2, description) fails error.Error { status: 404, .. }
+}

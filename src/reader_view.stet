@@ -1,9 +1,10 @@
 // A post as one reader gets it: in the forms that they accept, with what's missing marked.
 import json { Json }
 import server/members { Members }
-import ./forms { Form, Track }
-import ./parts { Content, Part, Version }
+import ./forms { AlternativeForm, Form, Track }
+import ./parts { Alternative, Content, Part, Version }
 import ./posts { Number, Post }
+import ./state { State }
 import ./stretches { Length, Stretch }
 
 // `author` is left out once they've left.
@@ -24,26 +25,38 @@ pub data PartView {
   text: Text?,
   duration_ms: Length?,
   original: Original?,
+  alternatives: List<AlternativeView>,
   missing: List<Missing>,
 }
 
 // `tracks` has those that the reader accepts, so a client knows to play a video's sound alone.
 pub data Original { url: Text, tracks: List<Track> }
 
+// What a post's view looks up: the words of its alternatives, and people's names.
+pub data Lookup { state: read State, members: read Members, thread: Str, post: Number }
+
+pub data AlternativeView {
+  id: Version,
+  form: AlternativeForm,
+  stretch: Stretch?,
+  text: Text,
+  author: Text?,
+}
+
 // An image has no stretch.
 pub data Missing { track: Track, stretch: Stretch? }
 
-pub fn of_post(number: Number, post: Post, accepted: [Form], members: Members) -> PostView {
+pub fn of_post(post: Post, accepted: [Form], lookup: Lookup) -> PostView {
   claim result.available == post.is_available(accepted)
 
   var part_views = List<PartView>()
   for i, part in post.parts {
-    part_views.push(of_part(i + 1, part, accepted, post.version))
+    part_views.push(of_part(i + 1, part, accepted, post.version, lookup))
   }
 
   PostView {
-    number,
-    author: members.get(post.author)?.name,
+    number: lookup.post,
+    author: lookup.members.get(post.author)?.name,
     posted_at: post.posted_at,
     reply_to: post.reply_to?.post,
     version: post.version,
@@ -52,7 +65,13 @@ pub fn of_post(number: Number, post: Post, accepted: [Form], members: Members) -
   }
 }
 
-fn of_part(number: Number, part: Part, accepted: [Form], version: Version) -> PartView {
+fn of_part(
+  number: Number,
+  part: Part,
+  accepted: [Form],
+  version: Version,
+  lookup: Lookup,
+) -> PartView {
   content = part.content
   var missing = List<Missing>()
   for track in content.tracks() {
@@ -68,6 +87,8 @@ fn of_part(number: Number, part: Part, accepted: [Form], version: Version) -> Pa
     text: if content is :text(writing) { writing.text } else { none },
     duration_ms: content.duration_ms(),
     original: original_of(content, accepted),
+    alternatives: part.offered(accepted)
+      .map(alternative => of_alternative(alternative, content, lookup)),
     missing,
   }
 }
@@ -75,4 +96,18 @@ fn of_part(number: Number, part: Part, accepted: [Form], version: Version) -> Pa
 fn original_of(content: Content, accepted: [Form]) -> Original? {
   tracks = content.tracks().filter(track => accepted.has(track.form))
   if tracks.is_empty() { none } else { Original { url: "/files/{try content.file()}", tracks } }
+}
+
+pub fn of_alternative(
+  alternative: Alternative,
+  content: Content,
+  lookup: Lookup,
+) -> AlternativeView {
+  AlternativeView {
+    id: alternative.added_in,
+    form: alternative.form,
+    stretch: content.if_timed(alternative.stretch),
+    text: lookup.state.words_of(lookup.thread, lookup.post, alternative.added_in),
+    author: lookup.members.get(alternative.author)?.name,
+  }
 }

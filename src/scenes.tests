@@ -1,6 +1,6 @@
 // Helpers for the tests that run the real server on a simulated network, disk and clock.
 import json
-import server/scenarios { TestClient, anonymous, as_user }
+import server/scenarios { Reply, TestClient, anonymous, as_user }
 import ./main
 
 pub const blind = `["audio","description","transcript"]`
@@ -71,4 +71,20 @@ pub fn start_thread(author: TestClient, parts: [Text]) -> Text {
 // Returns the new post's number.
 pub fn reply_to(author: TestClient, thread: Str, post: Int, parts: [Text]) -> Int {
   author.post("{thread}/posts/{post}/replies", "\{\"parts\":[{parts.join(",")}]}").int_at("post")
+}
+
+// Adds an alternative to the first part of a post, whose path is given.
+pub fn help(
+  helper: TestClient,
+  post: Str,
+  form: Str,
+  words: Str,
+  stretch: (Int, Int)? = none,
+) -> Reply {
+  var body = json.object().put("form", form).put("text", words)
+  if stretch is some((start_ms, end_ms)) {
+    body = body.object("stretch", json.object().put("start_ms", start_ms).put("end_ms", end_ms))
+  }
+
+  helper.post("{post}/parts/1/alternatives", body.finish())
 }

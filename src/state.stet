@@ -5,8 +5,8 @@ import server/http { SignedIn }
 import server/saved_state { Tx }
 import server/store
 import ./forms { Forms }
-import ./parts { Content }
-import ./posts { Number, Post }
+import ./parts { Content, Version, Words }
+import ./posts { NewAlternative, Number, Post }
 
 pub type Title = Text
   where it.char_count() <= 200 and not it.is_blank(), "must have 1 to 200 characters"
@@ -26,7 +26,8 @@ const unposted_upload_lifetime = 24h
 pub type State {
   pub readonly threads: store.Table<Text, Thread> = store.Table(),
   pub readonly posts: store.Table<(Text, Int), Post> = store.Table(),  // by thread and number
-  pub readonly files: store.Table<Text, MediaFile> = store.Table(),    // each belongs to one part
+  words: store.Table<(Text, Int, Int), Words> = store.Table(),  // by thread, post and alternative
+  pub readonly files: store.Table<Text, MediaFile> = store.Table(),  // each belongs to one part
   // not yet posted, by member and id
   uploads: store.Table<(Text, Text), MediaFile> = store.Table(),
   accepted_forms: store.Table<Text, Forms> = store.Table(),  // by member
@@ -42,7 +43,7 @@ pub State is saved_state.Stored {
 
   fn rules(before: State, after: State, edit tx: Tx) {
     // A new table won't compile until it's listed here.
-    State { threads: _, posts: _, files: _, uploads: _, accepted_forms } = after
+    State { threads: _, posts: _, words: _, files: _, uploads: _, accepted_forms } = after
 
     only_own_forms =
       accepted_forms.all_changes(before.accepted_forms, (member, _, _) => member == tx.user_id)
@@ -65,7 +66,7 @@ pub fn State.set_forms(edit self, tx: Tx, accepted: Forms) {
 // Deletes what was private to a removed member. The library calls it as that member.
 pub fn State.remove_member(edit self, edit tx: Tx, _member_id: Str) {
   // A new table won't compile until it's listed here. What they wrote stays, for its readers.
-  State { threads: _, posts: _, files: _, uploads: _, accepted_forms: _ } = self
+  State { threads: _, posts: _, words: _, files: _, uploads: _, accepted_forms: _ } = self
   _ = @uploads.remove_range(:under(tx.user_id))
   @accepted_forms.remove(tx.user_id)
 }
@@ -107,4 +108,36 @@ pub fn State.add_post(edit self, thread: Str, take post: Post) -> Number {
   number = @posts.count_under(thread) + 1
   @posts.insert((thread, number), post)
   number
+}
+
+pub fn State.post(self, thread: Str, number: Number) -> Post {
+  error.found(@posts.get((thread, number)))
+}
+
+// ## Alternatives
+
+pub fn State.add_alternative(
+  edit self,
+  tx: Tx,
+  thread: Str,
+  number: Number,
+  part: Number,
+  new: NewAlternative,
+) -> Version {
+  var post = @post(thread, number)
+  id = post.add_alternative(tx.user_id, part, new)
+  @posts.put((thread, number), post)
+  @words.insert((thread, number, id), new.text)
+  id
+}
+
+pub fn State.withdraw_alternative(edit self, tx: Tx, thread: Str, number: Number, id: Int) {
+  var post = @post(thread, number)
+  post.withdraw_alternative(tx.user_id, id)
+  @posts.put((thread, number), post)
+  @words.remove((thread, number, id))
+}
+
+pub fn State.words_of(self, thread: Str, number: Number, id: Version) -> Text {
+  @words.get((thread, number, id)) else panic("an alternative is saved with its words")
 }

@@ -4,7 +4,7 @@ import json { Json }
 import server/http { Created, Reply, Request, Response, SignedIn }
 import server/verbs { Verbs }
 import ./posts { NewParts, Number, Post, ReplyTo }
-import ./reader_view { PostView }
+import ./reader_view { Lookup, PostView }
 import ./state { database, Title }
 
 pub fn add_routes(edit router: http.Router<Text>) {
@@ -73,7 +73,7 @@ fn show(caller: SignedIn<Text>, request: Request, thread: Str, paging: Paging) -
     title = error.found(state.threads.get(thread)).title
     accepted = state.own_forms(caller)
     page = state.posts.all().under(thread).page(paging.from, paging.limit, ((_, number), post) => {
-      reader_view.of_post(number, post, accepted, members)
+      reader_view.of_post(post, accepted, Lookup { state, members, thread, post: number })
     })
 
     ThreadView { id: thread, title, posts: page.items, next: page.next }

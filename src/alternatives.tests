@@ -1,0 +1,71 @@
+import tasks
+import server/scenarios
+import ./scenes {
+  blind, deaf, help, reader, screenshot, sign_up, sound, start_thread, text, with_server,
+}
+
+test "a clip is available once it's all covered in forms that the reader accepts" with scenarios {
+  with_server(() => {
+    (ann, bo, cy) = (sign_up("ann"), sign_up("bo"), reader("cy", deaf))
+    thread = start_thread(ann, [sound(ann, 1000)])
+    post = "{thread}/posts/1"
+    expect help(bo, post, "transcript", "all of it").status() == 201
+    expect help(bo, post, "caption", "the end", (501, 1000)).status() == 201
+    expect help(ann, post, "caption", "the start", (0, 500)).status() == 201
+
+    seen = cy.get(thread)
+    expect seen.json_at("posts.0.available") == "false" and not seen.contains("all of it")
+    expect seen.json_at("posts.0.parts.0.missing")
+      == `[{"track":"audio","stretch":{"start_ms":500,"end_ms":501}}]`
+    expect seen.text_at("posts.0.parts.0.alternatives.0.text") == "the start"
+    expect seen.text_at("posts.0.parts.0.alternatives.1.author") == "bo"
+
+    expect help(bo, post, "description", "a click", (500, 501)).status() == 201
+    expect cy.get(thread).json_at("posts.0.available") == "true"
+    expect cy.get(thread).json_at("posts.0.parts.0.missing") == "[]"
+  })
+}
+
+test "an alternative that doesn't fit its part is refused" with scenarios {
+  with_server(() => {
+    ann = sign_up("ann")
+    [words, picture, clip] = [text("hello"), screenshot(ann), sound(ann, 1000)].map(
+      part => "{start_thread(ann, [part])}/posts/1"
+    ) else panic("three threads")
+    expect help(ann, words, "description", "a").text_at("error") == "unsuited_form"
+    expect help(ann, picture, "caption", "a").text_at("error") == "unsuited_form"
+    expect help(ann, picture, "description", "a", (0, 1)).text_at("error") == "bad_stretch"
+    expect help(ann, clip, "caption", " ").status() == 400
+    for stretch in [(0, 1001), (5, 5), (6, 5), (-1, 5)] {
+      expect help(ann, clip, "caption", "a", stretch).status() == 400
+    }
+  })
+}
+
+test "an alternative can be withdrawn by its helper or the post's author" with scenarios {
+  with_server(() => {
+    (ann, bo, cy) = (sign_up("ann"), sign_up("bo"), reader("cy", blind))
+    thread = start_thread(ann, [screenshot(ann)])
+    for withdrawer in [ann, bo] {
+      id = help(bo, "{thread}/posts/1", "description", "a door").int_at("id")
+      path = "{thread}/posts/1/alternatives/{id}"
+      expect cy.delete(path).status() == 403
+      expect cy.get(thread).json_at("posts.0.available") == "true"
+      expect withdrawer.delete(path).status() == 204 and withdrawer.delete(path).status() == 404
+      expect cy.get(thread).json_at("posts.0.parts.0.missing") == `[{"track":"image"}]`
+    }
+  })
+}
+
+test "helpers who caption one clip at once all count" with scenarios {
+  with_server(() => {
+    helpers = [reader("ann", deaf), sign_up("bo"), sign_up("cy")]
+    thread = start_thread(helpers[0], [sound(helpers[0], 3)])
+    ids = simulate(only: [], () => tasks.map_index(3, i => {
+      help(helpers[i], "{thread}/posts/1", "caption", "line {i}", (i, i + 1)).int_at("id")
+    }))
+
+    expect ids.sorted() == [2, 3, 4]
+    expect helpers[0].get(thread).json_at("posts.0.available") == "true"
+  })
+}
