@@ -1,13 +1,56 @@
 // The routes by which anyone adds a description, a transcript or a caption.
+import format
 import json { Json }
 import server/http { Created, Reply, Request, Response, SignedIn }
 import server/verbs { Verbs }
+import ./parts { Content, Part, Version }
 import ./posts { NewAlternative, Number }
+import ./reader_view { AlternativeView, Lookup }
 import ./state { database }
 
 pub fn add_routes(edit router: http.Router<Text>) {
+  router.read("GET /threads/:thread/posts/:post/source", show_source)
   router.write("POST /threads/:thread/posts/:post/parts/:part/alternatives", add)
   router.write("DELETE /threads/:thread/posts/:post/alternatives/:id", withdraw)
+}
+
+// A post as a helper needs it, whatever they accept as a reader.
+data Source is Json { version: Version, parts: List<SourcePart> }
+
+data SourcePart {
+  number: Number,
+  content: format.Flat<Content>,
+  essential: Bool,
+  alternatives: List<AlternativeView>,
+  stale: List<AlternativeView>,
+}
+
+fn show_source(_: SignedIn<Text>, request: Request, thread: Str, post: Number) -> Source {
+  members = database.members()
+  database.read(request, state => {
+    found = state.post(thread, post)
+    lookup = Lookup { state, members, thread, post }
+    Source {
+      version: found.version,
+      parts: List.filled_by(found.parts.size, i => source_of(i + 1, found.parts[i], lookup)),
+    }
+  })
+}
+
+fn source_of(number: Number, part: Part, lookup: Lookup) -> SourcePart {
+  var alternatives = List<AlternativeView>(), stale = List<AlternativeView>()
+  for alternative in part.alternatives {
+    view = reader_view.of_alternative(alternative, part.content, lookup)
+    if part.is_stale(alternative) { stale.push(view) } else { alternatives.push(view) }
+  }
+
+  SourcePart {
+    number,
+    content: format.Flat(part.content),
+    essential: part.is_essential,
+    alternatives,
+    stale,
+  }
 }
 
 data Added is Json { id: Int }

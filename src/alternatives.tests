@@ -69,3 +69,62 @@ test "helpers who caption one clip at once all count" with scenarios {
     expect helpers[0].get(thread).json_at("posts.0.available") == "true"
   })
 }
+
+test "replacing a clip makes its alternatives stale, and deletes its file" with scenarios {
+  with_server(() => {
+    (ann, bo, cy) = (sign_up("ann"), sign_up("bo"), reader("cy", deaf))
+    thread = start_thread(ann, [sound(ann, 1000)])
+    post = "{thread}/posts/1"
+    old_file = "/files/{bo.get("{post}/source").text_at("parts.0.file")}"
+    expect help(bo, post, "caption", "a creak").status() == 201
+    expect bo.put("{post}/parts/1", sound(bo, 1000)).status() == 403
+    expect ann.put("{post}/parts/1", sound(ann, 1000)).status() == 204
+
+    expect cy.get(thread).json_at("posts.0.available") == "false"
+    expect not cy.get(thread).contains("a creak") and bo.get(old_file).status() == 404
+    expect bo.get("{post}/source").text_at("parts.0.stale.0.text") == "a creak"
+
+    // Bo was still working on the first clip.
+    late = `{"version":2,"form":"caption","text":"a long creak"}`
+    expect bo.post("{post}/parts/1/alternatives", late).text_at("error") == "replaced"
+    expect bo.post("{post}/parts/1/alternatives", late.replace("2", "4")).status() == 400
+
+    expect help(bo, post, "caption", "a slam").status() == 201
+    expect cy.get(thread).json_at("posts.0.available") == "true"
+  })
+}
+
+test "a part can keep its file, and only new content makes alternatives stale" with scenarios {
+  with_server(() => {
+    ann = reader("ann", deaf)
+    file = scenes.upload(ann, "audio/ogg")
+    clip = scenes.clip_part("audio", file, 1000)
+    thread = start_thread(ann, [clip, text("listen")])
+    part = "{thread}/posts/1/parts/1"
+    expect help(ann, "{thread}/posts/1", "caption", "a creak").status() == 201
+    for same in [clip, clip.replace("}", `,"essential":false}`), clip] {
+      expect ann.put(part, same).status() == 204 and ann.get(thread).contains("a creak")
+    }
+
+    expect ann.put(part, scenes.image_part(file)).text_at("error") == "wrong_kind"
+    expect ann.put(part, scenes.clip_part("audio", file, 900)).status() == 204
+    expect not ann.get(thread).contains("a creak") and ann.get("/files/{file}").status() == 200
+  })
+}
+
+test "a caption that races with a replacement never covers the new clip" with scenarios {
+  with_server(() => {
+    (ann, bo) = (reader("ann", deaf), sign_up("bo"))
+    thread = start_thread(ann, [sound(ann, 1000)])
+    (part, new_clip) = ("{thread}/posts/1/parts/1", sound(ann, 1000))
+    (replaced, _) = simulate(
+      only: [],
+      () => tasks.all(
+        () => ann.put(part, new_clip),
+        () => bo.post("{part}/alternatives", `{"version":1,"form":"caption","text":"a creak"}`),
+      ),
+    )
+
+    expect replaced.status() == 204 and ann.get(thread).json_at("posts.0.available") == "false"
+  })
+}

@@ -14,6 +14,8 @@ fn set_up_member(name: Str) -> Customer {
     _ = scenes.help(member, "{thread}/posts/1", form, "{name} helps")
   }
 
+  _ = member.put("{thread}/posts/2/parts/1", text("{name} corrects it"))
+
   Customer {
     people: [member],
     staff: [log_in("admin")],

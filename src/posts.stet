@@ -12,8 +12,14 @@ pub data NewPart is Json { content: format.Flat<Content>, essential: Bool = true
 
 pub type NewParts = List<NewPart> where 1 <= it.size <= 20, "must have 1 to 20 parts"
 
-// An alternative as a helper sends it. With no stretch, it's for the whole part.
-pub data NewAlternative is Json { form: AlternativeForm, text: Words, stretch: Stretch? }
+// An alternative as a helper sends it. `version` is that of the post as they looked at it. With no
+// stretch, it's for the whole part.
+pub data NewAlternative is Json {
+  version: Version,
+  form: AlternativeForm,
+  text: Words,
+  stretch: Stretch?,
+}
 
 const max_alternatives = 2_000
 
@@ -65,9 +71,52 @@ fn Post.index_of(self, part: Number) -> Size {
   part - 1
 }
 
+// Alternatives are kept, so that a helper can reuse their words. Changing only whether the part is
+// essential leaves them current.
+pub fn Post.replace_part(edit self, member: Str, number: Number, new: NewPart) {
+  claim if succeeds {
+    member == @author and @parts[number - 1].content == new.content.value
+  }
+
+  // New content reaches nobody through what was written before it.
+  claim if succeeds and (old @parts)[number - 1].content != new.content.value {
+    every accepted: List<Form> { @parts[number - 1].offered(accepted).is_empty() }
+  }
+
+  index = @index_of(number)
+  if member != @author {
+    fail error.forbidden("Only a post's author can replace its parts.")
+  }
+
+  var part = @parts[index]
+  is_new_content = part.content != new.content.value
+  if not is_new_content and part.is_essential == new.essential { return }
+
+  if is_new_content {
+    part.content = new.content.value
+    part.set_in = @version + 1
+  }
+
+  part.is_essential = new.essential
+  var new_parts = @parts
+  new_parts[index] = part
+  if not new_parts.any(each => each.is_essential) { fail no_essential_part() }
+
+  @version += 1
+  @parts = new_parts
+}
+
 // Returns the alternative's id.
 pub fn Post.add_alternative(edit self, helper: Str, part: Number, new: NewAlternative) -> Version {
+  // What was written for one clip never lands on the clip that replaced it.
+  claim if succeeds { (old @parts)[part - 1].set_in <= new.version }
+
   index = @index_of(part)
+  error.check(new.version <= @version, "The post has no such version.", code: "no_such_version")
+  if new.version < @parts[index].set_in {
+    fail error.conflict("The part has been replaced since you looked at it.", code: "replaced")
+  }
+
   stretch = stretch_for(@parts[index].content, new)
   if @parts.sum(each => each.alternatives.size) >= max_alternatives {
     fail error.conflict(

@@ -19,8 +19,18 @@ expect post_of([listed(screenshot, essential: false)]) fails error.Error { statu
 
 test "a post has at most 2,000 alternatives" {
   var post = post_of([listed(screenshot)])
-  description = NewAlternative { form: :description, text: "a door", stretch: none }
+  description = NewAlternative { version: 1, form: :description, text: "a door", stretch: none }
   for _ in 0..2_000 { _ = post.add_alternative("bo", 1, description) }
   expect post.add_alternative("bo", 1, description) fails error.Error { status: 409, .. }
   expect post.add_alternative("bo", 2, description) fails error.Error { status: 404, .. }
+}
+
+test "a post's last essential part can't be made optional" {
+  var post = post_of([listed(greeting), listed(screenshot)])
+  post.replace_part("ann", 2, listed(screenshot, essential: false))
+  expect post.is_available([])
+  expect post.replace_part("ann", 1, listed(greeting, essential: false)) fails error.Error {
+    status: 400,
+    ..,
+  }
 }

@@ -81,7 +81,8 @@ pub fn help(
   words: Str,
   stretch: (Int, Int)? = none,
 ) -> Reply {
-  var body = json.object().put("form", form).put("text", words)
+  version = helper.get("{post}/source").int_at("version")
+  var body = json.object().put("version", version).put("form", form).put("text", words)
   if stretch is some((start_ms, end_ms)) {
     body = body.object("stretch", json.object().put("start_ms", start_ms).put("end_ms", end_ms))
   }

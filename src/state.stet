@@ -6,7 +6,7 @@ import server/saved_state { Tx }
 import server/store
 import ./forms { Forms }
 import ./parts { Content, Version, Words }
-import ./posts { NewAlternative, Number, Post }
+import ./posts { NewAlternative, NewPart, Number, Post }
 
 pub type Title = Text
   where it.char_count() <= 200 and not it.is_blank(), "must have 1 to 200 characters"
@@ -82,17 +82,21 @@ pub fn State.add_upload(edit self, tx: Tx, id: Str, take upload: MediaFile) {
   @uploads.insert((tx.user_id, id), upload)
 }
 
+fn MediaFile.check_kind(self, content: Content) {
+  error.check(
+    content.suits(@media_type),
+    "A part's kind doesn't suit its file.",
+    code: "wrong_kind",
+  )
+}
+
 // Makes the upload that this content names one that every member can fetch.
 fn State.post_upload(edit self, member: Str, content: Content) {
   id = content.file() else return
   upload = @uploads.get((member, id))
     else fail error.bad_request("A part needs a new upload of your own.", code: "no_such_upload")
 
-  error.check(
-    content.suits(upload.media_type),
-    "A part's kind doesn't suit its file.",
-    code: "wrong_kind",
-  )
+  upload.check_kind(content)
   @uploads.remove((member, id))
   @files.insert(id, upload)
 }
@@ -112,6 +116,33 @@ pub fn State.add_post(edit self, thread: Str, take post: Post) -> Number {
 
 pub fn State.post(self, thread: Str, number: Number) -> Post {
   error.found(@posts.get((thread, number)))
+}
+
+// The part may keep its file, as when only its duration was wrong. Otherwise that's deleted.
+pub fn State.replace_part(
+  edit self,
+  tx: Tx,
+  thread: Str,
+  number: Number,
+  part: Number,
+  new: NewPart,
+) {
+  before = @post(thread, number)
+  var post = before
+  post.replace_part(tx.user_id, part, new)
+  @posts.put((thread, number), post)
+
+  content = new.content.value
+  if before.parts[part - 1].content.file() is some(old_id) {
+    if content.file() == old_id {
+      kept = @files.get(old_id) else panic("a part is saved with its file")
+      return kept.check_kind(content)
+    }
+
+    @files.remove(old_id)
+  }
+
+  @post_upload(tx.user_id, content)
 }
 
 // ## Alternatives

@@ -1,22 +1,24 @@
-// The routes for starting a thread, replying and reading.
+// The routes for starting a thread, replying, replacing a part and reading.
 import error
 import json { Json }
 import server/http { Created, Reply, Request, Response, SignedIn }
 import server/verbs { Verbs }
-import ./posts { NewParts, Number, Post, ReplyTo }
+import ./parts { Version }
+import ./posts { NewPart, NewParts, Number, Post, ReplyTo }
 import ./reader_view { Lookup, PostView }
 import ./state { database, Title }
 
 pub fn add_routes(edit router: http.Router<Text>) {
   router.write("POST /threads", start)
   router.write("POST /threads/:thread/posts/:post/replies", reply)
+  router.write("PUT /threads/:thread/posts/:post/parts/:part", replace_part)
   router.read("GET /threads", list)
   router.read("GET /threads/:thread", show)
 }
 
 data NewThread is Json { title: Title, parts: NewParts }
 data NewReply is Json { parts: NewParts, stands_alone: Bool = false }
-data Posted is Json { thread: Text, post: Number }
+data Posted is Json { thread: Text, post: Number, version: Version = 1 }
 
 fn start(caller: SignedIn<Text>, request: Request, new: NewThread) -> Response {
   database.write(request, caller, (state, tx) => {
@@ -39,6 +41,20 @@ fn reply(
     reply_to = ReplyTo { post, stands_alone: new.stands_alone }
     number = state.add_post(thread, Post(tx.user_id, tx.now, reply_to, new.parts))
     Created(Posted { thread, post: number }).respond()
+  })
+}
+
+fn replace_part(
+  caller: SignedIn<Text>,
+  request: Request,
+  thread: Str,
+  post: Number,
+  part: Number,
+  new: NewPart,
+) -> Response {
+  database.write(request, caller, (state, tx) => {
+    state.replace_part(tx, thread, post, part, new)
+    http.empty(204)
   })
 }
 
