@@ -14,6 +14,7 @@ import ./accounts { JoinCode }
 import ./alternatives
 import ./media
 import ./profile
+import ./read_marks
 import ./state { database }
 import ./threads
 
@@ -23,6 +24,7 @@ fn add_routes(edit router: http.Router<Text>) {
   media.add_routes(edit router)
   threads.add_routes(edit router)
   alternatives.add_routes(edit router)
+  read_marks.add_routes(edit router)
   router.health("/healthz", () => true)
 }
 

@@ -1,7 +1,8 @@
 // Tests of the whole server, which find each route by themselves.
 import server/access_test { Customer }
 import server/request_search
-import server/scenarios
+import server/scenarios { anonymous }
+import server/two_worlds
 import ./scenes { blind, log_in, reader, reply_to, start_thread, text, with_server }
 
 // Sends a working request to each route that the searches couldn't work out by themselves.
@@ -15,6 +16,7 @@ fn set_up_member(name: Str) -> Customer {
   }
 
   _ = member.put("{thread}/posts/2/parts/1", text("{name} corrects it"))
+  _ = scenes.mark_read(member, "{thread}/posts/1", 3)
 
   Customer {
     people: [member],
@@ -31,4 +33,20 @@ test "strangers are kept out, and members out of each other's private data" with
 
 test "no sequence of requests breaks a rule" (seed: request_search.Seed) with scenarios {
   request_search.run(with_server, seed, set_up_member)
+}
+
+test "nobody else can tell what Ann has read" with scenarios {
+  two_worlds.run(with_server, worlds => {
+    (ann, bo) = (reader("ann", blind), reader("bo", blind))
+    thread = start_thread(bo, [text("hello")])
+    _ = worlds.secretly(
+      owner: ann,
+      outsiders: [bo, anonymous()],
+      () => scenes.mark_read(ann, "{thread}/posts/1", 1),
+    )
+
+    // The search can't make up these two requests.
+    _ = reply_to(bo, thread, 1, [scenes.screenshot(bo)])
+    _ = scenes.help(bo, "{thread}/posts/2", "description", "a door")
+  })
 }

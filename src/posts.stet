@@ -34,12 +34,14 @@ pub type Post {
   pub readonly posted_at: Moment,
   pub readonly reply_to: ReplyTo?,
   pub readonly version: Version,
+  pub readonly edited_in: Version,  // the version in which its author last changed it
   pub readonly parts: List<Part>,
 }
   // Otherwise a bare screenshot that's marked optional would be "available" to everyone.
   claim @parts.any(part => part.is_essential)
+  claim @edited_in <= @version
   claim every part in @parts {
-    part.set_in <= @version
+    part.set_in <= @edited_in
       and every alternative in part.alternatives { alternative.added_in <= @version }
   }
 
@@ -51,7 +53,7 @@ pub fn Post.new(author: Str, posted_at: Moment, reply_to: ReplyTo?, listed: NewP
   })
 
   if not new_parts.any(part => part.is_essential) { fail no_essential_part() }
-  Post { author, posted_at, reply_to, version: 1, parts: new_parts }
+  Post { author, posted_at, reply_to, version: 1, edited_in: 1, parts: new_parts }
 }
 
 fn no_essential_part() -> error.Error {
@@ -64,6 +66,29 @@ pub fn Post.is_available(self, accepted: [Form]) -> Bool {
   }
 
   @parts.all(part => not part.is_essential or part.is_covered(accepted, @version))
+}
+
+// Whether a reader who was shown this version could use the post as it now stands. Alternatives
+// that came later don't count, since they never saw those, and nor do any that have been withdrawn.
+pub fn Post.was_usable_in(self, shown: Version, accepted: [Form]) -> Bool {
+  claim result
+    == (@edited_in <= shown <= @version and every part in @parts {
+      if part.is_essential { parts.reaches_fully(part, accepted, shown) }
+    })
+
+  @edited_in <= shown <= @version
+    and @parts.all(part => not part.is_essential or part.is_covered(accepted, shown))
+}
+
+// `mark` is the version that the reader marked as read, if they have.
+pub fn Post.is_read(self, mark: Version?, accepted: [Form]) -> Bool {
+  // No post counts as read while it's unavailable, or has content that the reader hasn't seen.
+  claim if result { @is_available(accepted) }
+  claim if result {
+    mark is some(marked) and every part in @parts { part.set_in <= marked }
+  }
+
+  mark is some(shown) and @was_usable_in(shown, accepted)
 }
 
 fn Post.index_of(self, part: Number) -> Size {
@@ -103,6 +128,7 @@ pub fn Post.replace_part(edit self, member: Str, number: Number, new: NewPart) {
   if not new_parts.any(each => each.is_essential) { fail no_essential_part() }
 
   @version += 1
+  @edited_in = @version
   @parts = new_parts
 }
 

@@ -15,6 +15,7 @@ pub data PostView is Json {
   reply_to: Number?,
   version: Version,
   available: Bool,
+  is_read: Bool,
   parts: List<PartView>,
 }
 
@@ -46,7 +47,8 @@ pub data AlternativeView {
 // An image has no stretch.
 pub data Missing { track: Track, stretch: Stretch? }
 
-pub fn of_post(post: Post, accepted: [Form], lookup: Lookup) -> PostView {
+pub fn of_post(post: Post, accepted: [Form], read_mark: Version?, lookup: Lookup) -> PostView {
+  claim if result.is_read { result.available }
   claim result.available == post.is_available(accepted)
 
   var part_views = List<PartView>()
@@ -61,6 +63,7 @@ pub fn of_post(post: Post, accepted: [Form], lookup: Lookup) -> PostView {
     reply_to: post.reply_to?.post,
     version: post.version,
     available: post.is_available(accepted),
+    is_read: post.is_read(read_mark, accepted),
     parts: part_views,
   }
 }

@@ -89,3 +89,7 @@ pub fn help(
 
   helper.post("{post}/parts/1/alternatives", body.finish())
 }
+
+pub fn mark_read(client: TestClient, post: Str, version: Int) -> Reply {
+  client.put("{post}/read", json.object().put("version", version).finish())
+}

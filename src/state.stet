@@ -22,7 +22,8 @@ pub data MediaFile { file: attachments.File, media_type: MediaType, uploaded_at:
 
 const unposted_upload_lifetime = 24h
 
-// What a member accepts can reveal a disability, so that table is private to this module.
+// What a member accepts can reveal a disability, and so can what they've read. Those tables are
+// private to this module.
 pub type State {
   pub readonly threads: store.Table<Text, Thread> = store.Table(),
   pub readonly posts: store.Table<(Text, Int), Post> = store.Table(),  // by thread and number
@@ -30,6 +31,8 @@ pub type State {
   pub readonly files: store.Table<Text, MediaFile> = store.Table(),  // each belongs to one part
   // not yet posted, by member and id
   uploads: store.Table<(Text, Text), MediaFile> = store.Table(),
+  // by member, thread and post
+  read_marks: store.Table<(Text, Text, Int), Version> = store.Table(),
   accepted_forms: store.Table<Text, Forms> = store.Table(),  // by member
 }
 
@@ -43,12 +46,27 @@ pub State is saved_state.Stored {
 
   fn rules(before: State, after: State, edit tx: Tx) {
     // A new table won't compile until it's listed here.
-    State { threads: _, posts: _, words: _, files: _, uploads: _, accepted_forms } = after
+    State { threads: _, posts, words: _, files: _, uploads: _, read_marks, accepted_forms } = after
 
     only_own_forms =
       accepted_forms.all_changes(before.accepted_forms, (member, _, _) => member == tx.user_id)
     kept_own_forms = tx.keeps_rule("only a member can change what they accept", only_own_forms)
     proved require kept_own_forms
+
+    only_own_marks =
+      read_marks.all_changes(before.read_marks, ((member, _, _), _, _) => member == tx.user_id)
+    kept_own_marks = tx.keeps_rule("only a member can change what they've read", only_own_marks)
+    proved require kept_own_marks
+
+    only_usable = read_marks.all_changes(before.read_marks, ((member, thread, number), _, mark) => {
+      shown = mark else return true
+      posts.get((thread, number)) is some(post)
+        and post.was_usable_in(shown, after.forms_of(member))
+    })
+
+    kept_only_usable =
+      tx.keeps_rule("a post is marked read only by someone who could use it", only_usable)
+    proved require kept_only_usable
   }
 }
 
@@ -63,12 +81,16 @@ pub fn State.set_forms(edit self, tx: Tx, accepted: Forms) {
   @accepted_forms.put(tx.user_id, forms.normalized(accepted))
 }
 
-// Deletes what was private to a removed member. The library calls it as that member.
-pub fn State.remove_member(edit self, edit tx: Tx, _member_id: Str) {
+// Deletes a batch of what was private to a removed member, and returns whether there may be more.
+// The library calls it as that member.
+pub fn State.remove_member(edit self, edit tx: Tx, _member_id: Str) -> Bool {
   // A new table won't compile until it's listed here. What they wrote stays, for its readers.
-  State { threads: _, posts: _, words: _, files: _, uploads: _, accepted_forms: _ } = self
-  _ = @uploads.remove_range(:under(tx.user_id))
+  State { threads: _, posts: _, words: _, files: _, uploads: _, read_marks: _, accepted_forms: _ } =
+    self
   @accepted_forms.remove(tx.user_id)
+  _ = @uploads.remove_range(:under(tx.user_id), limit: 1000)
+  _ = @read_marks.remove_range(:under(tx.user_id), limit: 1000)
+  @uploads.count_under(tx.user_id) > 0 or @read_marks.count_under(tx.user_id) > 0
 }
 
 // ## Files
@@ -171,4 +193,26 @@ pub fn State.withdraw_alternative(edit self, tx: Tx, thread: Str, number: Number
 
 pub fn State.words_of(self, thread: Str, number: Number, id: Version) -> Text {
   @words.get((thread, number, id)) else panic("an alternative is saved with its words")
+}
+
+// ## Read marks
+
+pub fn State.own_read_mark(self, caller: SignedIn<Text>, thread: Str, number: Number) -> Version? {
+  @read_marks.get((caller.id, thread, number))
+}
+
+pub fn State.mark_read(edit self, tx: Tx, thread: Str, number: Number, shown: Version) {
+  (post, accepted) = (@post(thread, number), @forms_of(tx.user_id))
+  if not post.was_usable_in(shown, accepted) {
+    if not post.is_available(accepted) {
+      fail error.conflict("The post isn't available to you yet.", code: "not_available")
+    }
+
+    fail error.conflict("Fetch the post again, to get it in a form you can use.", code: "changed")
+  }
+
+  // A late request from another device mustn't undo a newer mark.
+  key = (tx.user_id, thread, number)
+  if @read_marks.get(key) is some(marked) and marked >= shown { return }
+  @read_marks.put(key, shown)
 }

@@ -1,5 +1,6 @@
 // These tests break each rule in `State.rules` on purpose. The routes never do, so nothing else
 // would notice if a rule were weakened or removed.
+import format
 
 // Returns whether the rules let `member` make this edit.
 fn is_allowed(before: State, member: Str, make_edit: fn(edit State)) -> Bool {
@@ -14,9 +15,27 @@ test "only a member can change what they accept" {
   expect not is_allowed(State {}, "bo", state => state.accepted_forms.put("ann", [:audio]))
 }
 
+test "a read mark is the reader's own, and for a post that they could use" {
+  var before = State {}
+  screenshot = NewPart { content: format.Flat(Content.image(parts.Picture { file: "f" })) }
+  before.posts.put(("t", 1), Post("cy", Moment.epoch(), none, [screenshot]))
+  before.accepted_forms.put("ann", [:image])
+
+  expect is_allowed(before, "ann", state => state.read_marks.put(("ann", "t", 1), 1))
+  expect not is_allowed(before, "bo", state => state.read_marks.put(("ann", "t", 1), 1))
+  expect not is_allowed(before, "bo", state => state.read_marks.put(("bo", "t", 1), 1))
+  expect not is_allowed(before, "ann", state => state.read_marks.put(("ann", "t", 1), 2))
+  expect not is_allowed(before, "ann", state => state.read_marks.put(("ann", "t", 2), 1))
+}
+
 test "a removed member's private rows are deleted, and nobody else's are" {
   var state = State {}, tx = saved_state.fake_tx("ann", Moment.epoch())
-  for member in ["ann", "bo"] { state.accepted_forms.put(member, [:audio]) }
-  state.remove_member(edit tx, "ann")
+  for member in ["ann", "bo"] {
+    state.accepted_forms.put(member, [:audio])
+    for number in 1..=1500 { state.read_marks.put((member, "t", number), 1) }
+  }
+
+  while state.remove_member(edit tx, "ann") {}
+  expect state.read_marks.size() == 1500 and state.read_marks.count_under("bo") == 1500
   expect state.accepted_forms.all().keys() == ["bo"]
 }

@@ -61,17 +61,27 @@ fn replace_part(
 type PageSize = Int where 1 <= it <= 200
 data Paging is http.Query { from: Text = "", limit: PageSize = 50 }
 
-data Summary is Json { id: Text, title: Text, posts: Int, unavailable: Int }
+// `unread` includes the posts that are unavailable.
+data Summary is Json {
+  id: Text,
+  title: Text,
+  posts: Int = 0,
+  unread: Int = 0,
+  unavailable: Int = 0,
+}
+
 data ThreadList is Json { threads: List<Summary>, next: Text? }
 
 fn list(caller: SignedIn<Text>, request: Request, paging: Paging) -> ThreadList {
   database.read(request, state => {
     accepted = state.own_forms(caller)
     page = state.threads.all().reversed().page(paging.from, paging.limit, (id, thread) => {
-      var summary = Summary { id, title: thread.title, posts: 0, unavailable: 0 }
+      var summary = Summary { id, title: thread.title }
       for row in state.posts.all().under(id) {
+        (post, read_mark) = (row.value(), state.own_read_mark(caller, id, row.key().1))
         summary.posts += 1
-        if not row.value().is_available(accepted) { summary.unavailable += 1 }
+        if not post.is_read(read_mark, accepted) { summary.unread += 1 }
+        if not post.is_available(accepted) { summary.unavailable += 1 }
       }
 
       summary
@@ -89,7 +99,13 @@ fn show(caller: SignedIn<Text>, request: Request, thread: Str, paging: Paging) -
     title = error.found(state.threads.get(thread)).title
     accepted = state.own_forms(caller)
     page = state.posts.all().under(thread).page(paging.from, paging.limit, ((_, number), post) => {
-      reader_view.of_post(post, accepted, Lookup { state, members, thread, post: number })
+      read_mark = state.own_read_mark(caller, thread, number)
+      reader_view.of_post(post, accepted, read_mark, Lookup {
+        state,
+        members,
+        thread,
+        post: number,
+      })
     })
 
     ThreadView { id: thread, title, posts: page.items, next: page.next }
