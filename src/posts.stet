@@ -60,6 +60,11 @@ fn no_essential_part() -> error.Error {
   error.bad_request("A post needs at least one essential part.", code: "no_essential_part")
 }
 
+pub fn Post.depends_on(self) -> Number? {
+  reply_to = try @reply_to
+  if reply_to.stands_alone { none } else { reply_to.post }
+}
+
 pub fn Post.is_available(self, accepted: [Form]) -> Bool {
   claim result == every part in @parts {
     if part.is_essential { parts.reaches_fully(part, accepted, @version) }

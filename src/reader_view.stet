@@ -7,7 +7,8 @@ import ./posts { Number, Post }
 import ./state { State }
 import ./stretches { Length, Stretch }
 
-// `author` is left out once they've left.
+// `author` is left out once they've left. `waiting_on` is the nearest post that this one depends
+// on, and that isn't available to the reader.
 pub data PostView is Json {
   number: Number,
   author: Text?,
@@ -16,6 +17,7 @@ pub data PostView is Json {
   version: Version,
   available: Bool,
   is_read: Bool,
+  waiting_on: Number?,
   parts: List<PartView>,
 }
 
@@ -47,7 +49,13 @@ pub data AlternativeView {
 // An image has no stretch.
 pub data Missing { track: Track, stretch: Stretch? }
 
-pub fn of_post(post: Post, accepted: [Form], read_mark: Version?, lookup: Lookup) -> PostView {
+pub fn of_post(
+  post: Post,
+  accepted: [Form],
+  read_mark: Version?,
+  waiting_on: Number?,
+  lookup: Lookup,
+) -> PostView {
   claim if result.is_read { result.available }
   claim result.available == post.is_available(accepted)
 
@@ -64,6 +72,7 @@ pub fn of_post(post: Post, accepted: [Form], read_mark: Version?, lookup: Lookup
     version: post.version,
     available: post.is_available(accepted),
     is_read: post.is_read(read_mark, accepted),
+    waiting_on,
     parts: part_views,
   }
 }

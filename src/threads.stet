@@ -3,10 +3,12 @@ import error
 import json { Json }
 import server/http { Created, Reply, Request, Response, SignedIn }
 import server/verbs { Verbs }
+import ./forms { Form }
 import ./parts { Version }
 import ./posts { NewPart, NewParts, Number, Post, ReplyTo }
 import ./reader_view { Lookup, PostView }
-import ./state { database, Title }
+import ./replies
+import ./state { database, State, Title }
 
 pub fn add_routes(edit router: http.Router<Text>) {
   router.write("POST /threads", start)
@@ -98,9 +100,10 @@ fn show(caller: SignedIn<Text>, request: Request, thread: Str, paging: Paging) -
   database.read(request, state => {
     title = error.found(state.threads.get(thread)).title
     accepted = state.own_forms(caller)
+    waiting = waiting_in(state, thread, accepted)
     page = state.posts.all().under(thread).page(paging.from, paging.limit, ((_, number), post) => {
       read_mark = state.own_read_mark(caller, thread, number)
-      reader_view.of_post(post, accepted, read_mark, Lookup {
+      reader_view.of_post(post, accepted, read_mark, waiting[number - 1], Lookup {
         state,
         members,
         thread,
@@ -110,4 +113,16 @@ fn show(caller: SignedIn<Text>, request: Request, thread: Str, paging: Paging) -
 
     ThreadView { id: thread, title, posts: page.items, next: page.next }
   })
+}
+
+// This covers the whole thread, since a reply may be waiting on a post from an earlier page.
+fn waiting_in(state: State, thread: Str, accepted: [Form]) -> List<Number?> {
+  var parents = List<Number?>(), is_available = List<Bool>()
+  for row in state.posts.all().under(thread) {
+    post = row.value()
+    parents.push(post.depends_on())
+    is_available.push(post.is_available(accepted))
+  }
+
+  replies.waiting_on(parents, is_available)
 }

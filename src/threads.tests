@@ -59,3 +59,23 @@ test "whatever fails, an acknowledged reply is kept and a retry doesn't post it 
     expect numbers.sorted() == [2, 3, 4] and ann.get(thread).int_at("posts.size") == 4
   })
 }
+
+test "a reply says which unavailable post it's waiting on, unless it stands alone" with scenarios {
+  with_server(() => {
+    (ann, bo) = (sign_up("ann"), scenes.reader("bo", scenes.blind))
+    thread = start_thread(ann, [scenes.screenshot(ann)])
+    _ = reply_to(ann, thread, 1, [text("see the corner?")])
+    _ = reply_to(ann, thread, 2, [text("yes")])
+    _ = ann.post(
+      "{thread}/posts/1/replies",
+      "\{\"stands_alone\":true,\"parts\":[{text("new build")}]}",
+    )
+
+    later = bo.get("{thread}?from={bo.get("{thread}?limit=2").text_at("next")}")
+    expect later.int_at("posts.0.waiting_on") == 1 and later.json_at("posts.0.available") == "true"
+    expect not later.json_at("posts.1").contains("waiting_on")
+
+    _ = scenes.help(ann, "{thread}/posts/1", "description", "a door")
+    expect not bo.get(thread).contains("waiting_on")
+  })
+}
