@@ -14,6 +14,7 @@ import ./accounts { JoinCode }
 import ./alternatives
 import ./media
 import ./profile
+import ./queue
 import ./read_marks
 import ./state { database }
 import ./threads
@@ -25,6 +26,7 @@ fn add_routes(edit router: http.Router<Text>) {
   threads.add_routes(edit router)
   alternatives.add_routes(edit router)
   read_marks.add_routes(edit router)
+  queue.add_routes(edit router)
   router.health("/healthz", () => true)
 }
 

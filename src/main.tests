@@ -28,7 +28,11 @@ fn set_up_member(name: Str) -> Customer {
 
 test "strangers are kept out, and members out of each other's private data" with scenarios {
   set_time_limit(5m)
-  access_test.run(with_server, set_up_member, [:shared("/threads/*"), :shared("/files/:id")])
+  access_test.run(with_server, set_up_member, [
+    :shared("/threads/*"),
+    :shared("/files/:id"),
+    :shared_reply("GET /queue"),
+  ])
 }
 
 test "no sequence of requests breaks a rule" (seed: request_search.Seed) with scenarios {

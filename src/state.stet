@@ -5,6 +5,7 @@ import server/http { SignedIn }
 import server/saved_state { Tx }
 import server/store
 import ./forms { Forms }
+import ./gaps { Group }
 import ./parts { Content, Version, Words }
 import ./posts { NewAlternative, NewPart, Number, Post }
 
@@ -79,6 +80,13 @@ pub fn State.own_forms(self, caller: SignedIn<Text>) -> Forms { @forms_of(caller
 
 pub fn State.set_forms(edit self, tx: Tx, accepted: Forms) {
   @accepted_forms.put(tx.user_id, forms.normalized(accepted))
+}
+
+// How many members accept each set of forms, with no names. Everyone reads every thread.
+pub fn State.audience(self) -> List<Group> {
+  var sizes = Map<Forms, Int>()
+  for row in @accepted_forms.all() { sizes.increment(row.value()) }
+  sizes.map((accepted, readers) => Group { accepted, readers: u32(readers) })
 }
 
 // Deletes a batch of what was private to a removed member, and returns whether there may be more.

@@ -39,3 +39,12 @@ pub fn uncovered(length: Length, covered: [Stretch]) -> List<Stretch> {
   if reached < length { holes.push(Stretch { start_ms: reached, end_ms: length }) }
   holes
 }
+
+// Joins the stretches that touch or overlap, and puts them in order.
+pub fn merged(length: Length, stretches: [Stretch]) -> List<Stretch> {
+  claim every instant: Int {
+    includes(result, instant) == (instant < length and includes(stretches, instant))
+  }
+
+  uncovered(length, uncovered(length, stretches))
+}

@@ -1,12 +1,13 @@
-fn stretches(pairs: [(Position, Position)]) -> List<Stretch> {
+fn spanning(pairs: [(Position, Position)]) -> List<Stretch> {
   pairs.map(((start_ms, end_ms)) => Stretch { start_ms, end_ms })
 }
 
-expect uncovered(10, []) == stretches([(0, 10)])
-expect uncovered(10, stretches([(5, 10), (0, 5)])) == []
-expect uncovered(10, stretches([(5, 10), (0, 4)])) == stretches([(4, 5)])
-expect uncovered(10, stretches([(1, 8), (2, 3), (1, 8)])) == stretches([(0, 1), (8, 10)])
-expect uncovered(10, stretches([(12, 15)])) == stretches([(0, 10)])
+expect uncovered(10, []) == spanning([(0, 10)])
+expect uncovered(10, spanning([(5, 10), (0, 5)])) == []
+expect uncovered(10, spanning([(5, 10), (0, 4)])) == spanning([(4, 5)])
+expect uncovered(10, spanning([(1, 8), (2, 3), (1, 8)])) == spanning([(0, 1), (8, 10)])
+expect uncovered(10, spanning([(12, 15)])) == spanning([(0, 10)])
+expect merged(10, spanning([(7, 8), (2, 4), (1, 3), (4, 5)])) == spanning([(1, 5), (7, 8)])
 
 test "holes are in order, and none touches the next" (length: Length, covered: List<Stretch>) {
   holes = uncovered(length, covered)
