@@ -23,18 +23,47 @@ pub data MediaFile { file: attachments.File, media_type: MediaType, uploaded_at:
 
 const unposted_upload_lifetime = 24h
 
-// What a member accepts can reveal a disability, and so can what they've read. Those tables are
-// private to this module.
+data Written { helper: Text, text: Words }
+
+// A member's quota counts the bytes of their text, and this much more for each post or alternative.
+const max_bytes_per_member = 100_000_000
+const row_overhead = 1_000
+
+pub data PostIndexes { bytes_by_author: store.Index<Text> }
+
+pub PostIndexes is store.Indexes<(Text, Int), Post> {
+  fn add_keys(edit self, _id: (Text, Int), post: Post) {
+    text_size =
+      post.parts.sum(part => if part.content is :text(writing) { writing.text.size } else { 0 })
+    @bytes_by_author.add_amount(post.author, text_size + row_overhead)
+  }
+}
+
+data WordIndexes { bytes_by_helper: store.Index<Text> }
+
+WordIndexes is store.Indexes<(Text, Int, Int), Written> {
+  fn add_keys(edit self, _id: (Text, Int, Int), written: Written) {
+    @bytes_by_helper.add_amount(written.helper, written.text.size + row_overhead)
+  }
+}
+
 pub type State {
   pub readonly threads: store.Table<Text, Thread> = store.Table(),
-  pub readonly posts: store.Table<(Text, Int), Post> = store.Table(),  // by thread and number
-  words: store.Table<(Text, Int, Int), Words> = store.Table(),  // by thread, post and alternative
-  pub readonly files: store.Table<Text, MediaFile> = store.Table(),  // each belongs to one part
-  // not yet posted, by member and id
+
+  // By thread and number.
+  pub readonly posts: store.Table<(Text, Int), Post, store.InMemory, PostIndexes> = store.Table(),
+
+  // The words of each alternative, by thread, post and id.
+  words: store.Table<(Text, Int, Int), Written, store.InMemory, WordIndexes> = store.Table(),
+
+  // An upload is kept by member and id until it's posted. It's then the file of just one part.
   uploads: store.Table<(Text, Text), MediaFile> = store.Table(),
-  // by member, thread and post
+  pub readonly files: store.Table<Text, MediaFile> = store.Table(),
+
+  // These two can reveal a disability, so they're private to this module. Marks are by member,
+  // thread and post.
+  accepted_forms: store.Table<Text, Forms> = store.Table(),
   read_marks: store.Table<(Text, Text, Int), Version> = store.Table(),
-  accepted_forms: store.Table<Text, Forms> = store.Table(),  // by member
 }
 
 pub State is store.Tables
@@ -68,7 +97,18 @@ pub State is saved_state.Stored {
     kept_only_usable =
       tx.keeps_rule("a post is marked read only by someone who could use it", only_usable)
     proved require kept_only_usable
+
+    // A request may break this one, so it has a message for the client and no proof.
+    tx.guard_rule(
+      "a member stays within their quota",
+      after.bytes_written_by(tx.user_id) <= max_bytes_per_member,
+      message: "You have written as much as one member may.",
+    )
   }
+}
+
+fn State.bytes_written_by(self, member: Str) -> Int {
+  @posts.sum_by(it => it.bytes_by_author, member) + @words.sum_by(it => it.bytes_by_helper, member)
 }
 
 // ## Members
@@ -188,7 +228,7 @@ pub fn State.add_alternative(
   var post = @post(thread, number)
   id = post.add_alternative(tx.user_id, part, new)
   @posts.put((thread, number), post)
-  @words.insert((thread, number, id), new.text)
+  @words.insert((thread, number, id), Written { helper: tx.user_id, text: new.text })
   id
 }
 
@@ -200,7 +240,7 @@ pub fn State.withdraw_alternative(edit self, tx: Tx, thread: Str, number: Number
 }
 
 pub fn State.words_of(self, thread: Str, number: Number, id: Version) -> Text {
-  @words.get((thread, number, id)) else panic("an alternative is saved with its words")
+  @words.get((thread, number, id))?.text else panic("an alternative is saved with its words")
 }
 
 // ## Read marks

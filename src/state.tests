@@ -28,6 +28,23 @@ test "a read mark is the reader's own, and for a post that they could use" {
   expect not is_allowed(before, "ann", state => state.read_marks.put(("ann", "t", 2), 1))
 }
 
+test "a member's posts and alternatives share one quota" {
+  var before = State {}
+  text: Words = "a".repeat(9_000)
+  post = Post("ann", Moment.epoch(), none, [
+    NewPart { content: format.Flat(Content.text(parts.Writing { text })) },
+  ])
+  for number in 1..10_000 { before.posts.put(("t", number), post) }
+
+  expect is_allowed(before, "ann", state => state.posts.put(("u", 1), post))
+  before.words.put(("t", 1, 2), Written { helper: "ann", text: "a" })
+  expect not is_allowed(before, "ann", state => state.posts.put(("u", 1), post))
+  expect is_allowed(before, "bo", state => state.words.put(("t", 1, 3), Written {
+    helper: "bo",
+    text,
+  }))
+}
+
 test "a removed member's private rows are deleted, and nobody else's are" {
   var state = State {}, tx = saved_state.fake_tx("ann", Moment.epoch())
   for member in ["ann", "bo"] {
