@@ -40,7 +40,7 @@ pub fn main() {
   host = settings.host("HOST") else "127.0.0.1"
   port = settings.port("PORT") else 8080
   secret = settings.secret("JOIN_CODE") else fail error.other("JOIN_CODE isn't set")
-  http_config = http.Config { max_body: 1 << 20, staff_role: 1 }
+  http_config = http.Config { staff_role: 1 }
 
   // Check the settings first, since opening the data may upgrade it, and that can't be undone.
   http_config.validate(host)

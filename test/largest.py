@@ -1,0 +1,124 @@
+#!/usr/bin/env python3
+"""Sends the built server the largest post, set of alternatives and file, and a very long thread."""
+import hashlib
+import http.client
+import json
+import os
+import subprocess
+import threading
+import time
+from concurrent.futures import ThreadPoolExecutor
+
+LONGEST_TEXT = 10_000
+LONGEST_CLIP_MS = 86_400_000
+LARGEST_FILE_MIB = 512
+MOST_ALTERNATIVES = 2_000
+REPLIES = int(os.environ.get("REPLIES", 10_000))
+FORMS = ["image", "video", "audio", "description", "transcript", "caption"]
+
+local = threading.local()
+
+
+def send(token, method, path, body=None, headers={}):
+    if not hasattr(local, "connection"):
+        local.connection = http.client.HTTPConnection("127.0.0.1", os.environ["PORT"], timeout=60)
+    signed_in = {"authorization": f"Bearer {token}"} if token else {}
+    local.connection.request(method, path, body, signed_in | headers)
+    response = local.connection.getresponse()
+    assert response.status < 300, (method, path, response.status, response.read())
+    return response
+
+
+def call(token, method, path, body=None):
+    encoded = None if body is None else json.dumps(body).encode()
+    reply = send(token, method, path, encoded, {"content-type": "application/json"}).read()
+    return json.loads(reply) if reply else None
+
+
+def timed_get(token, path):
+    started = time.monotonic()
+    reply = call(token, "GET", path)
+    print(f"{time.monotonic() - started:.2f} s  GET {path}")
+    return reply
+
+
+def join(name, accepts):
+    login = {"name": name, "password": "a long password", "code": "studio-secret"}
+    token = call(None, "POST", "/join", login)["token"]
+    call(token, "PUT", "/me/forms", {"accepts": accepts})
+    return token
+
+
+def upload(token, media_type, chunks, size):
+    headers = {"content-type": media_type, "content-length": size}
+    return json.load(send(token, "POST", "/files", chunks, headers))["file"]
+
+
+def start_thread(token, parts):
+    return "/threads/" + call(token, "POST", "/threads", {"title": "A bug", "parts": parts})["thread"]
+
+
+def largest_post(author):
+    text = "\x01" * LONGEST_TEXT  # JSON takes six bytes for each of these.
+    thread = start_thread(author, [{"kind": "text", "text": text}] * 20)
+    assert [part["text"] for part in timed_get(author, thread)["posts"][0]["parts"]] == [text] * 20
+
+
+def largest_clip(author, reader, pool):
+    chunks = [os.urandom(1 << 20)] * LARGEST_FILE_MIB
+    file = upload(author, "video/webm", chunks, LARGEST_FILE_MIB << 20)
+    thread = start_thread(author, [{"kind": "video", "file": file, "duration_ms": LONGEST_CLIP_MS}])
+
+    sent, received = hashlib.md5(), hashlib.md5()
+    download = send(reader, "GET", f"/files/{file}")
+    for chunk in chunks:
+        sent.update(chunk)
+        received.update(download.read(len(chunk)))
+    assert download.read() == b"" and sent.digest() == received.digest()
+
+    def caption(i):
+        stretch = {"start_ms": i * 1000, "end_ms": i * 1000 + 999}
+        body = {"version": 1, "form": "caption", "text": "a" * LONGEST_TEXT, "stretch": stretch}
+        call(author, "POST", f"{thread}/posts/1/parts/1/alternatives", body)
+
+    list(pool.map(caption, range(MOST_ALTERNATIVES)))
+    part = timed_get(reader, thread)["posts"][0]["parts"][0]
+    assert len(part["alternatives"]) == len(part["missing"]) == MOST_ALTERNATIVES
+    assert timed_get(author, f"{thread}/posts/1/source")["version"] == MOST_ALTERNATIVES + 1
+
+
+def long_thread(authors, reader, pool):
+    def sound(author):
+        return {"kind": "audio", "file": upload(author, "audio/ogg", b"a", 1), "duration_ms": 5000}
+
+    thread = start_thread(authors[0], [sound(authors[0])])
+
+    def reply(i):
+        author = authors[i % len(authors)]
+        part = sound(author) if i % 5 == 0 else {"kind": "text", "text": "Me too."}
+        call(author, "POST", f"{thread}/posts/{max(1, i - 1000)}/replies", {"parts": [part]})
+
+    for first in range(0, REPLIES, 500):  # Each batch answers posts from earlier batches.
+        list(pool.map(reply, range(first, first + 500)))
+    assert timed_get(reader, f"{thread}?limit=200")["posts"][199]["waiting_on"] == 1
+    assert timed_get(reader, "/threads")["threads"][0]["posts"] == REPLIES + 1
+    queue = timed_get(reader, "/queue?limit=200")
+    assert queue["gaps"][0]["dependent_replies"] == REPLIES and queue["total"] == REPLIES // 5 + 3
+
+
+server = subprocess.Popen(
+    [os.environ["PROGRAM"]], env=os.environ | {"JOIN_CODE": "studio-secret"}, stdout=subprocess.PIPE
+)
+try:
+    server.stdout.readline()  # It's ready.
+    with ThreadPoolExecutor(16) as pool:
+        # One reader for each set of forms, which is the most work that the queue can have.
+        profiles = [[form for bit, form in enumerate(FORMS) if n >> bit & 1] for n in range(64)]
+        members = [join(f"member{n}", accepts) for n, accepts in enumerate(profiles)]
+        deaf = members[profiles.index(["image", "video", "caption"])]
+        largest_post(members[0])
+        largest_clip(members[0], deaf, pool)
+        long_thread(members, deaf, pool)
+finally:
+    server.terminate()
+    server.wait()
