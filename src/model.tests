@@ -2,6 +2,7 @@
 // thread and the queue after each. The model is written from SPEC.md and NOTES.md, works a
 // millisecond at a time, keeps no versions in its posts, and calls nothing of the server's.
 import json
+import random
 import server/scenarios { Reply, TestClient, kill, start }
 import ./scenes { with_server }
 
@@ -226,7 +227,7 @@ fn World.check_queue(self) {
   expect queued == expected.sorted_by(((post, _, readers, score)) => (-score, -readers, post))
 }
 
-test "the server agrees with a plain model" (first: Kind, actions: Actions) with scenarios {
+fn compare(first: Kind, actions: [Action]) {
   with_server(() => {
     author = scenes.sign_up("author")
     thread = scenes.start_thread(author, [part_of(author, first, 0)])
@@ -252,4 +253,29 @@ test "the server agrees with a plain model" (first: Kind, actions: Actions) with
       world.check_queue()
     }
   })
+}
+
+test "the server agrees with a plain model" (first: Kind, actions: Actions) with scenarios {
+  compare(first, actions)
+}
+
+fn draw(edit rng: random.Rng) -> Action {
+  (a, b, kind) = (rng.below(6), rng.below(6), Kind.all[rng.below(Kind.all.size)])
+  match rng.below(40) {
+    0..=2 => :reply(a, kind, rng.chance(0.2))
+    3..=14 => :help(a, Aid.all[rng.below(Aid.all.size)], b)
+    15..=17 => :withdraw(a)
+    18..=20 => :replace(a, kind)
+    21..=26 => :look(a)
+    27..=36 => :mark(a, b)
+    37..=38 => :accept(a, b)
+    else => :crash
+  }
+}
+
+// Generated lists are short, and seldom get as far as a mark on a screen that's out of date.
+test "the server agrees with a plain model through a long conversation" with scenarios {
+  set_time_limit(120s)
+  var rng = random.new(each(0..12))
+  compare(:video, List.filled_by(100, _ => draw(edit rng)))
 }
