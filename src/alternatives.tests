@@ -128,3 +128,25 @@ test "a caption that races with a replacement never covers the new clip" with sc
     expect replaced.status() == 204 and ann.get(thread).json_at("posts.0.available") == "false"
   })
 }
+
+test "each part of a post has its own alternatives, and is replaced by itself" with scenarios {
+  with_server(() => {
+    ann = reader("ann", blind)
+    thread = start_thread(ann, [screenshot(ann), screenshot(ann)])
+    post = "{thread}/posts/1"
+    _ = help(ann, post, "description", "before")
+    expect ann.get(thread).json_at("posts.0.available") == "false"
+    expect ann.get("/queue").int_at("gaps.0.part") == 2
+
+    after = `{"version":1,"form":"description","text":"after"}`
+    id = ann.post("{post}/parts/2/alternatives", after).int_at("id")
+    expect ann.get(thread).json_at("posts.0.available") == "true"
+
+    expect ann.put("{post}/parts/1", screenshot(ann)).status() == 204
+    expect ann.get(thread).text_at("posts.0.parts.1.alternatives.0.text") == "after"
+    expect ann.get("/queue").int_at("total") == 1 and ann.get("/queue").int_at("gaps.0.part") == 1
+
+    expect ann.delete("{post}/alternatives/{id}").status() == 204
+    expect ann.get("/queue").int_at("total") == 2
+  })
+}

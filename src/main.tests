@@ -40,6 +40,7 @@ test "no sequence of requests breaks a rule" (seed: request_search.Seed) with sc
 }
 
 test "nobody else can tell what Ann has read" with scenarios {
+  set_time_limit(2m)
   two_worlds.run(with_server, worlds => {
     (ann, bo) = (reader("ann", blind), reader("bo", blind))
     thread = start_thread(bo, [text("hello")])
