@@ -9,6 +9,8 @@
   posts that it holds up, which are its own post and that post's dependent replies.
 - **Does silence need a caption?** Here it does, since the service can't tell silence from a line
   that was skipped. A helper covers it with a caption such as "[silence]".
+- **Is it all right that the queue shows counts?** It names nobody, but in a small studio "one reader
+  needs a transcript" may say who.
 
 ## What must always hold
 1. I'm told that a post is available only when all of every essential part reaches me in a form that
@@ -18,5 +20,30 @@
 4. Whatever I'm missing is marked, to the millisecond, and nothing else is.
 5. The helpers' queue has every gap that a helper could close for a reader, and the gap that holds
    up the most comes first.
-6. Nobody else can see or change which forms I accept, or what I've read.
+6. Nobody else can change which forms I accept or what I've read, or see either, apart from the
+   queue's nameless counts of forms.
 7. Only I can replace a part of my post.
+
+## Other rules
+- A member who hasn't said what they accept gets only text.
+- A reader who accepts no form that could close a gap isn't counted for it, since no helper could.
+- An optional part is marked as missing, but holds up nobody and isn't queued.
+- A post needs an essential part, or it would be available with nothing in it to use.
+- Gaps with the same score go by more readers, and then by the older post.
+- A reply depends on the post that it answers, and on all that that one depends on.
+- A reader is given each current alternative in a form that they accept, even beside the original.
+- Any new content makes a part's alternatives stale, even a corrected duration. Changing only whether
+  it's essential doesn't, and sending the part as it is changes nothing.
+- A stale alternative never counts again. A helper can copy its words into a new one.
+- Fetching a thread marks nothing read.
+- A read post is unread again once its author edits it, or once what the reader was shown is no longer
+  enough, because an alternative was withdrawn or they changed their forms.
+- A part's file has to be its author's own upload, with a Content-Type that suits its kind, and can be
+  in only one part. A replaced file is deleted.
+- An upload that isn't posted within a day is deleted at that member's next upload.
+- Posts can't be deleted. When a member leaves, their posts and alternatives stay, without their name.
+- Someone who was removed can join again until the join code is changed.
+- A post has up to 20 parts and 2,000 alternatives, including stale ones. A text has up to 10,000
+  bytes, a title 200 characters, a clip 24 hours and a file 512 MiB. A page has up to 200 items.
+- A member may store 20 GiB of files and 100 MB of text, where each post or alternative counts as
+  1,000 bytes more than its text.

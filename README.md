@@ -1,4 +1,109 @@
 # Threads Everyone Can Follow
 
-An HTTP discussion service that gives each reader posts in forms that they can use. SPEC.md has the
-brief, and NOTES.md the rules.
+An HTTP discussion service for a studio with blind and deaf testers. A post lists its parts, and
+anyone can add a description, a transcript or a caption (an *alternative*) for a part or a stretch of
+it. Each reader gets the thread in the forms that they accept, with what's missing marked. Helpers
+get a queue of the gaps, with those that hold up the most readers and replies first.
+
+NOTES.md has the open questions, the rules and the limits.
+
+## Running it
+
+    stet build
+    JOIN_CODE=studio-secret tmp/main
+
+It listens on 127.0.0.1:8080 and saves in data/, unless you set `HOST`, `PORT` or `DATA`. Anyone who
+has `JOIN_CODE` can join and read every thread, so choose a long one. Set `ADMIN_NAME` and
+`ADMIN_PASSWORD` to add an admin, who can remove members.
+
+## An example
+
+Ann posts a bare screenshot, shot.png, which Bo can't see.
+
+    api() { curl -s -H "Authorization: Bearer $1" "127.0.0.1:8080$2" "${@:3}"; }
+    field() { sed -E "s/.*\"$1\":\"([^\"]*)\".*/\1/"; }
+    join() { curl -s 127.0.0.1:8080/join -d "name=$1&password=a+long+password&code=studio-secret"; }
+
+    ann=$(join ann | field token) bo=$(join bo | field token)
+    api $bo /me/forms -X PUT --json '{"accepts":["audio","description","transcript"]}'
+    file=$(api $ann /files -H 'Content-Type: image/png' --data-binary @shot.png | field file)
+    thread=/threads/$(api $ann /threads --json '{"title":"Stuck door","parts":[{"kind":"image","file":"'$file'"}]}' | field thread)
+
+    api $bo $thread   # "available":false, and "missing":[{"track":"image"}]
+    api $bo $thread/posts/1/read -X PUT --json '{"version":1}'   # refused: not_available
+    api $ann /queue   # one gap, which a description would close for one reader
+
+    api $ann $thread/posts/1/parts/1/alternatives --json '{"version":1,"form":"description","text":"The door is half inside the wall."}'
+    api $bo $thread   # "available":true, "version":2, and the description
+    api $bo $thread/posts/1/read -X PUT --json '{"version":2}'
+
+## Forms and parts
+
+Everyone gets text. A reader lists which of `image`, `video` (the moving picture), `audio` (any
+sound), `description`, `transcript` and `caption` they accept as well. Each track of a part has to
+reach them, as it is or through alternatives that cover all of it.
+
+| A part's `kind` | Its fields | Its tracks, and what can stand in for each |
+|-|-|-|
+| `text` | `text` | None |
+| `image` | `file` | `image`: a description |
+| `audio` | `file`, `duration_ms` | `audio`: a transcript, a caption or a description |
+| `video` | `file`, `duration_ms` | `video`: a description. `audio`: a transcript or a caption |
+| `silent_video` | `file`, `duration_ms` | `video`: a description |
+
+A part is essential unless it has `"essential":false`. A stretch is `{"start_ms":0,"end_ms":900}`,
+and doesn't include its end. A post's `version` goes up as it changes. Send back the one that you
+were looking at when you add an alternative or mark the post read.
+
+## Routes
+
+Send the token from /join or /login as a bearer token. Below, `…` stands for
+`/threads/:thread/posts/:post`. Posts and parts are numbered from 1.
+An error is `{"error":CODE,"message":TEXT}`.
+
+| Route | Takes | Does |
+|-|-|-|
+| `POST /join`, `POST /login` | `name`, `password`, and to join, `code` | Returns a `token` |
+| `POST /logout`, `DELETE /me` | To leave, `password` if the login is over 10 minutes old | Ends the session, or the account |
+| `DELETE /members/:name` | | Removes a member, for the admin |
+| `GET /me/forms`, `PUT /me/forms` | `accepts` | Shows or sets the forms that you accept |
+| `POST /files`, `GET /files/:id` | The bytes, with their Content-Type | Uploads a `file`, or fetches a posted one |
+| `POST /threads` | `title`, `parts` | Starts a thread |
+| `GET /threads` | `?from=&limit=` | Lists threads, newest first, with your `unread` and `unavailable` counts |
+| `GET /threads/:thread` | `?from=&limit=` | Returns the thread in your forms. Pass a page's `next` as `from` |
+| `POST …/replies` | `parts`, and `stands_alone` if it doesn't depend on the post | Replies |
+| `PUT …/parts/:part` | A part | Replaces it, for the post's author |
+| `PUT …/read` | `version` | Marks the post read, or gets 409 |
+| `GET /queue` | `?skip=&limit=` | Lists the gaps, each with the forms and stretches that would close it |
+| `GET …/source` | | Shows a helper the post's files and all its alternatives, with the stale ones apart |
+| `POST …/parts/:part/alternatives` | `version`, `form`, `text`, and `stretch` if it's not for the whole part | Adds an alternative |
+| `DELETE …/alternatives/:id` | | Withdraws one, for its helper or the post's author |
+
+## What's proved, and what's only tested
+
+Proved, for every input:
+- A post is called available exactly when every millisecond of every track of its essential parts
+  reaches the reader in a form that they accept. The stretches that are worked out as missing from a
+  track are exactly those that don't.
+- Right after a part gets new content, none of its alternatives is offered to anyone, and one that's
+  older than its part's content never counts. One that was written for a replaced clip is refused.
+  Only the post's author can replace a part.
+- No route saves a read mark unless the reader could use that version of the post, and a post is
+  never shown as read while it's unavailable.
+- No route changes another member's forms or read marks.
+- A gap's count of readers is exactly those who lack some of it and accept a form that could close
+  it, given the number who accept each set of forms. The gaps that were found are sorted by score,
+  and none is lost.
+
+These proofs rely on the library's store and sign-in working as documented.
+
+Only tested, mostly against a plain model of the service:
+- Looking up the right reader's forms and the right words, and putting them in the response.
+- Finding every gap, and counting the readers of each set of forms and the dependent replies.
+- The order of ties, a gap's remedies, and a reply's `waiting_on`.
+- That strangers are kept out, that nobody else is shown a member's forms or read marks, and who may
+  withdraw an alternative.
+- Uploads, requests that race, crashes and retries, and the largest inputs.
+
+Quotas are checked at run time. Nothing checks that a description is true, or that a clip has the
+duration and tracks that its author gave.
