@@ -36,6 +36,9 @@
   it's essential doesn't, and sending the part as it is changes nothing.
 - A stale alternative never counts again. A helper can copy its words into a new one.
 - Fetching a thread marks nothing read.
+- A form counts toward a read mark only if the post was shown in it and the reader still accepts it.
+  A mark from before marks had `shown_in` counts as shown in every form.
+- A mark for an older version doesn't replace a newer one that still counts.
 - A read post is unread again once its author edits it, or once what the reader was shown is no longer
   enough, because an alternative was withdrawn or they changed their forms.
 - A part's file has to be its author's own upload, with a Content-Type that suits its kind, and can be

@@ -30,12 +30,13 @@ Ann posts a bare screenshot, shot.png, which Bo can't see.
     thread=/threads/$(api $ann /threads --json '{"title":"Stuck door","parts":[{"kind":"image","file":"'$file'"}]}' | field thread)
 
     api $bo $thread   # "available":false, and "missing":[{"track":"image"}]
-    api $bo $thread/posts/1/read -X PUT --json '{"version":1}'   # refused: not_available
+    shown=$(api $bo $thread | grep -o '"shown_in":[^]]*]')
+    api $bo $thread/posts/1/read -X PUT --json '{"version":1,'$shown'}'   # refused: not_available
     api $ann /queue   # one gap, which a description would close for one reader
 
     api $ann $thread/posts/1/parts/1/alternatives --json '{"version":1,"form":"description","text":"The door is half inside the wall."}'
     api $bo $thread   # "available":true, "version":2, and the description
-    api $bo $thread/posts/1/read -X PUT --json '{"version":2}'
+    api $bo $thread/posts/1/read -X PUT --json '{"version":2,'$shown'}'
 
 ## Forms and parts
 
@@ -53,7 +54,8 @@ reach them, as it is or through alternatives that cover all of it.
 
 A part is essential unless it has `"essential":false`. A stretch is `{"start_ms":0,"end_ms":900}`,
 and doesn't include its end. A post's `version` goes up as it changes. Send back the one that you
-were looking at when you add an alternative or mark the post read.
+were looking at when you add an alternative or mark the post read. A mark also sends back that post's
+`shown_in`, which is the forms that you accepted when you fetched it.
 
 ## Routes
 
@@ -73,7 +75,7 @@ An error is `{"error":CODE,"message":TEXT}`.
 | `GET /threads/:thread` | `?from=&limit=` | Returns the thread in your forms. Pass a page's `next` as `from` |
 | `POST …/replies` | `parts`, and `stands_alone` if it doesn't depend on the post | Replies |
 | `PUT …/parts/:part` | A part | Replaces it, for the post's author |
-| `PUT …/read` | `version` | Marks the post read, or gets 409 |
+| `PUT …/read` | `version`, `shown_in` | Marks the post read, or gets 409 |
 | `GET /queue` | `?skip=&limit=` | Lists the gaps, each with the forms and stretches that would close it |
 | `GET …/source` | | Shows a helper the post's files and all its alternatives, with the stale ones apart |
 | `POST …/parts/:part/alternatives` | `version`, `form`, `text`, and `stretch` if it's not for the whole part | Adds an alternative |
@@ -88,8 +90,9 @@ Proved, for every input:
 - Right after a part gets new content, none of its alternatives is offered to anyone, and one that's
   older than its part's content never counts. One that was written for a replaced clip is refused.
   Only the post's author can replace a part.
-- No route saves a read mark unless the reader could use that version of the post, and a post is
-  never shown as read while it's unavailable.
+- No route saves a read mark unless the reader could use that version of the post, in forms that it
+  was shown in and that they still accept. Every such mark is taken. A post is never shown as read
+  while it's unavailable. Which version and forms were shown is taken on the client's word.
 - No route changes another member's forms or read marks.
 - A gap's count of readers is exactly those who lack some of it and accept a form that could close
   it, given the number who accept each set of forms. The gaps that were found are sorted by score,

@@ -18,6 +18,12 @@ pub fn normalized(forms: [Form]) -> Forms {
 
 expect normalized([:caption, :image, :caption]) == [:image, :caption]
 
+pub fn in_both(these: [Form], those: [Form]) -> Forms {
+  claim every form: Form { result.has(form) == (these.has(form) and those.has(form)) }
+
+  these.filter(form => those.has(form))
+}
+
 // One side of a recording. A reader gets it as it is if they accept its form, and otherwise needs
 // alternatives to it.
 pub table Track | form: Form {

@@ -39,8 +39,8 @@ data Note { id: Int, aid: Aid, start_ms: Int, end_ms: Int }
 // `edition` is different for each content that a post has had.
 data ModelPost { parent: Int?, kind: Kind, edition: Int = 0, notes: List<Note> = [] }
 
-// A post as a reader was shown it, with the version that came with it.
-data Sight { post: ModelPost, version: Int }
+// A post as a reader was shown it, with what they accepted then, and what a mark has to send back.
+data Sight { post: ModelPost, accepted: List<Text>, version: Int, shown_in: Text }
 
 data Reader {
   client: TestClient,
@@ -80,7 +80,8 @@ fn ModelPost.lacks(self, accepts: [Text]) -> List<(Text, Int)> {
 // Whether what the reader saw is still there, and was enough for them.
 fn Sight.is_enough(self, now: ModelPost, accepts: [Text]) -> Bool {
   still_there = ModelPost { ..now, notes: @post.notes.filter(note => now.notes.has(note)) }
-  @post.edition == now.edition and still_there.lacks(accepts).is_empty()
+  @post.edition == now.edition
+    and still_there.lacks(accepts.filter(form => @accepted.has(form))).is_empty()
 }
 
 data World {
@@ -158,7 +159,9 @@ fn World.look(edit self, who: Int) {
   seen = @readers[who].client.get(@thread)
   screen = List.filled_by(@posts.size, i => Sight {
     post: @posts[i],
+    accepted: @readers[who].accepts,
     version: seen.int_at("posts.{i}.version"),
+    shown_in: seen.json_at("posts.{i}.shown_in"),
   })
 
   @readers[who].screen = screen
@@ -169,7 +172,8 @@ fn World.mark(edit self, who: Int, pick: Small) {
   index = pick % reader.screen.size
   sight = reader.screen[index]
   is_enough = sight.is_enough(@posts[index], reader.accepts)
-  reply = scenes.mark_read(reader.client, "{@thread}/posts/{index + 1}", sight.version)
+  reply =
+    scenes.mark_read(reader.client, "{@thread}/posts/{index + 1}", sight.version, sight.shown_in)
   expect reply.status() == if is_enough { 204 } else { 409 }
   if is_enough { reader.marked[index] = sight }
 }

@@ -3,7 +3,7 @@ import error
 import format
 import json { Json }
 import server/store
-import ./forms { AlternativeForm, Form }
+import ./forms { AlternativeForm, Form, Forms }
 import ./parts { Alternative, Content, Part, Version, Words }
 import ./stretches { Stretch }
 
@@ -28,6 +28,16 @@ pub type Number = Int where it >= 1
 
 // A reply depends on the post that it answers, unless its author says that it stands alone.
 pub data ReplyTo { post: Number, stands_alone: Bool = false }
+
+// A post as a reader was shown it: its version, and the forms that they accepted when they fetched
+// it.
+pub data ReadMark { version: Version, shown_in: Forms }
+
+// A mark used to be just a version, and went by whatever forms its reader accepts. Those still do.
+pub ReadMark is store.Row {
+  version = 2
+  fn upgrade(take old: Version) -> ReadMark { ReadMark { version: old, shown_in: Form.all } }
+}
 
 pub type Post {
   pub readonly author: Text,
@@ -85,15 +95,24 @@ pub fn Post.was_usable_in(self, shown: Version, accepted: [Form]) -> Bool {
     and @parts.all(part => not part.is_essential or part.is_covered(accepted, shown))
 }
 
-// `mark` is the version that the reader marked as read, if they have.
-pub fn Post.is_read(self, mark: Version?, accepted: [Form]) -> Bool {
-  // No post counts as read while it's unavailable, or has content that the reader hasn't seen.
+// A form counts only if the reader was shown the post in it, and still accepts it.
+pub fn Post.is_read(self, mark: ReadMark?, accepted: [Form]) -> Bool {
+  claim result
+    == (mark is some(marked)
+      and @was_usable_in(marked.version, forms.in_both(marked.shown_in, accepted)))
+
+  // No post counts as read while it's unavailable, or has content that the reader hasn't seen, or
+  // if they couldn't use what they were shown.
   claim if result { @is_available(accepted) }
   claim if result {
-    mark is some(marked) and every part in @parts { part.set_in <= marked }
+    mark is some(marked) and every part in @parts {
+      part.set_in <= marked.version
+        and if part.is_essential { parts.reaches_fully(part, marked.shown_in, marked.version) }
+    }
   }
 
-  mark is some(shown) and @was_usable_in(shown, accepted)
+  shown = mark else return false
+  @was_usable_in(shown.version, forms.in_both(shown.shown_in, accepted))
 }
 
 fn Post.index_of(self, part: Number) -> Size {

@@ -1,7 +1,7 @@
 import tasks
 import server/scenarios { TestClient }
 import ./scenes {
-  blind, help, mark_read, reader, screenshot, sees_and_hears, start_thread, text, with_server,
+  blind, deaf, help, mark_read, reader, screenshot, sees_and_hears, start_thread, text, with_server,
 }
 
 fn has_read(client: TestClient, thread: Str) -> Bool {
@@ -47,10 +47,32 @@ test "a post is unread again once what the reader relied on is gone" with scenar
   })
 }
 
+test "a form that the reader adds doesn't count until they've been shown the post in it"
+    with scenarios {
+  with_server(() => {
+    (ann, bo) = (reader("ann", sees_and_hears), reader("bo", "[]"))
+    thread = start_thread(ann, [screenshot(ann)])
+    post = "{thread}/posts/1"
+    _ = help(ann, post, "description", "a door")
+    for added in [`["image"]`, `["description"]`] {
+      on_screen = bo.get(thread).json_at("posts.0.shown_in")
+      scenes.accept(bo, added)
+      expect mark_read(bo, post, 2, on_screen).text_at("error") == "changed"
+      expect bo.put("{post}/read", `{"version":2}`).status() == 400 and not has_read(bo, thread)
+
+      expect bo.get(thread).json_at("posts.0.shown_in") == added
+      expect mark_read(bo, post, 2, added).status() == 204 and has_read(bo, thread)
+    }
+
+    // Nor does one that they've dropped.
+    expect mark_read(bo, post, 2, `["image"]`).text_at("error") == "changed"
+  })
+}
+
 test "a mark goes by the forms that the reader accepts now, and a late one can't undo it"
     with scenarios {
   with_server(() => {
-    ann = reader("ann", sees_and_hears)
+    ann = reader("ann", deaf)
     thread = start_thread(ann, [screenshot(ann)])
     post = "{thread}/posts/1"
     expect mark_read(ann, post, 1).status() == 204
@@ -58,10 +80,23 @@ test "a mark goes by the forms that the reader accepts now, and a late one can't
     scenes.accept(ann, blind)
     expect not has_read(ann, thread)
 
-    scenes.accept(ann, sees_and_hears)
+    scenes.accept(ann, deaf)
     for version in [2, 1] { expect mark_read(ann, post, version).status() == 204 }
     scenes.accept(ann, blind)
     expect has_read(ann, thread)
+  })
+}
+
+test "a late mark does replace a newer one that no longer counts" with scenarios {
+  with_server(() => {
+    ann = reader("ann", blind)
+    thread = start_thread(ann, [screenshot(ann)])
+    post = "{thread}/posts/1"
+    _ = help(ann, post, "description", "a door")
+    expect mark_read(ann, post, 2).status() == 204
+    scenes.accept(ann, sees_and_hears)
+    expect not has_read(ann, thread)
+    expect mark_read(ann, post, 1).status() == 204 and has_read(ann, thread)
   })
 }
 

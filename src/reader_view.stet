@@ -1,20 +1,21 @@
 // A post as one reader gets it: in the forms that they accept, with what's missing marked.
 import json { Json }
 import server/members { Members }
-import ./forms { AlternativeForm, Form, Track }
+import ./forms { AlternativeForm, Form, Forms, Track }
 import ./parts { Alternative, Content, Part, Version }
-import ./posts { Number, Post }
+import ./posts { Number, Post, ReadMark }
 import ./state { State }
 import ./stretches { Length, Stretch }
 
 // `author` is left out once they've left. `waiting_on` is the nearest post that this one depends
-// on, and that isn't available to the reader.
+// on, and that isn't available to the reader. A read mark sends back `version` and `shown_in`.
 pub data PostView is Json {
   number: Number,
   author: Text?,
   posted_at: Moment,
   reply_to: Number?,
   version: Version,
+  shown_in: Forms,
   available: Bool,
   is_read: Bool,
   waiting_on: Number?,
@@ -52,7 +53,7 @@ pub data Missing { track: Track, stretch: Stretch? }
 pub fn of_post(
   post: Post,
   accepted: [Form],
-  read_mark: Version?,
+  read_mark: ReadMark?,
   waiting_on: Number?,
   lookup: Lookup,
 ) -> PostView {
@@ -70,6 +71,7 @@ pub fn of_post(
     posted_at: post.posted_at,
     reply_to: post.reply_to?.post,
     version: post.version,
+    shown_in: accepted,
     available: post.is_available(accepted),
     is_read: post.is_read(read_mark, accepted),
     waiting_on,

@@ -90,6 +90,8 @@ pub fn help(
   helper.post("{post}/parts/1/alternatives", body.finish())
 }
 
-pub fn mark_read(client: TestClient, post: Str, version: Int) -> Reply {
-  client.put("{post}/read", json.object().put("version", version).finish())
+// Marks a post as it was shown in these forms, or else in those that the reader accepts now.
+pub fn mark_read(client: TestClient, post: Str, version: Int, shown_in: Str? = none) -> Reply {
+  accepted = client.get("/me/forms").json_at("accepts")
+  client.put("{post}/read", "\{\"version\":{version},\"shown_in\":{shown_in else accepted}}")
 }

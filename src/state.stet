@@ -7,7 +7,7 @@ import server/store
 import ./forms { Forms }
 import ./gaps { Group }
 import ./parts { Content, Version, Words }
-import ./posts { NewAlternative, NewPart, Number, Post }
+import ./posts { NewAlternative, NewPart, Number, Post, ReadMark }
 
 pub type Title = Text
   where it.char_count() <= 200 and not it.is_blank(), "must have 1 to 200 characters"
@@ -63,7 +63,7 @@ pub type State {
   // These two can reveal a disability, so they're private to this module. Marks are by member,
   // thread and post.
   accepted_forms: store.Table<Text, Forms> = store.Table(),
-  read_marks: store.Table<(Text, Text, Int), Version> = store.Table(),
+  read_marks: store.Table<(Text, Text, Int), ReadMark> = store.Table(),
 }
 
 pub State is store.Tables
@@ -89,9 +89,9 @@ pub State is saved_state.Stored {
     proved require kept_own_marks
 
     only_usable = read_marks.all_changes(before.read_marks, ((member, thread, number), _, mark) => {
-      shown = mark else return true
-      posts.get((thread, number)) is some(post)
-        and post.was_usable_in(shown, after.forms_of(member))
+      mark is none
+        or (posts.get((thread, number)) is some(post)
+          and post.is_read(mark, after.forms_of(member)))
     })
 
     kept_only_usable =
@@ -245,13 +245,22 @@ pub fn State.words_of(self, thread: Str, number: Number, id: Version) -> Text {
 
 // ## Read marks
 
-pub fn State.own_read_mark(self, caller: SignedIn<Text>, thread: Str, number: Number) -> Version? {
+pub fn State.own_read_mark(self, caller: SignedIn<Text>, thread: Str, number: Number) -> ReadMark? {
   @read_marks.get((caller.id, thread, number))
 }
 
-pub fn State.mark_read(edit self, tx: Tx, thread: Str, number: Number, shown: Version) {
+pub fn State.mark_read(edit self, tx: Tx, thread: Str, number: Number, mark: ReadMark) {
+  // A mark is taken exactly when it counts, and the post is then read.
+  claim succeeds
+    == ((old self).posts.row((thread, number)) is some(post)
+      and post.is_read(mark, (old self).forms_of(tx.user_id)))
+  claim if succeeds {
+    @posts.row((thread, number)) is some(post)
+      and post.is_read(@read_marks.row((tx.user_id, thread, number)), @forms_of(tx.user_id))
+  }
+
   (post, accepted) = (@post(thread, number), @forms_of(tx.user_id))
-  if not post.was_usable_in(shown, accepted) {
+  if not post.is_read(mark, accepted) {
     if not post.is_available(accepted) {
       fail error.conflict("The post isn't available to you yet.", code: "not_available")
     }
@@ -259,8 +268,13 @@ pub fn State.mark_read(edit self, tx: Tx, thread: Str, number: Number, shown: Ve
     fail error.conflict("Fetch the post again, to get it in a form you can use.", code: "changed")
   }
 
-  // A late request from another device mustn't undo a newer mark.
+  // A late request from another device mustn't undo a newer mark that still counts.
   key = (tx.user_id, thread, number)
-  if @read_marks.get(key) is some(marked) and marked >= shown { return }
-  @read_marks.put(key, shown)
+  if @read_marks.get(key) is some(saved)
+      and saved.version > mark.version
+      and post.is_read(saved, accepted) {
+    return
+  }
+
+  @read_marks.put(key, mark)
 }

@@ -21,11 +21,14 @@ test "a read mark is the reader's own, and for a post that they could use" {
   before.posts.put(("t", 1), Post("cy", Moment.epoch(), none, [screenshot]))
   before.accepted_forms.put("ann", [:image])
 
-  expect is_allowed(before, "ann", state => state.read_marks.put(("ann", "t", 1), 1))
-  expect not is_allowed(before, "bo", state => state.read_marks.put(("ann", "t", 1), 1))
-  expect not is_allowed(before, "bo", state => state.read_marks.put(("bo", "t", 1), 1))
-  expect not is_allowed(before, "ann", state => state.read_marks.put(("ann", "t", 1), 2))
-  expect not is_allowed(before, "ann", state => state.read_marks.put(("ann", "t", 2), 1))
+  mark = ReadMark { version: 1, shown_in: [:image] }
+  expect is_allowed(before, "ann", state => state.read_marks.put(("ann", "t", 1), mark))
+  expect not is_allowed(before, "bo", state => state.read_marks.put(("ann", "t", 1), mark))
+  expect not is_allowed(before, "bo", state => state.read_marks.put(("bo", "t", 1), mark))
+  expect not is_allowed(before, "ann", state => state.read_marks.put(("ann", "t", 2), mark))
+  for unusable in [ReadMark { ..mark, version: 2 }, ReadMark { ..mark, shown_in: [] }] {
+    expect not is_allowed(before, "ann", state => state.read_marks.put(("ann", "t", 1), unusable))
+  }
 }
 
 test "a member's posts and alternatives share one quota" {
@@ -49,7 +52,9 @@ test "a removed member's private rows are deleted, and nobody else's are" {
   var state = State {}, tx = saved_state.fake_tx("ann", Moment.epoch())
   for member in ["ann", "bo"] {
     state.accepted_forms.put(member, [:audio])
-    for number in 1..=1500 { state.read_marks.put((member, "t", number), 1) }
+    for number in 1..=1500 {
+      state.read_marks.put((member, "t", number), ReadMark { version: 1, shown_in: [] })
+    }
   }
 
   while state.remove_member(edit tx, "ann") {}
