@@ -10,11 +10,22 @@ type Small = Int where 0 <= it <= 5
 type Kind = text | image | audio | video | silent_video
 type Aid = description | transcript | caption
 
+// A part to post. `length` is one of `lengths_ms`.
+data Plan { kind: Kind, length: Small, is_essential: Bool }
+type Plans = List<Plan> where 1 <= it.size <= 3
+
+// Picks one of the parts that there are.
+data Spot { post: Small, part: Small }
+
+// The first Small is who acts, where that isn't the post's author.
 type Action =
-  | reply(Small, Kind, Bool)  // to which post, and whether it stands alone
-  | help(Small, Aid, Small)   // on which post, and over which of `spans`
-  | withdraw(Small)           // the oldest alternative of a post
-  | replace(Small, Kind)
+  | reply(Small, Small, Plans, Bool)  // to which post, and whether it stands alone
+  | help(Small, Spot, Aid, Small)     // over which of `spans`
+  | help_late(Small, Spot, Aid)       // on the part as it is on their screen
+  | withdraw(Small, Spot)             // the part's oldest current alternative
+  | replace(Spot, Plan)
+  | set_essential(Spot, Bool)
+  | try_replacing(Small, Spot, Plan)
   | look(Small)           // A reader fetches the thread, and keeps it on their screen.
   | mark(Small, Small)    // They mark one of the posts on their screen.
   | accept(Small, Small)  // They change to one of `profiles`.
@@ -22,8 +33,8 @@ type Action =
 
 type Actions = List<Action> where it.size <= 20
 
-const clip_ms = 3
-const spans = [(0, 3), (0, 3), (0, 1), (0, 2), (1, 3), (2, 3)]
+const lengths_ms = [1, 2, 3, 3, 3, 4]
+const spans: List<(Int, Int)?> = [none, none, (0, 1), (0, 2), (1, 3), (2, 3)]
 
 const profiles: List<List<Text>> = [
   ["audio", "description", "transcript"],
@@ -34,10 +45,21 @@ const profiles: List<List<Text>> = [
   [],
 ]
 
-data Note { id: Int, aid: Aid, start_ms: Int, end_ms: Int }
+// ## The model
 
-// `edition` is different for each content that a post has had.
-data ModelPost { parent: Int?, kind: Kind, edition: Int = 0, notes: List<Note> = [] }
+data Note { id: Int, helper: Int, aid: Aid, stretch: (Int, Int)?, words: Text }
+
+// `content` is the part's text or its file's id, and is different for each content that it has had.
+data ModelPart {
+  kind: Kind,
+  content: Text,
+  duration_ms: Int?,
+  is_essential: Bool,
+  notes: List<Note> = [],
+  stale: List<Note> = [],
+}
+
+data ModelPost { author: Int, parent: Int?, parts: List<ModelPart>, edits: Int = 0 }
 
 // A post as a reader was shown it, with what they accepted then, and what a mark has to send back.
 data Sight { post: ModelPost, accepted: List<Text>, version: Int, shown_in: Text }
@@ -60,16 +82,23 @@ fn tracks_of(kind: Kind) -> List<(Text, List<Aid>)> {
   }
 }
 
+// An image has no stretch, and counts as one millisecond.
+fn instants_of(stretch: (Int, Int)?) -> List<Int> {
+  (start_ms, end_ms) = stretch else (0, 1)
+  List.filled_by(end_ms - start_ms, i => start_ms + i)
+}
+
+fn ModelPart.whole(self) -> (Int, Int)? { @duration_ms.map(end_ms => (0, end_ms)) }
+
 // Each track and millisecond that doesn't reach the reader.
-fn ModelPost.lacks(self, accepts: [Text]) -> List<(Text, Int)> {
+fn ModelPart.lacks(self, accepts: [Text]) -> List<(Text, Int)> {
   var lacking = List<(Text, Int)>()
   for (track, aids) in tracks_of(@kind) {
-    for ms in 0..(if @kind is :image { 1 } else { clip_ms }) {
-      is_aided = @notes.any(
-        note => aids.has(note.aid)
-          and accepts.has(note.aid.name)
-          and note.start_ms <= ms < note.end_ms
-      )
+    for ms in instants_of(@whole()) {
+      is_aided = @notes.any(note => {
+        aids.has(note.aid) and accepts.has(note.aid.name) and instants_of(note.stretch).has(ms)
+      })
+
       if not accepts.has(track) and not is_aided { lacking.push((track, ms)) }
     }
   }
@@ -77,60 +106,84 @@ fn ModelPost.lacks(self, accepts: [Text]) -> List<(Text, Int)> {
   lacking
 }
 
-// Whether what the reader saw is still there, and was enough for them.
-fn Sight.is_enough(self, now: ModelPost, accepts: [Text]) -> Bool {
-  still_there = ModelPost { ..now, notes: @post.notes.filter(note => now.notes.has(note)) }
-  @post.edition == now.edition
-    and still_there.lacks(accepts.filter(form => @accepted.has(form))).is_empty()
+fn ModelPost.is_available(self, accepts: [Text]) -> Bool {
+  @parts.all(part => not part.is_essential or part.lacks(accepts).is_empty())
 }
 
-data World {
-  thread: Text,
-  author: TestClient,
-  posts: List<ModelPost>,
-  readers: List<Reader>,
-  steps: Int = 0,
+// Whether what the reader saw is still there, and was enough for them.
+fn Sight.is_enough(self, now: ModelPost, accepts: [Text]) -> Bool {
+  var still_there = copy @post
+  for i, part in now.parts {
+    still_there.parts[i].notes.retain(note => part.notes.has(note))
+  }
+
+  @post.edits == now.edits and still_there.is_available(accepts.filter(form => @accepted.has(form)))
 }
+
+fn Reader.has_read(self, index: Int, post: ModelPost) -> Bool {
+  @marked.get(index) is some(sight) and sight.is_enough(post, @accepts)
+}
+
+data World { thread: Text = "", posts: List<ModelPost> = [], readers: List<Reader>, steps: Int = 0 }
 
 fn World.ancestors(self, index: Int) -> List<Int> {
   parent = @posts[index].parent else return []
   [parent] + @ancestors(parent)
 }
 
-fn World.path(self, pick: Small) -> Text { "{@thread}/posts/{pick % @posts.size + 1}" }
+// ## Acting on both
 
-fn part_of(author: TestClient, kind: Kind, step: Int) -> Text {
-  match kind {
-    :text => scenes.text("step {step}")
-    :image => scenes.screenshot(author)
-    :audio => scenes.sound(author, clip_ms)
-    :video | :silent_video =>
-      scenes.clip_part(kind.name, scenes.upload(author, "video/webm"), clip_ms)
+fn World.path(self, index: Int) -> Text { "{@thread}/posts/{index + 1}" }
+
+// Returns the indexes of a post and of one of its parts.
+fn Spot.among(self, posts: [ModelPost]) -> (Int, Int) {
+  index = @post % posts.size
+  (index, @part % posts[index].parts.size)
+}
+
+fn World.new_part(self, author: Int, plan: Plan) -> ModelPart {
+  client = @readers[author].client
+  content = match plan.kind {
+    :text => "step {@steps}"
+    :image => scenes.upload(client, "image/png")
+    :audio => scenes.upload(client, "audio/ogg")
+    :video | :silent_video => scenes.upload(client, "video/webm")
   }
+
+  duration_ms = if plan.kind is :text | :image { none } else { some(lengths_ms[plan.length]) }
+  ModelPart { kind: plan.kind, content, duration_ms, is_essential: plan.is_essential }
+}
+
+fn ModelPart.body(self) -> Text {
+  body = json.object()
+    .put("kind", @kind.name)
+    .put("essential", @is_essential)
+    .put(if @kind is :text { "text" } else { "file" }, @content)
+  if @duration_ms is some(ms) { body.put("duration_ms", ms).finish() } else { body.finish() }
 }
 
 fn World.act(edit self, action: Action) {
   @steps += 1
+  members = @readers.size
   match action {
-    :reply(pick, kind, stands_alone) => {
-      body = "\{\"stands_alone\":{stands_alone},\"parts\":[{part_of(@author, kind, @steps)}]}"
-      expect @author.post("{@path(pick)}/replies", body).status() == 201
-      @posts.push(ModelPost { parent: if stands_alone { none } else { pick % @posts.size }, kind })
+    :reply(who, pick, plans, stands_alone) =>
+      @reply(who % members, pick % @posts.size, plans, stands_alone)
+    :help(who, spot, aid, span) => {
+      @look(who % members)
+      @help(who % members, spot, aid, spans[span])
     }
-    :help(pick, aid, span) => @help(pick, aid, spans[span])
-    :withdraw(pick) => if @posts[pick % @posts.size].notes.first() is some(note) {
-      expect @author.delete("{@path(pick)}/alternatives/{note.id}").status() == 204
-      @posts[pick % @posts.size].notes.remove(0)
+    :help_late(who, spot, aid) => @help(who % members, spot, aid, none)
+    :withdraw(who, spot) => @withdraw(who % members, spot)
+    :replace(spot, plan) => @replace(@posts[spot.among(@posts).0].author, spot, plan)
+    :set_essential(spot, is_essential) => {
+      (index, at) = spot.among(@posts)
+      @put_part(@posts[index].author, spot, ModelPart { ..@posts[index].parts[at], is_essential })
     }
-    :replace(pick, kind) => {
-      expect @author.put("{@path(pick)}/parts/1", part_of(@author, kind, @steps)).status() == 204
-      index = pick % @posts.size
-      @posts[index] = ModelPost { parent: @posts[index].parent, kind, edition: @steps }
-    }
-    :look(who) => @look(who % @readers.size)
-    :mark(who, pick) => @mark(who % @readers.size, pick)
+    :try_replacing(who, spot, plan) => @replace(who % members, spot, plan)
+    :look(who) => @look(who % members)
+    :mark(who, pick) => @mark(who % members, pick)
     :accept(who, profile) => {
-      edit reader = @readers[who % @readers.size]
+      edit reader = @readers[who % members]
       reader.accepts = profiles[profile]
       scenes.accept(reader.client, json.encode(reader.accepts))
     }
@@ -141,18 +194,70 @@ fn World.act(edit self, action: Action) {
   }
 }
 
-fn World.help(edit self, pick: Small, aid: Aid, span: (Int, Int)) {
-  path = @path(pick)
-  edit post = @posts[pick % @posts.size]
-  stretch = if post.kind is :image { none } else { some(span) }
-  reply = scenes.help(@readers[0].client, path, aid.name, "words", stretch)
-  suits = tracks_of(post.kind).any(((_, aids)) => aids.has(aid))
-  expect reply.status() == if suits { 201 } else { 400 }
-
-  (start_ms, end_ms) = stretch else (0, 1)
-  if suits {
-    post.notes.push(Note { id: reply.int_at("id"), aid, start_ms, end_ms })
+fn World.reply(edit self, author: Int, to: Int, plans: [Plan], stands_alone: Bool) {
+  parts = plans.map(plan => @new_part(author, plan))
+  listed = parts.map(part => part.body()).join(",")
+  body = "\{\"stands_alone\":{stands_alone},\"parts\":[{listed}]}"
+  is_valid = parts.any(part => part.is_essential)
+  reply = @readers[author].client.post("{@path(to)}/replies", body)
+  expect reply.status() == if is_valid { 201 } else { 400 }
+  if is_valid {
+    @posts.push(ModelPost { author, parent: if stands_alone { none } else { to }, parts })
   }
+}
+
+fn World.replace(edit self, who: Int, spot: Spot, plan: Plan) {
+  (index, at) = spot.among(@posts)
+  was = @posts[index].parts[at]
+  @put_part(who, spot, ModelPart { ..@new_part(who, plan), stale: was.stale + was.notes })
+}
+
+fn World.put_part(edit self, who: Int, spot: Spot, part: ModelPart) {
+  (index, at) = spot.among(@posts)
+  var post = copy @posts[index]
+  if post.parts[at] != part { post.edits += 1 }
+  post.parts[at] = part
+
+  is_valid = post.parts.any(each => each.is_essential)
+  expected = if who != post.author { 403 } else if is_valid { 204 } else { 400 }
+  expect @readers[who].client.put("{@path(index)}/parts/{at + 1}", part.body()).status() == expected
+  if expected == 204 { @posts[index] = post }
+}
+
+fn World.help(edit self, who: Int, spot: Spot, aid: Aid, span: (Int, Int)?) {
+  helper = @readers[who]
+  (index, at) = spot.among(helper.screen.map(sight => sight.post))
+  (sight, part) = (helper.screen[index], @posts[index].parts[at])
+  stretch = if part.duration_ms is none { none } else { span }
+  words = "words of step {@steps}"
+  body = scenes.alternative(sight.version, aid.name, words, stretch)
+  reply = helper.client.post("{@path(index)}/parts/{at + 1}/alternatives", body)
+
+  is_replaced = sight.post.parts[at].content != part.content
+  suits = tracks_of(part.kind).any(((_, aids)) => aids.has(aid))
+  fits = instants_of(stretch).all(ms => instants_of(part.whole()).has(ms))
+  expected = if is_replaced { 409 } else if suits and fits { 201 } else { 400 }
+  expect reply.status() == expected
+  if expected == 201 {
+    note = Note {
+      id: reply.int_at("id"),
+      helper: who,
+      aid,
+      stretch: stretch else part.whole(),
+      words,
+    }
+
+    @posts[index].parts[at].notes.push(note)
+  }
+}
+
+fn World.withdraw(edit self, who: Int, spot: Spot) {
+  (index, at) = spot.among(@posts)
+  note = @posts[index].parts[at].notes.first() else return
+  is_allowed = who == note.helper or who == @posts[index].author
+  reply = @readers[who].client.delete("{@path(index)}/alternatives/{note.id}")
+  expect reply.status() == if is_allowed { 204 } else { 403 }
+  if is_allowed { @posts[index].parts[at].notes.remove(0) }
 }
 
 fn World.look(edit self, who: Int) {
@@ -168,94 +273,193 @@ fn World.look(edit self, who: Int) {
 }
 
 fn World.mark(edit self, who: Int, pick: Small) {
-  edit reader = @readers[who]
+  reader = @readers[who]
   index = pick % reader.screen.size
   sight = reader.screen[index]
   is_enough = sight.is_enough(@posts[index], reader.accepts)
-  reply =
-    scenes.mark_read(reader.client, "{@thread}/posts/{index + 1}", sight.version, sight.shown_in)
+  reply = scenes.mark_read(reader.client, @path(index), sight.version, sight.shown_in)
   expect reply.status() == if is_enough { 204 } else { 409 }
-  if is_enough { reader.marked[index] = sight }
+  if is_enough { @readers[who].marked[index] = sight }
+}
+
+// ## Comparing them
+
+fn stretch_in(node: json.Node) -> (Int, Int)? {
+  (try node.at("start_ms").opt_int(), node.at("end_ms").int())
+}
+
+fn notes_in(alternatives: json.Node) -> List<Note> {
+  alternatives.items().map(each => Note {
+    id: each.at("id").int(),
+    helper: each.at("author").text().trim_prefix("reader").to_int() else panic("a reader's name"),
+    aid: Aid.from_name(each.at("form").text()) else panic("an aid"),
+    stretch: stretch_in(each.at("stretch")),
+    words: each.at("text").text(),
+  })
+}
+
+fn ModelPart.check_view(self, shown: json.Node, accepts: [Text]) {
+  expect shown.at("kind").text() == @kind.name and shown.at("essential").bool() == @is_essential
+  expect shown.at("duration_ms").opt_int() == @duration_ms
+  expect shown.at("text").opt_text() == if @kind is :text { some(@content) } else { none }
+
+  var missing = List<(Text, Int)>()
+  for hole in shown.at("missing").items() {
+    for ms in instants_of(stretch_in(hole.at("stretch"))) {
+      missing.push((hole.at("track").text(), ms))
+    }
+  }
+
+  expect missing == @lacks(accepts)
+
+  offered = @notes.filter(note => accepts.has(note.aid.name))
+  expect notes_in(shown.at("alternatives"))
+    == offered.sorted_by(note => instants_of(note.stretch)[0])
+
+  original = shown.at("original")
+  tracks = tracks_of(@kind).map(((track, _)) => track).filter(track => accepts.has(track))
+  if tracks.is_empty() {
+    expect original.at("url").opt_text() is none
+  } else {
+    expect original.at("url").text() == "/files/{@content}"
+    expect original.at("tracks").decode<List<Text>>() == tracks
+  }
 }
 
 fn World.check_thread(self, reader: Reader) {
-  for i, shown in json.parse(reader.client.get(@thread).body).at("posts").items() {
+  thread = json.parse(reader.client.get(@thread).body)
+  expect thread.at("posts").items().count() == @posts.size
+  for i, shown in thread.at("posts").items() {
     post = @posts[i]
-    var missing = List<(Text, Int)>()
-    for hole in shown.at("parts").item(0).at("missing").items() {
-      stretch = hole.at("stretch")
-      for ms in (stretch.at("start_ms").opt_int() else 0)..(stretch.at("end_ms").opt_int() else 1) {
-        missing.push((hole.at("track").text(), ms))
+    expect shown.at("author").text() == "reader{post.author}"
+    expect shown.at("available").bool() == post.is_available(reader.accepts)
+    expect shown.at("is_read").bool() == reader.has_read(i, post)
+
+    blocker = @ancestors(i).first_where(earlier => not @posts[earlier].is_available(reader.accepts))
+    expect shown.at("waiting_on").opt_int() == blocker.map(index => index + 1)
+
+    expect shown.at("parts").items().count() == post.parts.size
+    for at, part in post.parts { part.check_view(shown.at("parts").item(at), reader.accepts) }
+  }
+}
+
+fn World.check_source(self, index: Int) {
+  source = json.parse(@readers[0].client.get("{@path(index)}/source").body)
+  for at, part in @posts[index].parts {
+    shown = source.at("parts").item(at)
+    expect notes_in(shown.at("alternatives")) == part.notes
+
+    // A stale alternative's stretch was of a clip that's gone, and nothing is promised of it.
+    expect notes_in(shown.at("stale")).map(note => Note { ..note, stretch: none })
+      == part.stale.map(note => Note { ..note, stretch: none })
+  }
+}
+
+data ModelRemedy { aid: Text, readers: Int, instants: List<Int> }
+
+data ModelGap {
+  post: Int,
+  part: Int,
+  track: Text,
+  readers: Int,
+  dependent_replies: Int,
+  score: Int,
+  remedies: List<ModelRemedy>,
+}
+
+// The readers who lack some of a track, and accept one of these aids.
+fn World.held_up(self, part: ModelPart, track: Str, aids: [Aid]) -> List<Reader> {
+  @readers.filter(reader => {
+    part.lacks(reader.accepts).any(lack => lack.0 == track)
+      and aids.any(aid => reader.accepts.has(aid.name))
+  })
+}
+
+fn World.remedy(self, part: ModelPart, track: Str, aid: Aid) -> ModelRemedy? {
+  helped = @held_up(part, track, [aid])
+  if helped.is_empty() { return none }
+  lacked = instants_of(part.whole())
+    .filter(ms => helped.any(reader => part.lacks(reader.accepts).has((track, ms))))
+  ModelRemedy {
+    aid: aid.name,
+    readers: helped.size,
+    instants: if part.kind is :image { [] } else { lacked },
+  }
+}
+
+fn World.gaps(self) -> List<ModelGap> {
+  var found = List<ModelGap>()
+  chains = List.filled_by(@posts.size, later => @ancestors(later))
+  for i, post in @posts {
+    dependent_replies = chains.count(chain => chain.has(i))
+    for at, part in post.parts {
+      for (track, aids) in tracks_of(part.kind) {
+        readers = @held_up(part, track, aids).size
+        if readers == 0 or not part.is_essential { continue }
+        found.push(ModelGap {
+          post: i + 1,
+          part: at + 1,
+          track,
+          readers,
+          dependent_replies,
+          score: readers * (1 + dependent_replies),
+          remedies: aids
+            .filter_map(aid => @remedy(part, track, aid))
+            .sorted_by(each => -each.readers),
+        })
       }
     }
+  }
 
-    expect missing == post.lacks(reader.accepts)
-      and shown.at("available").bool() == missing.is_empty()
-    expect shown.at("is_read").bool()
-      == (reader.marked.get(i) is some(sight) and sight.is_enough(post, reader.accepts))
+  // The sort is stable, so older posts come first.
+  found.sorted_by(gap => (-gap.score, -gap.readers))
+}
 
-    given = shown.at("parts").item(0).at("alternatives").items().map(each => each.at("id").int())
-    expect given.sorted()
-      == post.notes.filter(note => reader.accepts.has(note.aid.name)).map(note => note.id)
-
-    blocker =
-      @ancestors(i).first_where(earlier => not @posts[earlier].lacks(reader.accepts).is_empty())
-    expect shown.at("waiting_on").opt_int() == blocker.map(index => index + 1)
+fn gap_in(entry: json.Node) -> ModelGap {
+  ModelGap {
+    post: entry.at("post").int(),
+    part: entry.at("part").int(),
+    track: entry.at("track").text(),
+    readers: entry.at("readers").int(),
+    dependent_replies: entry.at("dependent_replies").int(),
+    score: entry.at("score").int(),
+    remedies: entry.at("remedies").items().map(remedy => ModelRemedy {
+      aid: remedy.at("form").text(),
+      readers: remedy.at("readers").int(),
+      instants: remedy.at("stretches")
+        .items()
+        .list()
+        .flat_map(each => instants_of(stretch_in(each))),
+    }),
   }
 }
 
 fn World.check_queue(self) {
-  var expected = List<(Int, Text, Int, Int)>()  // post, track, readers and score
-  for i, post in @posts {
-    held_posts =
-      1 + List.filled_by(@posts.size, later => @ancestors(later)).count(chain => chain.has(i))
-    for (track, aids) in tracks_of(post.kind) {
-      readers = @readers.count(reader => {
-        post.lacks(reader.accepts).any(lack => lack.0 == track)
-          and aids.any(aid => reader.accepts.has(aid.name))
-      })
-
-      if readers > 0 { expected.push((i + 1, track, readers, readers * held_posts)) }
-    }
-  }
-
-  queued = json.parse(@author.get("/queue").body).at("gaps").items().map(gap => {
-    (
-      gap.at("post").int(),
-      copy gap.at("track").text(),
-      gap.at("readers").int(),
-      gap.at("score").int(),
-    )
-  })
-
-  expect queued == expected.sorted_by(((post, _, readers, score)) => (-score, -readers, post))
+  queue = json.parse(@readers[0].client.get("/queue?limit=200").body)
+  expect queue.at("gaps").items().map(entry => gap_in(entry)) == @gaps()
 }
 
 fn compare(first: Kind, actions: [Action]) {
   with_server(() => {
-    author = scenes.sign_up("author")
-    thread = scenes.start_thread(author, [part_of(author, first, 0)])
     var world = World {
-      thread,
-      author,
-      posts: [ModelPost { parent: none, kind: first }],
-      readers: [],
-    }
-
-    for i in 0..3 {
-      world.readers.push(Reader {
+      readers: List.filled_by(3, i => Reader {
         client: scenes.reader("reader{i}", json.encode(profiles[i])),
         accepts: profiles[i],
-      })
-
-      world.look(i)
+      }),
     }
+
+    part = world.new_part(0, Plan { kind: first, length: 2, is_essential: true })
+    world.thread = scenes.start_thread(world.readers[0].client, [part.body()])
+    world.posts.push(ModelPost { author: 0, parent: none, parts: [part] })
+    for who in 0..world.readers.size { world.look(who) }
 
     for action in actions {
       world.act(action)
       for reader in world.readers { world.check_thread(reader) }
       world.check_queue()
     }
+
+    for index in 0..world.posts.size { world.check_source(index) }
   })
 }
 
@@ -263,16 +467,29 @@ test "the server agrees with a plain model" (first: Kind, actions: Actions) with
   compare(first, actions)
 }
 
+fn draw_plan(edit rng: random.Rng) -> Plan {
+  Plan {
+    kind: Kind.all[rng.below(Kind.all.size)],
+    length: rng.below(6),
+    is_essential: rng.chance(0.75),
+  }
+}
+
 fn draw(edit rng: random.Rng) -> Action {
-  (a, b, kind) = (rng.below(6), rng.below(6), Kind.all[rng.below(Kind.all.size)])
-  match rng.below(40) {
-    0..=2 => :reply(a, kind, rng.chance(0.2))
-    3..=14 => :help(a, Aid.all[rng.below(Aid.all.size)], b)
-    15..=17 => :withdraw(a)
-    18..=20 => :replace(a, kind)
-    21..=26 => :look(a)
-    27..=36 => :mark(a, b)
-    37..=38 => :accept(a, b)
+  (who, pick, aid) = (rng.below(6), rng.below(6), Aid.all[rng.below(Aid.all.size)])
+  spot = Spot { post: rng.below(6), part: rng.below(6) }
+  match rng.below(50) {
+    0..=2 =>
+      :reply(who, pick, List.filled_by(1 + rng.below(3), _ => draw_plan(edit rng)), rng.chance(0.2))
+    3..=18 => :help(who, spot, aid, pick)
+    19..=21 => :help_late(who, spot, aid)
+    22..=26 => :withdraw(who, spot)
+    27..=29 => :replace(spot, draw_plan(edit rng))
+    30..=31 => :set_essential(spot, rng.chance(0.5))
+    32 => :try_replacing(who, spot, draw_plan(edit rng))
+    33..=35 => :look(who)
+    36..=45 => :mark(who, pick)
+    46..=48 => :accept(who, pick)
     else => :crash
   }
 }

@@ -73,6 +73,12 @@ pub fn reply_to(author: TestClient, thread: Str, post: Int, parts: [Text]) -> In
   author.post("{thread}/posts/{post}/replies", "\{\"parts\":[{parts.join(",")}]}").int_at("post")
 }
 
+pub fn alternative(version: Int, form: Str, words: Str, stretch: (Int, Int)?) -> Text {
+  body = json.object().put("version", version).put("form", form).put("text", words)
+  (start_ms, end_ms) = stretch else return body.finish()
+  body.object("stretch", json.object().put("start_ms", start_ms).put("end_ms", end_ms)).finish()
+}
+
 // Adds an alternative to the first part of a post, whose path is given.
 pub fn help(
   helper: TestClient,
@@ -82,12 +88,7 @@ pub fn help(
   stretch: (Int, Int)? = none,
 ) -> Reply {
   version = helper.get("{post}/source").int_at("version")
-  var body = json.object().put("version", version).put("form", form).put("text", words)
-  if stretch is some((start_ms, end_ms)) {
-    body = body.object("stretch", json.object().put("start_ms", start_ms).put("end_ms", end_ms))
-  }
-
-  helper.post("{post}/parts/1/alternatives", body.finish())
+  helper.post("{post}/parts/1/alternatives", alternative(version, form, words, stretch))
 }
 
 // Marks a post as it was shown in these forms, or else in those that the reader accepts now.
