@@ -1,5 +1,5 @@
 // Runs generated actions on the real server and on a plain model, and compares every reader's
-// thread and the queue after each. The model is written from SPEC.md and NOTES.md, works a
+// threads and the queue after each. The model is written from SPEC.md and NOTES.md, works a
 // millisecond at a time, keeps no versions in its posts, and calls nothing of the server's.
 import json
 import random
@@ -12,13 +12,14 @@ type Aid = description | transcript | caption
 
 // A part to post. `length` is one of `lengths_ms`.
 data Plan { kind: Kind, length: Small, is_essential: Bool }
-type Plans = List<Plan> where 1 <= it.size <= 3
+type Plans = List<Plan> where it.size <= 3
 
 // Picks one of the parts that there are.
 data Spot { post: Small, part: Small }
 
 // The first Small is who acts, where that isn't the post's author.
 type Action =
+  | start(Small, Plans)
   | reply(Small, Small, Plans, Bool)  // to which post, and whether it stands alone
   | help(Small, Spot, Aid, Small)     // over which of `spans`
   | help_late(Small, Spot, Aid)       // on the part as it is on their screen
@@ -26,7 +27,7 @@ type Action =
   | replace(Spot, Plan)
   | set_essential(Spot, Bool)
   | try_replacing(Small, Spot, Plan)
-  | look(Small)           // A reader fetches the thread, and keeps it on their screen.
+  | look(Small)           // A reader fetches every thread, and keeps them on their screen.
   | mark(Small, Small)    // They mark one of the posts on their screen.
   | accept(Small, Small)  // They change to one of `profiles`.
   | crash
@@ -59,7 +60,18 @@ data ModelPart {
   stale: List<Note> = [],
 }
 
-data ModelPost { author: Int, parent: Int?, parts: List<ModelPart>, edits: Int = 0 }
+data ModelThread { id: Text, title: Text }
+
+// `parent` is the index, among all of the world's posts, of the one that this depends on.
+data ModelPost {
+  thread: ModelThread,
+  number: Int,
+  author: Int,
+  reply_to: Int? = none,
+  parent: Int? = none,
+  parts: List<ModelPart>,
+  edits: Int = 0,
+}
 
 // A post as a reader was shown it, with what they accepted then, and what a mark has to send back.
 data Sight { post: ModelPost, accepted: List<Text>, version: Int, shown_in: Text }
@@ -124,7 +136,16 @@ fn Reader.has_read(self, index: Int, post: ModelPost) -> Bool {
   @marked.get(index) is some(sight) and sight.is_enough(post, @accepts)
 }
 
-data World { thread: Text = "", posts: List<ModelPost> = [], readers: List<Reader>, steps: Int = 0 }
+// The posts of all threads are in one list, oldest first.
+data World { posts: List<ModelPost> = [], readers: List<Reader>, steps: Int = 0 }
+
+fn World.threads(self) -> List<ModelThread> {
+  @posts.filter(post => post.number == 1).map(post => post.thread)
+}
+
+fn World.indexes_in(self, thread: ModelThread) -> List<Int> {
+  List.filled_by(@posts.size, i => i).filter(i => @posts[i].thread == thread)
+}
 
 fn World.ancestors(self, index: Int) -> List<Int> {
   parent = @posts[index].parent else return []
@@ -133,7 +154,36 @@ fn World.ancestors(self, index: Int) -> List<Int> {
 
 // ## Acting on both
 
-fn World.path(self, index: Int) -> Text { "{@thread}/posts/{index + 1}" }
+fn World.path(self, index: Int) -> Text {
+  "/threads/{@posts[index].thread.id}/posts/{@posts[index].number}"
+}
+
+// Small enough that most lists take several pages.
+fn World.page_size(self) -> Int { 2 + @steps % 3 }
+
+// Follows a list from its first page to its last, and returns each item's JSON.
+fn World.all_pages(self, client: TestClient, path: Str, list: Str) -> List<Text> {
+  var items = List<Text>(), from = ""
+  loop {
+    page = json.parse(client.get("{path}?limit={@page_size()}&from={from}").body)
+    found = page.at(list).items().map(item => item.json().text())
+    items.extend(found)
+    from = page.at("next").opt_text() else return items
+    expect found.size == @page_size()
+  }
+}
+
+// Returns each post's JSON, in the order of `posts`.
+fn World.fetch_posts(self, client: TestClient) -> List<Text> {
+  var fetched: List<Text> = List.filled(@posts.size, "")
+  for thread in @threads() {
+    (indexes, shown) = (@indexes_in(thread), @all_pages(client, "/threads/{thread.id}", "posts"))
+    expect shown.size == indexes.size
+    for at, index in indexes { fetched[index] = shown[at] }
+  }
+
+  fetched
+}
 
 // Returns the indexes of a post and of one of its parts.
 fn Spot.among(self, posts: [ModelPost]) -> (Int, Int) {
@@ -166,6 +216,7 @@ fn World.act(edit self, action: Action) {
   @steps += 1
   members = @readers.size
   match action {
+    :start(who, plans) => @start(who % members, plans)
     :reply(who, pick, plans, stands_alone) =>
       @reply(who % members, pick % @posts.size, plans, stands_alone)
     :help(who, spot, aid, span) => {
@@ -194,16 +245,37 @@ fn World.act(edit self, action: Action) {
   }
 }
 
-fn World.reply(edit self, author: Int, to: Int, plans: [Plan], stands_alone: Bool) {
-  parts = plans.map(plan => @new_part(author, plan))
+// Returns none if the post is refused, as it must be if no part is essential.
+fn World.send_post(self, author: Int, path: Str, field: Str, parts: [ModelPart]) -> Reply? {
+  scenarios.wait(1ms)  // so that no two posts are equally old
   listed = parts.map(part => part.body()).join(",")
-  body = "\{\"stands_alone\":{stands_alone},\"parts\":[{listed}]}"
+  reply = @readers[author].client.post(path, "\{{field},\"parts\":[{listed}]}")
   is_valid = parts.any(part => part.is_essential)
-  reply = @readers[author].client.post("{@path(to)}/replies", body)
   expect reply.status() == if is_valid { 201 } else { 400 }
-  if is_valid {
-    @posts.push(ModelPost { author, parent: if stands_alone { none } else { to }, parts })
-  }
+  if is_valid { reply } else { none }
+}
+
+fn World.start(edit self, author: Int, plans: [Plan]) {
+  (title, parts) = ("Bug {@steps}", plans.map(plan => @new_part(author, plan)))
+  reply = @send_post(author, "/threads", "\"title\":\"{title}\"", parts) else return
+  thread = ModelThread { id: reply.text_at("thread"), title }
+  @posts.push(ModelPost { thread, number: 1, author, parts })
+}
+
+fn World.reply(edit self, author: Int, to: Int, plans: [Plan], stands_alone: Bool) {
+  (answered, parts) = (@posts[to], plans.map(plan => @new_part(author, plan)))
+  reply =
+    @send_post(author, "{@path(to)}/replies", "\"stands_alone\":{stands_alone}", parts) else return
+  number = @indexes_in(answered.thread).size + 1
+  expect reply.int_at("post") == number
+  @posts.push(ModelPost {
+    thread: answered.thread,
+    number,
+    author,
+    reply_to: answered.number,
+    parent: if stands_alone { none } else { to },
+    parts,
+  })
 }
 
 fn World.replace(edit self, who: Int, spot: Spot, plan: Plan) {
@@ -261,12 +333,15 @@ fn World.withdraw(edit self, who: Int, spot: Spot) {
 }
 
 fn World.look(edit self, who: Int) {
-  seen = @readers[who].client.get(@thread)
-  screen = List.filled_by(@posts.size, i => Sight {
-    post: @posts[i],
-    accepted: @readers[who].accepts,
-    version: seen.int_at("posts.{i}.version"),
-    shown_in: seen.json_at("posts.{i}.shown_in"),
+  fetched = @fetch_posts(@readers[who].client)
+  screen = List.filled_by(@posts.size, i => {
+    shown = json.parse(fetched[i])
+    Sight {
+      post: @posts[i],
+      accepted: @readers[who].accepts,
+      version: shown.at("version").int(),
+      shown_in: shown.at("shown_in").json().text(),
+    }
   })
 
   @readers[who].screen = screen
@@ -326,21 +401,35 @@ fn ModelPart.check_view(self, shown: json.Node, accepts: [Text]) {
   }
 }
 
-fn World.check_thread(self, reader: Reader) {
-  thread = json.parse(reader.client.get(@thread).body)
-  expect thread.at("posts").items().count() == @posts.size
-  for i, shown in thread.at("posts").items() {
-    post = @posts[i]
+fn World.check_posts(self, reader: Reader) {
+  for i, fetched in @fetch_posts(reader.client) {
+    (post, shown) = (@posts[i], json.parse(fetched))
+    expect shown.at("number").int() == post.number
+      and shown.at("reply_to").opt_int() == post.reply_to
     expect shown.at("author").text() == "reader{post.author}"
     expect shown.at("available").bool() == post.is_available(reader.accepts)
     expect shown.at("is_read").bool() == reader.has_read(i, post)
 
     blocker = @ancestors(i).first_where(earlier => not @posts[earlier].is_available(reader.accepts))
-    expect shown.at("waiting_on").opt_int() == blocker.map(index => index + 1)
+    expect shown.at("waiting_on").opt_int() == blocker.map(index => @posts[index].number)
 
     expect shown.at("parts").items().count() == post.parts.size
     for at, part in post.parts { part.check_view(shown.at("parts").item(at), reader.accepts) }
   }
+}
+
+fn World.check_list(self, reader: Reader) {
+  listed = @all_pages(reader.client, "/threads", "threads")
+  expect listed == @threads().reversed().map(thread => {
+    indexes = @indexes_in(thread)
+    json.object()
+      .put("id", thread.id)
+      .put("title", thread.title)
+      .put("posts", indexes.size)
+      .put("unread", indexes.count(i => not reader.has_read(i, @posts[i])))
+      .put("unavailable", indexes.count(i => not @posts[i].is_available(reader.accepts)))
+      .finish()
+  })
 }
 
 fn World.check_source(self, index: Int) {
@@ -358,8 +447,10 @@ fn World.check_source(self, index: Int) {
 data ModelRemedy { aid: Text, readers: Int, instants: List<Int> }
 
 data ModelGap {
+  thread: ModelThread,
   post: Int,
   part: Int,
+  kind: Text,
   track: Text,
   readers: Int,
   dependent_replies: Int,
@@ -397,8 +488,10 @@ fn World.gaps(self) -> List<ModelGap> {
         readers = @held_up(part, track, aids).size
         if readers == 0 or not part.is_essential { continue }
         found.push(ModelGap {
-          post: i + 1,
+          thread: post.thread,
+          post: post.number,
           part: at + 1,
+          kind: part.kind.name,
           track,
           readers,
           dependent_replies,
@@ -417,8 +510,10 @@ fn World.gaps(self) -> List<ModelGap> {
 
 fn gap_in(entry: json.Node) -> ModelGap {
   ModelGap {
+    thread: ModelThread { id: entry.at("thread").text(), title: entry.at("title").text() },
     post: entry.at("post").int(),
     part: entry.at("part").int(),
+    kind: entry.at("kind").text(),
     track: entry.at("track").text(),
     readers: entry.at("readers").int(),
     dependent_replies: entry.at("dependent_replies").int(),
@@ -435,8 +530,15 @@ fn gap_in(entry: json.Node) -> ModelGap {
 }
 
 fn World.check_queue(self) {
-  queue = json.parse(@readers[0].client.get("/queue?limit=200").body)
-  expect queue.at("gaps").items().map(entry => gap_in(entry)) == @gaps()
+  expected = @gaps()
+  var queued = List<ModelGap>()
+  for skip in 0..=expected.size by @page_size() {
+    page = json.parse(@readers[0].client.get("/queue?skip={skip}&limit={@page_size()}").body)
+    expect page.at("total").int() == expected.size
+    queued.extend(page.at("gaps").items().map(entry => gap_in(entry)))
+  }
+
+  expect queued == expected
 }
 
 fn compare(first: Kind, actions: [Action]) {
@@ -448,14 +550,16 @@ fn compare(first: Kind, actions: [Action]) {
       }),
     }
 
-    part = world.new_part(0, Plan { kind: first, length: 2, is_essential: true })
-    world.thread = scenes.start_thread(world.readers[0].client, [part.body()])
-    world.posts.push(ModelPost { author: 0, parent: none, parts: [part] })
+    world.start(0, [Plan { kind: first, length: 2, is_essential: true }])
     for who in 0..world.readers.size { world.look(who) }
 
     for action in actions {
       world.act(action)
-      for reader in world.readers { world.check_thread(reader) }
+      for reader in world.readers {
+        world.check_posts(reader)
+        world.check_list(reader)
+      }
+
       world.check_queue()
     }
 
@@ -475,13 +579,17 @@ fn draw_plan(edit rng: random.Rng) -> Plan {
   }
 }
 
+fn draw_plans(edit rng: random.Rng) -> Plans {
+  List.filled_by(1 + rng.below(3), _ => draw_plan(edit rng))
+}
+
 fn draw(edit rng: random.Rng) -> Action {
   (who, pick, aid) = (rng.below(6), rng.below(6), Aid.all[rng.below(Aid.all.size)])
   spot = Spot { post: rng.below(6), part: rng.below(6) }
   match rng.below(50) {
-    0..=2 =>
-      :reply(who, pick, List.filled_by(1 + rng.below(3), _ => draw_plan(edit rng)), rng.chance(0.2))
-    3..=18 => :help(who, spot, aid, pick)
+    0 => :start(who, draw_plans(edit rng))
+    1..=3 => :reply(who, pick, draw_plans(edit rng), rng.chance(0.2))
+    4..=18 => :help(who, spot, aid, pick)
     19..=21 => :help_late(who, spot, aid)
     22..=26 => :withdraw(who, spot)
     27..=29 => :replace(spot, draw_plan(edit rng))
