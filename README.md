@@ -87,9 +87,11 @@ Proved, for every input:
 - A post is called available exactly when every millisecond of every track of its essential parts
   reaches the reader in a form that they accept. The stretches that are worked out as missing from a
   track are exactly those that don't.
-- Right after a part gets new content, none of its alternatives is offered to anyone, and one that's
-  older than its part's content never counts. One that was written for a replaced clip is refused.
-  Only the post's author can replace a part.
+- No route removes a post or changes its author, or lets anyone but its author change a part.
+- On every route, new content leaves all of a part's earlier alternatives stale, and no later change
+  gets one of them offered again. One that was written for a replaced clip is refused.
+- No route edits a posted file, or an alternative or its words. Only its helper or the post's author
+  can withdraw one.
 - No route saves a read mark unless the reader could use that version of the post, in forms that it
   was shown in and that they still accept. Every such mark is taken. A post is never shown as read
   while it's unavailable. Which version and forms were shown is taken on the client's word.
@@ -104,8 +106,7 @@ Only tested, mostly against a plain model of the service:
 - Looking up the right reader's forms and the right words, and putting them in the response.
 - Finding every gap, and counting the readers of each set of forms and the dependent replies.
 - The order of ties, a gap's remedies, and a reply's `waiting_on`.
-- That strangers are kept out, that nobody else is shown a member's forms or read marks, and who may
-  withdraw an alternative.
+- That strangers are kept out, and that nobody else is shown a member's forms or read marks.
 - Uploads, requests that race, crashes and retries, and the largest inputs.
 
 Quotas are checked at run time. Nothing checks that a description is true, or that a clip has the

@@ -7,6 +7,7 @@ import server/store
 import ./forms { Forms }
 import ./gaps { Group }
 import ./parts { Content, Version, Words }
+import ./post_changes
 import ./posts { NewAlternative, NewPart, Number, Post, ReadMark }
 
 pub type Title = Text
@@ -76,7 +77,47 @@ pub State is saved_state.Stored {
 
   fn rules(before: State, after: State, edit tx: Tx) {
     // A new table won't compile until it's listed here.
-    State { threads: _, posts, words: _, files: _, uploads: _, read_marks, accepted_forms } = after
+    State { threads: _, posts, words, files, uploads: _, read_marks, accepted_forms } = after
+
+    only_own_parts = posts.all_changes(before.posts, (_, old_post, new_post) => {
+      now = new_post else return false
+      was = old_post else return now.author == tx.user_id
+      post_changes.is_same_post(was, now)
+        and (was.author == tx.user_id or post_changes.has_same_parts(was, now))
+    })
+
+    kept_own_parts =
+      tx.keeps_rule("a post stays, and only its author can change a part", only_own_parts)
+    proved require kept_own_parts
+
+    moves_on = posts.all_changes(before.posts, (_, old_post, new_post) => {
+      was = old_post else return true
+      new_post is some(now) and post_changes.only_moves_on(was, now)
+    })
+
+    kept_moves_on = tx.keeps_rule("new content leaves earlier alternatives stale", moves_on)
+    proved require kept_moves_on
+
+    same_alternatives = posts.all_changes(before.posts, (_, old_post, new_post) => {
+      was = old_post else return true
+      new_post is some(now) and post_changes.keeps_alternatives(was, now, tx.user_id)
+    })
+
+    kept_alternatives =
+      tx.keeps_rule("an alternative is only added or withdrawn", same_alternatives)
+    proved require kept_alternatives
+
+    // Otherwise a clip or its description could change behind an id that stays the same.
+    same_files = files.all_changes(before.files, (_, was, now) => was is none or now is none)
+    kept_files = tx.keeps_rule("a posted file is never edited", same_files)
+    proved require kept_files
+
+    same_words = words.all_changes(before.words, ((thread, number, id), _, now) => {
+      now is none or id > (before.posts.get((thread, number))?.version else 0)
+    })
+
+    kept_words = tx.keeps_rule("words are saved only under a new id", same_words)
+    proved require kept_words
 
     only_own_forms =
       accepted_forms.all_changes(before.accepted_forms, (member, _, _) => member == tx.user_id)

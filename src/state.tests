@@ -2,12 +2,99 @@
 // would notice if a rule were weakened or removed.
 import format
 
-// Returns whether the rules let `member` make this edit.
-fn is_allowed(before: State, member: Str, make_edit: fn(edit State)) -> Bool {
+// Returns the rule that `member` would break by this edit.
+fn broken_by(before: State, member: Str, make_edit: fn(edit State)) -> Text? {
   var after = copy before, tx = saved_state.fake_tx(member, Moment.epoch())
   make_edit(edit after)
   saved_state.run_rules(before, after, edit tx)
-  tx.broken_rule is none
+  tx.broken_rule.map(rule => "{rule.text()}")
+}
+
+fn is_allowed(before: State, member: Str, make_edit: fn(edit State)) -> Bool {
+  broken_by(before, member, make_edit) is none
+}
+
+fn picture(file: Str, essential: Bool = true) -> NewPart {
+  NewPart { content: format.Flat(Content.image(parts.Picture { file })), essential }
+}
+
+// A post with these pictures, the first of which the helpers have described in turn.
+fn described(author: Str, pictures: posts.NewParts, helpers: [Str] = []) -> Post {
+  var post = Post(author, Moment.epoch(), none, pictures)
+  description = NewAlternative { version: 1, form: :description, text: "a door", stretch: none }
+  for helper in helpers { _ = post.add_alternative(helper, 1, description) }
+  post
+}
+
+fn state_with(post: Post) -> State {
+  var state = State {}
+  state.posts.put(("t", 1), post)
+  state
+}
+
+// Returns the rule that `member` would break by saving one post over another.
+fn broken_by_saving(member: Str, was: Post, now: Post) -> Text? {
+  broken_by(state_with(was), member, state => state.posts.put(("t", 1), now))
+}
+
+test "a post stays, and only its author can change a part" {
+  rule = "a post stays, and only its author can change a part"
+  was = described("ann", [picture("f"), picture("g")])
+  for new in [picture("h"), picture("g", essential: false)] {
+    var now = copy was
+    now.replace_part("ann", 2, new)
+    expect broken_by_saving("ann", was, now) is none and broken_by_saving("bo", was, now) == rule
+  }
+
+  expect broken_by_saving("bo", was, described("ann", [picture("f")])) == rule
+  expect broken_by_saving("ann", was, described("bo", [picture("f"), picture("g")])) == rule
+  expect broken_by(state_with(was), "ann", state => state.posts.remove(("t", 1))) == rule
+  expect broken_by(state_with(was), "bo", state => state.posts.put(("t", 2), was)) == rule
+}
+
+test "new content leaves earlier alternatives stale, and nothing brings them back" {
+  rule = "new content leaves earlier alternatives stale"
+  was = described("ann", [picture("f")], ["bo"])
+  var replaced = copy was
+  replaced.replace_part("ann", 1, picture("g"))
+  expect broken_by_saving("ann", was, replaced) is none
+
+  expect broken_by_saving("ann", was, described("ann", [picture("g")], ["bo"])) == rule
+  expect broken_by_saving("ann", replaced, described("ann", [picture("g")], ["bo", "bo"])) == rule
+
+  // Its id would be reused.
+  expect broken_by_saving("ann", was, described("ann", [picture("f")])) == rule
+}
+
+test "an alternative is only added by its helper, or withdrawn by them or the post's author" {
+  rule = "an alternative is only added or withdrawn"
+  (bare, helped) = (described("ann", [picture("f")]), described("ann", [picture("f")], ["bo"]))
+  expect broken_by_saving("bo", bare, helped) is none
+    and broken_by_saving("cy", bare, helped) == rule
+
+  var withdrawn = copy helped
+  withdrawn.withdraw_alternative("bo", 2)
+  for member in ["ann", "bo"] { expect broken_by_saving(member, helped, withdrawn) is none }
+  expect broken_by_saving("cy", helped, withdrawn) == rule
+  expect broken_by_saving("bo", withdrawn, helped) == rule
+}
+
+test "a file or an alternative's words can't be swapped behind their id" {
+  var before = state_with(described("ann", [picture("f")], ["bo"]))
+  first = MediaFile {
+    file: attachments.fake_file("first"),
+    media_type: "image/png",
+    uploaded_at: Moment.epoch(),
+  }
+
+  before.files.put("f", first)
+  second = MediaFile { ..first, file: attachments.fake_file("second") }
+  expect is_allowed(before, "ann", state => state.files.put("g", second))
+  expect not is_allowed(before, "ann", state => state.files.put("f", second))
+
+  words = Written { helper: "bo", text: "a window" }
+  expect is_allowed(before, "bo", state => state.words.put(("t", 1, 3), words))
+  expect not is_allowed(before, "bo", state => state.words.put(("t", 1, 2), words))
 }
 
 test "only a member can change what they accept" {
@@ -16,9 +103,7 @@ test "only a member can change what they accept" {
 }
 
 test "a read mark is the reader's own, and for a post that they could use" {
-  var before = State {}
-  screenshot = NewPart { content: format.Flat(Content.image(parts.Picture { file: "f" })) }
-  before.posts.put(("t", 1), Post("cy", Moment.epoch(), none, [screenshot]))
+  var before = state_with(described("cy", [picture("f")]))
   before.accepted_forms.put("ann", [:image])
 
   mark = ReadMark { version: 1, shown_in: [:image] }
