@@ -84,9 +84,12 @@ An error is `{"error":CODE,"message":TEXT}`.
 ## What's proved, and what's only tested
 
 Proved, for every input:
-- A post is called available exactly when every millisecond of every track of its essential parts
-  reaches the reader in a form that they accept. The stretches that are worked out as missing from a
-  track are exactly those that don't.
+- Each post in a page of a thread is worked out from the caller's own forms and mark. It's called
+  available exactly when every millisecond of every track of its essential parts reaches them in a
+  form that they accept, and all of that is then in the page.
+- A part's `missing` is exactly the milliseconds that don't reach them. Its `alternatives` are exactly
+  the current ones in forms that they accept, with the words saved for each. Its `original` is its
+  own file, with exactly the tracks that they accept.
 - No route removes a post or changes its author, or lets anyone but its author change a part.
 - On every route, new content leaves all of a part's earlier alternatives stale, and no later change
   gets one of them offered again. One that was written for a replaced clip is refused.
@@ -103,7 +106,7 @@ Proved, for every input:
 These proofs rely on the library's store and sign-in working as documented.
 
 Only tested, mostly against a plain model of the service:
-- Looking up the right reader's forms and the right words, and putting them in the response.
+- That the pages of a thread have every post, and writing a page as JSON.
 - Finding every gap, and counting the readers of each set of forms and the dependent replies.
 - The order of ties, a gap's remedies, and a reply's `waiting_on`.
 - That strangers are kept out, and that nobody else is shown a member's forms or read marks.

@@ -57,13 +57,22 @@ pub fn of_post(
   waiting_on: Number?,
   lookup: Lookup,
 ) -> PostView {
+  claim result.number == lookup.post and shows_post(result, post, accepted, lookup)
+  claim result.is_read == post.is_read(read_mark, accepted) and result.waiting_on == waiting_on
   claim if result.is_read { result.available }
-  claim result.available == post.is_available(accepted)
 
-  var part_views = List<PartView>()
-  for i, part in post.parts {
-    part_views.push(of_part(i + 1, part, accepted, post.version, lookup))
+  // Nobody is told that a post is available unless all of its essential parts are in their
+  // response.
+  claim if result.available {
+    every i, part in post.parts {
+      if part.is_essential { delivers(result.parts[i], part.content, accepted) }
+    }
   }
+
+  part_views = List.filled_by(
+    post.parts.size,
+    i => of_part(i + 1, post.parts[i], accepted, post.version, lookup),
+  )
 
   PostView {
     number: lookup.post,
@@ -86,14 +95,9 @@ fn of_part(
   version: Version,
   lookup: Lookup,
 ) -> PartView {
-  content = part.content
-  var missing = List<Missing>()
-  for track in content.tracks() {
-    for hole in part.missing(track, accepted, version) {
-      missing.push(Missing { track, stretch: content.if_timed(hole) })
-    }
-  }
+  claim result.number == number and shows_part(result, part, accepted, version, lookup)
 
+  content = part.content
   PartView {
     number,
     kind: content.kind(),
@@ -103,11 +107,48 @@ fn of_part(
     original: original_of(content, accepted),
     alternatives: part.offered(accepted)
       .map(alternative => of_alternative(alternative, content, lookup)),
-    missing,
+    missing: missing_from(part, accepted, version),
   }
 }
 
+fn missing_from(part: Part, accepted: [Form], version: Version) -> List<Missing> {
+  claim marks_what_is_missing(result, part, accepted, version)
+
+  part.content.tracks().flat_map(track => missing_on(track, part, accepted, version))
+}
+
+fn missing_on(track: Track, part: Part, accepted: [Form], version: Version) -> List<Missing> {
+  proved require parts.has_track(part.content, track)
+  claim every hole in result {
+    hole.track == track and (hole.stretch is none) == (part.content is :image(_))
+  }
+
+  claim every instant: Int {
+    is_marked(result, track, instant)
+      == (parts.is_within(part.content, instant)
+        and not parts.reaches(part, track, instant, accepted, version))
+  }
+
+  holes = part.missing(track, accepted, version)
+  prove every hole in holes {
+    stretches.includes(holes, hole.start_ms) and stretches.includes(holes, hole.end_ms - 1)
+  }
+
+  marks = holes.map(hole => Missing { track, stretch: part.content.if_timed(hole) })
+  prove every i in 0..holes.size, instant: Int {
+    spans(marks[i].stretch, instant) == (holes[i].start_ms <= instant < holes[i].end_ms)
+  }
+
+  prove every instant: Int {
+    is_marked(marks, track, instant) == stretches.includes(holes, instant)
+  }
+
+  marks
+}
+
 fn original_of(content: Content, accepted: [Form]) -> Original? {
+  claim gives_original(result, content, accepted)
+
   tracks = content.tracks().filter(track => accepted.has(track.form))
   if tracks.is_empty() { none } else { Original { url: "/files/{try content.file()}", tracks } }
 }
@@ -117,11 +158,137 @@ pub fn of_alternative(
   content: Content,
   lookup: Lookup,
 ) -> AlternativeView {
+  claim shows_alternative(result, alternative, content, lookup)
+
   AlternativeView {
     id: alternative.added_in,
     form: alternative.form,
     stretch: content.if_timed(alternative.stretch),
     text: lookup.state.words_of(lookup.thread, lookup.post, alternative.added_in),
     author: lookup.members.get(alternative.author)?.name,
+  }
+}
+
+// ## What the claims ask of a view
+
+pub spec fn shows_post(view: PostView, post: Post, accepted: [Form], lookup: Lookup) -> Bool {
+  opaque
+  view.version == post.version
+    and view.shown_in == accepted
+    and view.available == (every part in post.parts {
+      if part.is_essential { parts.reaches_fully(part, accepted, post.version) }
+    })
+    and view.parts.size == post.parts.size
+    and every i, part in post.parts {
+      view.parts[i].number == i + 1
+        and shows_part(view.parts[i], part, accepted, post.version, lookup)
+    }
+}
+
+spec fn shows_part(
+  view: PartView,
+  part: Part,
+  accepted: [Form],
+  version: Int,
+  lookup: Lookup,
+) -> Bool {
+  view.essential == part.is_essential
+    and (if part.content is :text(writing) { view.text == writing.text } else { view.text is none })
+    and gives_original(view.original, part.content, accepted)
+    and gives_alternatives(view.alternatives, part, accepted, lookup)
+    and marks_what_is_missing(view.missing, part, accepted, version)
+}
+
+// The part's own file, with just the tracks that the reader accepts, or nothing if there are none.
+spec fn gives_original(original: Original?, content: Content, accepted: [Form]) -> Bool {
+  (every track: Track {
+    (original is some(given) and given.tracks.has(track))
+      == (parts.has_track(content, track) and accepted.has(track.form))
+  })
+    and if original is some(given) {
+      given.tracks.size > 0 and match content {
+        :text(_) => false
+        :image(picture) => given.url == "/files/" + picture.file
+        :audio(clip) | :video(clip) | :silent_video(clip) => given.url == "/files/" + clip.file
+      }
+    }
+}
+
+// Each alternative that's newer than the content and in a form that the reader accepts, and no
+// other.
+spec fn gives_alternatives(
+  given: [AlternativeView],
+  part: Part,
+  accepted: [Form],
+  lookup: Lookup,
+) -> Bool {
+  (every view in given {
+    any alternative in part.alternatives {
+      is_due(alternative, part, accepted)
+        and shows_alternative(view, alternative, part.content, lookup)
+    }
+  })
+    and every alternative in part.alternatives {
+      if is_due(alternative, part, accepted) {
+        any view in given { shows_alternative(view, alternative, part.content, lookup) }
+      }
+    }
+}
+
+spec fn is_due(alternative: Alternative, part: Part, accepted: [Form]) -> Bool {
+  alternative.added_in > part.set_in and accepted.has(alternative.form.form)
+}
+
+spec fn shows_alternative(
+  view: AlternativeView,
+  alternative: Alternative,
+  content: Content,
+  lookup: Lookup,
+) -> Bool {
+  view.id == alternative.added_in
+    and view.form == alternative.form
+    and (if content is :text(_) | :image(_) {
+      view.stretch is none
+    } else {
+      view.stretch == alternative.stretch
+    })
+    and lookup.state.has_words(lookup.thread, lookup.post, alternative.added_in, view.text)
+}
+
+// Only an image's mark has no stretch.
+spec fn marks_what_is_missing(
+  missing: [Missing],
+  part: Part,
+  accepted: [Form],
+  version: Int,
+) -> Bool {
+  (every hole in missing { (hole.stretch is none) == (part.content is :image(_)) })
+    and every track: Track, instant: Int {
+      is_marked(missing, track, instant)
+        == (parts.has_track(part.content, track)
+          and parts.is_within(part.content, instant)
+          and not parts.reaches(part, track, instant, accepted, version))
+    }
+}
+
+spec fn is_marked(missing: [Missing], track: Track, instant: Int) -> Bool {
+  any hole in missing { hole.track == track and spans(hole.stretch, instant) }
+}
+
+spec fn spans(stretch: Stretch?, instant: Int) -> Bool {
+  if stretch is some(timed) { timed.start_ms <= instant < timed.end_ms } else { instant == 0 }
+}
+
+// This looks only at what the reader is sent, and not at the stored alternatives.
+spec fn delivers(view: PartView, content: Content, accepted: [Form]) -> Bool {
+  every track: Track, instant: Int {
+    if parts.has_track(content, track) and parts.is_within(content, instant) {
+      (accepted.has(track.form) and view.original is some(original) and original.tracks.has(track))
+        or any given in view.alternatives {
+          accepted.has(given.form.form)
+            and parts.conveys(given.form, content, track)
+            and spans(given.stretch, instant)
+        }
+    }
   }
 }

@@ -157,7 +157,15 @@ fn State.bytes_written_by(self, member: Str) -> Int {
 // Until a member says otherwise they accept only text, so nothing is wrongly called available.
 fn State.forms_of(self, member: Str) -> Forms { @accepted_forms.get(member) else [] }
 
-pub fn State.own_forms(self, caller: SignedIn<Text>) -> Forms { @forms_of(caller.id) }
+pub fn State.own_forms(self, caller: SignedIn<Text>) -> Forms {
+  claim if @accepted_forms.row(caller.id) is some(saved) {
+    result == saved
+  } else {
+    result.is_empty()
+  }
+
+  @forms_of(caller.id)
+}
 
 pub fn State.set_forms(edit self, tx: Tx, accepted: Forms) {
   @accepted_forms.put(tx.user_id, forms.normalized(accepted))
@@ -280,13 +288,21 @@ pub fn State.withdraw_alternative(edit self, tx: Tx, thread: Str, number: Number
   @words.remove((thread, number, id))
 }
 
+pub spec fn State.has_words(self, thread: Str, number: Int, id: Int, text: Str) -> Bool {
+  @words.row((thread, number, id)) is some(written) and written.text == text
+}
+
 pub fn State.words_of(self, thread: Str, number: Number, id: Version) -> Text {
+  claim @has_words(thread, number, id, result)
+
   @words.get((thread, number, id))?.text else panic("an alternative is saved with its words")
 }
 
 // ## Read marks
 
 pub fn State.own_read_mark(self, caller: SignedIn<Text>, thread: Str, number: Number) -> ReadMark? {
+  claim result == @read_marks.row((caller.id, thread, number))
+
   @read_marks.get((caller.id, thread, number))
 }
 

@@ -2,6 +2,7 @@
 import error
 import json { Json }
 import server/http { Created, Reply, Request, Response, SignedIn }
+import server/members { Members }
 import server/verbs { Verbs }
 import ./forms { Form }
 import ./parts { Version }
@@ -97,22 +98,57 @@ data ThreadView is Json { id: Text, title: Text, posts: List<PostView>, next: Te
 
 fn show(caller: SignedIn<Text>, request: Request, thread: Str, paging: Paging) -> ThreadView {
   members = database.members()
-  database.read(request, state => {
-    title = error.found(state.threads.get(thread)).title
-    accepted = state.own_forms(caller)
-    waiting = waiting_in(state, thread, accepted)
-    page = state.posts.all().under(thread).page(paging.from, paging.limit, ((_, number), post) => {
-      read_mark = state.own_read_mark(caller, thread, number)
-      reader_view.of_post(post, accepted, read_mark, waiting[number - 1], Lookup {
-        state,
-        members,
-        thread,
-        post: number,
-      })
-    })
+  database.read(request, state => thread_view(state, members, caller, thread, paging))
+}
 
-    ThreadView { id: thread, title, posts: page.items, next: page.next }
+fn thread_view(
+  state: State,
+  members: Members,
+  caller: SignedIn<Text>,
+  thread: Str,
+  paging: Paging,
+) -> ThreadView {
+  claim if succeeds {
+    every view in result.posts { is_view_for(view, state, members, caller, thread) }
+  }
+
+  title = error.found(state.threads.get(thread)).title
+  waiting = waiting_in(state, thread, state.own_forms(caller))
+  page = state.posts.all().under(thread).page(paging.from, paging.limit, ((_, number), _) => {
+    post_view(state, members, caller, thread, number, waiting)
   })
+
+  ThreadView { id: thread, title, posts: page.items, next: page.next }
+}
+
+fn post_view(
+  state: State,
+  members: Members,
+  caller: SignedIn<Text>,
+  thread: Str,
+  number: Int,
+  waiting: [Number?],
+) -> PostView? {
+  claim if result is some(view) { is_view_for(view, state, members, caller, thread) }
+
+  post = try state.posts.get((thread, number))
+  read_mark = state.own_read_mark(caller, thread, number)
+  lookup = Lookup { state, members, thread, post: number }
+  reader_view.of_post(post, state.own_forms(caller), read_mark, waiting[number - 1], lookup)
+}
+
+// The view is of one of this thread's posts, in the caller's own forms and by their own mark.
+spec fn is_view_for(
+  view: PostView,
+  state: State,
+  members: Members,
+  caller: SignedIn<Text>,
+  thread: Str,
+) -> Bool {
+  post = state.posts.row((thread, view.number)) else return false
+  accepted = state.own_forms(caller)
+  reader_view.shows_post(view, post, accepted, Lookup { state, members, thread, post: view.number })
+    and view.is_read == post.is_read(state.own_read_mark(caller, thread, view.number), accepted)
 }
 
 // This covers the whole thread, since a reply may be waiting on a post from an earlier page.
