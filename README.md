@@ -99,16 +99,15 @@ Proved, for every input:
   was shown in and that they still accept. Every such mark is taken. A post is never shown as read
   while it's unavailable. Which version and forms were shown is taken on the client's word.
 - No route changes another member's forms or read marks.
-- A gap's count of readers is exactly those who lack some of it and accept a form that could close
-  it, given the number who accept each set of forms. The gaps that were found are sorted by score,
-  and none is lost.
-
+- The queue has every track of an essential part that a member lacks some of, if they accept a form
+  that could close it, and has nothing else. It's sorted by score, and a page is that stretch of it.
+- A gap's `readers` is exactly the number of those members. Its `dependent_replies` is exactly the
+  number of replies that depend on its post, directly or through others.
 These proofs rely on the library's store and sign-in working as documented.
 
 Only tested, mostly against a plain model of the service:
 - That the pages of a thread have every post, and writing a page as JSON.
-- Finding every gap, and counting the readers of each set of forms and the dependent replies.
-- The order of ties, a gap's remedies, and a reply's `waiting_on`.
+- That no gap is listed twice, the order of ties, a gap's remedies, and a reply's `waiting_on`.
 - That strangers are kept out, and that nobody else is shown a member's forms or read marks.
 - Uploads, requests that race, crashes and retries, and the largest inputs.
 

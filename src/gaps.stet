@@ -20,7 +20,7 @@ fn can_be_helped(content: Content, track: Track, accepted: [Form]) -> Bool {
   )
 }
 
-spec fn is_held_up(part: Part, track: Track, accepted: [Form], version: Int) -> Bool {
+pub spec fn is_held_up(part: Part, track: Track, accepted: [Form], version: Int) -> Bool {
   part.is_essential
     and (any form: AlternativeForm {
       accepted.has(form.form) and parts.conveys(form, part.content, track)
@@ -41,13 +41,20 @@ fn holds_up(part: Part, track: Track, accepted: [Form], version: Version) -> Boo
   true
 }
 
-pub fn readers_held_up(part: Part, track: Track, version: Version, audience: [Group]) -> Int {
-  proved require parts.has_track(part.content, track)
-  claim result == audience.sum(group => if is_held_up(part, track, group.accepted, version) {
+pub spec fn count_held_up(part: Part, track: Track, version: Int, audience: [Group]) -> Int {
+  audience.sum(group => if is_held_up(part, track, group.accepted, version) {
     Int(group.readers)
   } else {
     0
   })
+}
+
+pub fn readers_held_up(part: Part, track: Track, version: Version, audience: [Group]) -> Int {
+  proved require parts.has_track(part.content, track)
+  claim result == count_held_up(part, track, version, audience)
+  claim (result > 0) == any group in audience {
+    group.readers > 0 and is_held_up(part, track, group.accepted, version)
+  }
 
   audience.sum(group => if holds_up(part, track, group.accepted, version) {
     Int(group.readers)

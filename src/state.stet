@@ -173,8 +173,28 @@ pub fn State.set_forms(edit self, tx: Tx, accepted: Forms) {
 
 // How many members accept each set of forms, with no names. Everyone reads every thread.
 pub fn State.audience(self) -> List<Group> {
+  // Each member who has listed their forms is counted in exactly one group.
+  claim every member: Text {
+    if @accepted_forms.row(member) is some(accepted) {
+      any group in result { group.accepted == accepted and group.readers > 0 }
+    }
+  }
+
+  claim every i in 0..result.size, j in 0..i { result[i].accepted != result[j].accepted }
+  claim every group in result {
+    group.readers == @accepted_forms.entries().count(entry => entry.1 == group.accepted)
+  }
+
+  rows = @accepted_forms.all().to_list()
   var sizes = Map<Forms, Int>()
-  for row in @accepted_forms.all() { sizes.increment(row.value()) }
+  for done, (_, accepted) in rows {
+    invariant every each: Forms {
+      (sizes.get(each) else 0) == rows[..done].count(entry => entry.1 == each)
+    }
+
+    sizes.increment(accepted)
+  }
+
   sizes.map((accepted, readers) => Group { accepted, readers: u32(readers) })
 }
 
