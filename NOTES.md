@@ -10,7 +10,7 @@
 - **Does silence need a caption?** Here it does, since the service can't tell silence from a line
   that was skipped. A helper covers it with a caption such as "[silence]".
 - **Is it all right that the queue shows counts?** It names nobody, but in a small studio "one reader
-  needs a transcript" may say who.
+  needs a transcript" may say who, and so may a change in the counts as someone joins or is removed.
 
 ## What must always hold
 1. I'm told that a post is available only when all of every essential part reaches me in a form that

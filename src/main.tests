@@ -1,7 +1,7 @@
 // Tests of the whole server, which find each route by themselves.
 import server/access_test { Customer }
 import server/request_search
-import server/scenarios { anonymous }
+import server/scenarios { Reply, TestClient, anonymous }
 import server/two_worlds
 import ./scenes { blind, log_in, reader, reply_to, start_thread, text, with_server }
 
@@ -54,4 +54,57 @@ test "nobody else can tell what Ann has read" with scenarios {
     _ = reply_to(bo, thread, 1, [scenes.screenshot(bo)])
     _ = scenes.help(bo, "{thread}/posts/2", "description", "a door")
   })
+}
+
+// No helper could close a gap for Ann in either world, so even the queue's counts have to be equal.
+test "nobody else can tell which forms Ann accepts" with scenarios {
+  set_time_limit(5m)
+  two_worlds.run(with_server, worlds => {
+    (ann, bo) = (scenes.sign_up("ann"), reader("bo", blind))
+    thread = start_thread(ann, [scenes.screenshot(ann), scenes.video(ann, 2)])
+    _ = scenes.help(ann, "{thread}/posts/1", "description", "a door")
+    _ = worlds.secretly_either(
+      owner: ann,
+      outsiders: [bo, log_in("admin"), anonymous()],
+      () => ann.put("/me/forms", `{"accepts":["audio"]}`),
+      () => ann.put("/me/forms", `{"accepts":["image","video"]}`),
+    )
+
+    send_hard_requests(bo, thread)
+  })
+}
+
+// Removing a member takes them out of the counts, which does tell. NOTES.md asks about that.
+test "the queue doesn't tell which member needs which forms" with scenarios {
+  set_time_limit(5m)
+  two_worlds.run(
+    with_server,
+    worlds => {
+      (ann, bo, cy) = (scenes.sign_up("ann"), reader("bo", blind), scenes.sign_up("cy"))
+      thread = start_thread(ann, [scenes.video(ann, 2)])
+      _ = scenes.help(ann, "{thread}/posts/1", "caption", "a creak", (0, 1))
+      _ = worlds.secretly_either(
+        owner: ann,
+        outsiders: [bo, log_in("admin"), anonymous()],
+        () => set_blind_and_deaf(ann, cy),
+        () => set_blind_and_deaf(cy, ann),
+      )
+
+      expect bo.get("/queue").int_at("total") == 2
+      send_hard_requests(bo, thread)
+    },
+    except: ["DELETE /members/:name"],
+  )
+}
+
+fn set_blind_and_deaf(first: TestClient, second: TestClient) -> Reply {
+  scenes.accept(first, blind)
+  second.put("/me/forms", "\{\"accepts\":{scenes.deaf}}")
+}
+
+// The search can't make these up, since their inputs have to agree with each other.
+fn send_hard_requests(outsider: TestClient, thread: Str) {
+  _ = scenes.help(outsider, "{thread}/posts/1", "description", "a wall")
+  _ = scenes.mark_read(outsider, "{thread}/posts/1", 3)
+  _ = reply_to(outsider, thread, 1, [text("which door?")])
 }
