@@ -98,7 +98,8 @@ Proved, for every input:
 - No route saves a read mark unless the reader could use that version of the post, in forms that it
   was shown in and that they still accept. Every such mark is taken. A post is never shown as read
   while it's unavailable. Which version and forms were shown is taken on the client's word.
-- No route changes another member's forms or read marks.
+- No route changes another member's forms or read marks, and what a reader is sent of a post doesn't
+  depend on them. That leaves out its `waiting_on`.
 - The queue has every track of an essential part that a member lacks some of, if they accept a form
   that could close it, and has nothing else. It's sorted by score, and a page is that stretch of it.
 - A gap's `readers` is exactly the number of those members. Its `dependent_replies` is exactly the
@@ -108,7 +109,8 @@ These proofs rely on the library's store and sign-in working as documented.
 Only tested, mostly against a plain model of the service:
 - That the pages of a thread have every post, and writing a page as JSON.
 - That no gap is listed twice, the order of ties, a gap's remedies, and a reply's `waiting_on`.
-- That strangers are kept out, and that nobody else is shown a member's forms or read marks.
+- That strangers are kept out, and that no other reply or refusal depends on another member's forms
+  or read marks, apart from the queue's counts.
 - Uploads, requests that race, crashes and retries, and the largest inputs.
 
 Quotas are checked at run time. Nothing checks that a description is true, or that a clip has the

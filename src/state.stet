@@ -171,6 +171,22 @@ pub fn State.set_forms(edit self, tx: Tx, accepted: Forms) {
   @accepted_forms.put(tx.user_id, forms.normalized(accepted))
 }
 
+// The two differ only in what other members accept and have read.
+pub spec fn State.is_alike_for(self, other: State, member: Str) -> Bool {
+  identical(other, State {
+    ..self,
+    accepted_forms: other.accepted_forms,
+    read_marks: other.read_marks,
+  })
+    and identical(@accepted_forms.row(member), other.accepted_forms.row(member))
+    and every thread: Text, number: Int {
+      identical(
+        @read_marks.row((member, thread, number)),
+        other.read_marks.row((member, thread, number)),
+      )
+    }
+}
+
 // How many members accept each set of forms, with no names. Everyone reads every thread.
 pub fn State.audience(self) -> List<Group> {
   // Each member who has listed their forms is counted in exactly one group.

@@ -151,6 +151,23 @@ spec fn is_view_for(
     and view.is_read == post.is_read(state.own_read_mark(caller, thread, view.number), accepted)
 }
 
+// What a reader is sent of a post doesn't depend on anyone else's forms or read marks.
+pub proof fn view_keeps_secrets(
+  state: State,
+  other: State,
+  members: Members,
+  caller: SignedIn<Text>,
+  thread: Str,
+  number: Int,
+  waiting: [Number?],
+) {
+  require state.is_alike_for(other, caller.id)
+  claim if post_view(state, members, caller, thread, number, waiting) returns view
+      and post_view(other, members, caller, thread, number, waiting) returns other_view {
+    identical(view, other_view)
+  }
+}
+
 // This covers the whole thread, since a reply may be waiting on a post from an earlier page.
 fn waiting_in(state: State, thread: Str, accepted: [Form]) -> List<Number?> {
   var parents = List<Number?>(), is_available = List<Bool>()
