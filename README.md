@@ -90,6 +90,8 @@ Proved, for every input:
 - A part's `missing` is exactly the milliseconds that don't reach them. Its `alternatives` are exactly
   the current ones in forms that they accept, with the words saved for each. Its `original` is its
   own file, with exactly the tracks that they accept.
+- A new post has the parts that were sent, and a new alternative has the form, the stretch and the
+  words that were sent.
 - No route removes a post or changes its author, or lets anyone but its author change a part.
 - On every route, new content leaves all of a part's earlier alternatives stale, and no later change
   gets one of them offered again. One that was written for a replaced clip is refused.

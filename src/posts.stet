@@ -58,6 +58,15 @@ pub type Post {
 pub Post is store.Row
 
 pub fn Post.new(author: Str, posted_at: Moment, reply_to: ReplyTo?, listed: NewParts) -> Post {
+  claim succeeds == listed.any(new => new.essential)
+  claim if succeeds {
+    result.parts.size == listed.size and every i, part in result.parts {
+      part.content == listed[i].content.value
+        and part.is_essential == listed[i].essential
+        and part.alternatives.is_empty()
+    }
+  }
+
   new_parts = listed.map(new => {
     Part { content: new.content.value, is_essential: new.essential, set_in: 1 }
   })
@@ -123,8 +132,16 @@ fn Post.index_of(self, part: Number) -> Size {
 // Alternatives are kept, so that a helper can reuse their words. Changing only whether the part is
 // essential leaves them current.
 pub fn Post.replace_part(edit self, member: Str, number: Number, new: NewPart) {
+  // The author can always replace a part, so long as an essential one is left.
+  claim succeeds
+    == (number <= (old @parts).size
+      and member == (old @author)
+      and (new.essential or any i, part in old @parts { i != number - 1 and part.is_essential }))
   claim if succeeds {
-    member == @author and @parts[number - 1].content == new.content.value
+    member == @author
+      and @parts[number - 1].content == new.content.value
+      and @parts[number - 1].is_essential == new.essential
+      and every i, part in @parts { i == number - 1 or part == (old @parts)[i] }
   }
 
   // New content reaches nobody through what was written before it.
@@ -160,6 +177,22 @@ pub fn Post.replace_part(edit self, member: Str, number: Number, new: NewPart) {
 pub fn Post.add_alternative(edit self, helper: Str, part: Number, new: NewAlternative) -> Version {
   // What was written for one clip never lands on the clip that replaced it.
   claim if succeeds { (old @parts)[part - 1].set_in <= new.version }
+
+  // It counts at once, in the helper's form, and for no more of the part than they said.
+  claim if succeeds {
+    @parts[part - 1].alternatives.last() is some(added)
+      and added.added_in == result
+      and @parts[part - 1].set_in < result <= @version
+      and added.form == new.form
+      and every instant: Int {
+        (added.stretch.start_ms <= instant < added.stretch.end_ms)
+          == if new.stretch is some(asked) {
+            asked.start_ms <= instant < asked.end_ms
+          } else {
+            parts.is_within(@parts[part - 1].content, instant)
+          }
+      }
+  }
 
   index = @index_of(part)
   error.check(new.version <= @version, "The post has no such version.", code: "no_such_version")

@@ -310,6 +310,8 @@ pub fn State.add_alternative(
   part: Number,
   new: NewAlternative,
 ) -> Version {
+  claim if succeeds { @has_words(thread, number, result, new.text) }
+
   var post = @post(thread, number)
   id = post.add_alternative(tx.user_id, part, new)
   @posts.put((thread, number), post)
