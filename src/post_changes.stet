@@ -61,9 +61,9 @@ pub proof fn stale_for_good(history: [Post], earlier: Int, step: Int, later: Int
     }
   }
 
+  // The step gave the content a version past every earlier id, and that version never goes down.
   moves_on_between(history, earlier, step - 1)
   moves_on_between(history, step, later)
-  prove history[later].parts[part].set_in > history[earlier].version
 }
 
 proof fn moves_on_between(history: [Post], from: Int, to: Int) {

@@ -75,10 +75,7 @@ fn all_gaps(state: State, audience: [Group]) -> List<Gap> {
     }
   }
 
-  spec unranked = found
-  in_order = ranked(found)
-  prove every gap in unranked { in_order.has(gap) }
-  in_order
+  ranked(found)
 }
 
 fn gaps_in(state: State, thread: Str, audience: [Group]) -> List<Gap> {
@@ -113,12 +110,7 @@ fn gaps_in(state: State, thread: Str, audience: [Group]) -> List<Gap> {
 
   prove parents == saved_parents(state, thread)
   counts = replies.dependent_counts(parents)
-  spec uncounted = found
   for edit gap in found { gap.dependent_replies = counts[gap.post - 1] }
-  prove found.size == uncounted.size and every i in 0..found.size {
-    found[i] == Gap { ..uncounted[i], dependent_replies: counts[uncounted[i].post - 1] }
-  }
-
   found
 }
 

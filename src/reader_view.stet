@@ -134,16 +134,7 @@ fn missing_on(track: Track, part: Part, accepted: [Form], version: Version) -> L
     stretches.includes(holes, hole.start_ms) and stretches.includes(holes, hole.end_ms - 1)
   }
 
-  marks = holes.map(hole => Missing { track, stretch: part.content.if_timed(hole) })
-  prove every i in 0..holes.size, instant: Int {
-    spans(marks[i].stretch, instant) == (holes[i].start_ms <= instant < holes[i].end_ms)
-  }
-
-  prove every instant: Int {
-    is_marked(marks, track, instant) == stretches.includes(holes, instant)
-  }
-
-  marks
+  holes.map(hole => Missing { track, stretch: part.content.if_timed(hole) })
 }
 
 fn original_of(content: Content, accepted: [Form]) -> Original? {

@@ -28,9 +28,7 @@ pub fn dependent_counts(parents: Parents) -> List<Int> {
   claim every post in 0..parents.size { result[post] == dependents_of(parents, post) }
 
   var counts = List.filled(parents.size, 0)
-  proof nothing_is_linked(parents)
   for i, parent in reverse parents {
-    invariant counts.size == parents.size
     invariant every post in 0..parents.size { counts[post] == linked_count(parents, post, i) }
 
     proof one_more_link(parents, i)

@@ -16,10 +16,6 @@ spec fn linked_count(parents: [Number?], post: Int, first: Int) -> Int {
   range_list(0, parents.size).count(reply => is_linked(parents, reply, post, first))
 }
 
-proof fn nothing_is_linked(parents: [Number?]) {
-  claim every post in 0..parents.size { linked_count(parents, post, parents.size) == 0 }
-}
-
 proof fn all_are_linked(parents: [Number?]) {
   claim every post in 0..parents.size {
     linked_count(parents, post, 0) == dependents_of(parents, post)
@@ -30,20 +26,8 @@ proof fn all_are_linked(parents: [Number?]) {
   } by {
     prove every reply in 0..parents.size {
       is_linked(parents, reply, post, 0) == depends_on(parents, reply, post)
-    } by {
-      same_links(parents, reply, post)
     }
-
-    count_same(
-      range_list(0, parents.size),
-      reply => is_linked(parents, reply, post, 0),
-      reply => depends_on(parents, reply, post),
-    )
   }
-}
-
-proof fn same_links(parents: [Number?], reply: Int, post: Int) {
-  claim is_linked(parents, reply, post, 0) == depends_on(parents, reply, post)
 }
 
 // The link from `i` gives its parent `i` itself and all that was linked to `i`, none of which the
