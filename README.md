@@ -83,37 +83,53 @@ An error is `{"error":CODE,"message":TEXT}`.
 
 ## What's proved, and what's only tested
 
-Proved, for every input:
-- Each post in a page of a thread is worked out from the caller's own forms and mark. It's called
-  available exactly when every millisecond of every track of its essential parts reaches them in a
-  form that they accept, and all of that is then in the page.
-- A part's `missing` is exactly the milliseconds that don't reach them. Its `alternatives` are exactly
-  the current ones in forms that they accept, with the words saved for each. Its `original` is its
-  own file, with exactly the tracks that they accept.
-- A new post has the parts that were sent, and a new alternative has the form, the stretch and the
-  words that were sent.
+Proved of every route, including any that's added later, by the rules in src/state.stet:
 - No route removes a post or changes its author, or lets anyone but its author change a part.
-- On every route, new content leaves all of a part's earlier alternatives stale, and no later change
-  gets one of them offered again. One that was written for a replaced clip is refused.
+- New content leaves all of a part's earlier alternatives stale, and no later change gets one of them
+  offered again.
 - No route edits a posted file, or an alternative or its words. Only its helper or the post's author
   can withdraw one.
 - No route saves a read mark unless the reader could use that version of the post, in forms that it
-  was shown in and that they still accept. Every such mark is taken. A post is never shown as read
-  while it's unavailable. Which version and forms were shown is taken on the client's word.
-- No route changes another member's forms or read marks, and what a reader is sent of a post doesn't
-  depend on them. That leaves out its `waiting_on`.
+  was shown in and that they still accept.
+- No route changes another member's forms or read marks.
+
+Proved of the functions that work out a page of a thread or of the queue, for any saved data:
+- Each post in a page goes by the caller's own forms and mark. It's called available exactly when
+  every millisecond of every track of its essential parts reaches them in a form that they accept,
+  and all of that is then in the page. It's never shown as read while it's unavailable.
+- A part's `missing` is exactly the milliseconds that don't reach them. Its `alternatives` are exactly
+  the current ones in forms that they accept, with the words saved for each. Its `original` is its
+  own file, with exactly the tracks that they accept.
+- Nothing in a post depends on another member's forms or marks. That proof leaves out `waiting_on`.
 - The queue has every track of an essential part that a member lacks some of, if they accept a form
-  that could close it, and has nothing else. It's sorted by score, and a page is that stretch of it.
+  that could close it, and has nothing else. It's sorted by score, and a page skips and keeps just
+  the gaps that it was asked to.
 - A gap's `readers` is exactly the number of those members. Its `dependent_replies` is exactly the
   number of replies that depend on its post, directly or through others.
-These proofs rely on the library's store and sign-in working as documented.
+
+Proved of the functions that make a change:
+- A new post has the parts that it was given, and a new alternative has the form, the stretch and the
+  words that it was given. One that was written for a replaced clip is refused.
+- An author's replacement is taken whenever it leaves an essential part, and changes no other part.
+  Whether its file is allowed is only tested.
+- A read mark is taken whenever the rule above allows it, and the post is then read.
+
+The proofs rely on the library's store and sign-in working as documented, and say nothing of a
+request that panics.
 
 Only tested, mostly against a plain model of the service:
-- That the pages of a thread have every post, and writing a page as JSON.
-- That no gap is listed twice, the order of ties, a gap's remedies, and a reply's `waiting_on`.
+- That each route passes those functions what was sent, saves their changes and writes their answers
+  as JSON, and that a valid alternative is taken.
+- The two small tables in src/forms.stet that name each track's and alternative's form.
+- That a thread's pages have every post, a reply's `waiting_on`, the list of threads and its counts,
+  and a post's source.
+- That no gap is listed twice, the order of ties, and a gap's remedies.
 - That strangers are kept out, and that no other reply or refusal depends on another member's forms
   or read marks, apart from the queue's counts.
-- Uploads, requests that race, crashes and retries, and the largest inputs.
+- Uploads and which files are deleted, requests that race, crashes and retries, and the largest inputs.
 
-Quotas are checked at run time. Nothing checks that a description is true, or that a clip has the
-duration and tracks that its author gave.
+Checked at run time: quotas, that a thread's posts are numbered without holes and answer earlier ones,
+and that each alternative has its words.
+
+Nothing checks that a description is true, that a clip has the duration and tracks that its author
+gave, or that a read mark's `version` and `shown_in` are the ones that the client was sent.
