@@ -1,4 +1,4 @@
-import server/scenarios { TestClient, day, kill, start, wait }
+import server/scenarios { TestClient, day, hour, kill, start, wait }
 import ./scenes {
   blind, clip_part, deaf, image_part, reader, sign_up, start_thread, text, with_server,
 }
@@ -63,5 +63,16 @@ test "an upload that isn't posted within a day makes way for the next" with scen
     (first, second) = (scenes.upload(ann, "image/png"), scenes.upload(ann, "image/png"))
     expect try_posting(ann, [image_part(forgotten)]).status() == 400
     expect try_posting(ann, [image_part(first), image_part(second)]).status() == 201
+  })
+}
+
+// As when a script uploads each frame of a recording, and only a few are posted.
+test "a member can upload again after leaving thousands of uploads unposted" with scenarios {
+  set_time_limit(9m)
+  with_server(() => {
+    ann = sign_up("ann")
+    for _ in 0..12_000 { _ = scenes.upload(ann, "image/png") }
+    wait(day + hour)
+    expect try_posting(ann, [scenes.screenshot(ann)]).status() == 201
   })
 }
