@@ -43,10 +43,10 @@
   enough, because an alternative was withdrawn or they changed their forms.
 - A part's file has to be its author's own upload, with a Content-Type that suits its kind, and can be
   in only one part. A replaced file is deleted.
-- An upload that isn't posted within a day is deleted at that member's next upload.
+- An upload that isn't posted within a day is deleted.
 - Posts can't be deleted. When a member leaves, their posts and alternatives stay, without their name.
 - Someone who was removed can join again until the join code is changed.
 - A post has up to 20 parts and 2,000 alternatives, including stale ones. A text has up to 10,000
   bytes, a title 200 characters, a clip 24 hours and a file 512 MiB. A page has up to 200 items.
-- A member may store 20 GiB of files and 100 MB of text, where each post or alternative counts as
-  1,000 bytes more than its text.
+- A member may store 100,000 files of 20 GiB in all, and 100 MB of text, where each post or
+  alternative counts as 1,000 bytes more than its text.

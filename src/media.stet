@@ -3,9 +3,10 @@ import error
 import json { Json }
 import server/attachments
 import server/http { Created, Reply, Request, SignedIn }
+import server/jobs
 import server/rules
 import server/verbs { Verbs }
-import ./state { database, MediaFile, MediaType }
+import ./state { database, MediaFile, MediaType, State }
 
 const max_file_bytes = 512 << 20
 
@@ -17,6 +18,7 @@ pub fn add_routes(edit router: http.Router<Text>) {
   })
 
   router.stream("GET /files/:id", download)
+  router.background(() => jobs.when_due(database, State.upload_expiries, State.expire_upload))
 }
 
 data Headers is http.Header { content_type: MediaType }

@@ -66,9 +66,25 @@ test "an upload that isn't posted within a day makes way for the next" with scen
   })
 }
 
+test "an upload can be posted for a day, across a restart, and is then deleted unless it was"
+    with scenarios {
+  with_server(() => {
+    ann = sign_up("ann")
+    (posted, forgotten) = (scenes.upload(ann, "image/png"), scenes.upload(ann, "image/png"))
+    wait(day - 1m)
+    expect try_posting(ann, [image_part(posted)]).status() == 201
+    kill()
+    start([])
+
+    wait(2m)
+    expect try_posting(ann, [image_part(forgotten)]).text_at("error") == "no_such_upload"
+    expect ann.get("/files/{posted}").body == "bytes"
+  })
+}
+
 // As when a script uploads each frame of a recording, and only a few are posted.
 test "a member can upload again after leaving thousands of uploads unposted" with scenarios {
-  set_time_limit(9m)
+  set_time_limit(5m)
   with_server(() => {
     ann = sign_up("ann")
     for _ in 0..12_000 { _ = scenes.upload(ann, "image/png") }

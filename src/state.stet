@@ -22,7 +22,16 @@ pub type MediaType = Text
 
 pub data MediaFile { file: attachments.File, media_type: MediaType, uploaded_at: Moment }
 
+// Otherwise the uploads that a member never posted would fill their quota.
 const unposted_upload_lifetime = 24h
+
+data UploadIndexes { expires: store.Due }
+
+UploadIndexes is store.Indexes<(Text, Text), MediaFile> {
+  fn add_keys(edit self, _id: (Text, Text), upload: MediaFile) {
+    @expires.add(upload.uploaded_at + unposted_upload_lifetime)
+  }
+}
 
 data Written { helper: Text, text: Words }
 
@@ -58,7 +67,7 @@ pub type State {
   words: store.Table<(Text, Int, Int), Written, store.InMemory, WordIndexes> = store.Table(),
 
   // An upload is kept by member and id until it's posted. It's then the file of just one part.
-  uploads: store.Table<(Text, Text), MediaFile> = store.Table(),
+  uploads: store.Table<(Text, Text), MediaFile, store.InMemory, UploadIndexes> = store.Table(),
   pub readonly files: store.Table<Text, MediaFile> = store.Table(),
 
   // These two can reveal a disability, so they're private to this module. Marks are by member,
@@ -228,14 +237,13 @@ pub fn State.remove_member(edit self, edit tx: Tx, _member_id: Str) -> Bool {
 
 // ## Files
 
-// This also drops the member's old uploads that were never posted, or they'd fill their quota.
 pub fn State.add_upload(edit self, tx: Tx, id: Str, take upload: MediaFile) {
-  for (key, earlier) in @uploads.all().under(tx.user_id).to_list() {
-    if tx.now - earlier.uploaded_at > unposted_upload_lifetime { @uploads.remove(key) }
-  }
-
   @uploads.insert((tx.user_id, id), upload)
 }
+
+pub fn State.upload_expiries(self) -> store.Times<(Text, Text)> { @uploads.times(it => it.expires) }
+
+pub fn State.expire_upload(edit self, edit _tx: Tx, key: (Text, Text)) { @uploads.remove(key) }
 
 fn MediaFile.check_kind(self, content: Content) {
   error.check(
