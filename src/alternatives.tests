@@ -150,3 +150,18 @@ test "each part of a post has its own alternatives, and is replaced by itself" w
     expect ann.get("/queue").int_at("total") == 2
   })
 }
+
+test "a description with nothing in it to read doesn't close a gap" with scenarios {
+  with_server(() => {
+    (ann, bo) = (sign_up("ann"), reader("bo", blind))
+    thread = start_thread(ann, [screenshot(ann)])
+
+    // The first is all that's in an empty file from Notepad, and the second is a pasted picture.
+    for nothing in ["\u{feff}", "\u{fffc}", "\u{200b}\n", "\u{0}", "\u{2800}"] {
+      expect help(ann, "{thread}/posts/1", "description", nothing).status() == 400
+    }
+
+    expect bo.get(thread).json_at("posts.0.available") == "false"
+    expect ann.get("/queue").int_at("total") == 1
+  })
+}
