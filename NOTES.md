@@ -29,6 +29,8 @@
 - A reader who accepts no form that could close a gap isn't counted for it, since no helper could.
 - An optional part is marked as missing, but holds up nobody and isn't queued.
 - A post needs an essential part, or it would be available with nothing in it to use.
+- A title, a text or an alternative needs a character that isn't a space, a control character or
+  invisible. An alternative that was saved without one counts until it's withdrawn.
 - Gaps with the same score go by more readers, and then by the older post.
 - A reply depends on the post that it answers, and on all that that one depends on.
 - A reader is given each current alternative in a form that they accept, even beside the original.

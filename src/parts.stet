@@ -4,7 +4,6 @@ import unicode
 import ./forms { AlternativeForm, Form, Track }
 import ./stretches { Length, Stretch }
 
-// A blank description would close a gap and tell the reader nothing.
 pub type Words = Text
   where it.size <= 10_000 and not unicode.trim(it).is_empty(), "must have 1 to 10,000 bytes of text"
 

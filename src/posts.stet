@@ -4,20 +4,26 @@ import format
 import json { Json }
 import server/store
 import ./forms { AlternativeForm, Form, Forms }
+import ./legible { is_legible }
 import ./parts { Alternative, Content, Part, Version, Words }
 import ./stretches { Stretch }
 
 // A part as its author sends it.
 pub data NewPart is Json { content: format.Flat<Content>, essential: Bool = true }
+  where if content.value is :text(writing) { is_legible(writing.text) } else { true },
+    "has nothing in it to read"
 
 pub type NewParts = List<NewPart> where 1 <= it.size <= 20, "must have 1 to 20 parts"
+
+// A blank description would close a gap and tell the reader nothing.
+pub type NewWords = Words where is_legible(it), "has nothing in it to read"
 
 // An alternative as a helper sends it. `version` is that of the post as they looked at it. With no
 // stretch, it's for the whole part.
 pub data NewAlternative is Json {
   version: Version,
   form: AlternativeForm,
-  text: Words,
+  text: NewWords,
   stretch: Stretch?,
 }
 

@@ -6,12 +6,15 @@ import server/saved_state { Tx }
 import server/store
 import ./forms { Forms }
 import ./gaps { Group }
+import ./legible { is_legible }
 import ./parts { Content, Version, Words }
 import ./post_changes
 import ./posts { NewAlternative, NewPart, Number, Post, ReadMark }
 
 pub type Title = Text
   where it.char_count() <= 200 and not it.is_blank(), "must have 1 to 200 characters"
+
+pub type NewTitle = Title where is_legible(it), "has nothing in it to read"
 
 pub data Thread { title: Title }
 
@@ -266,7 +269,9 @@ fn State.post_upload(edit self, member: Str, content: Content) {
 
 // ## Posts
 
-pub fn State.add_thread(edit self, id: Str, title: Title) { @threads.insert(id, Thread { title }) }
+pub fn State.add_thread(edit self, id: Str, title: NewTitle) {
+  @threads.insert(id, Thread { title })
+}
 
 // Posts are never removed, so a thread's numbers have no holes.
 pub fn State.add_post(edit self, thread: Str, take post: Post) -> Number {

@@ -9,7 +9,7 @@ import ./parts { Version }
 import ./posts { NewPart, NewParts, Number, Post, ReplyTo }
 import ./reader_view { Lookup, PostView }
 import ./replies
-import ./state { database, State, Title }
+import ./state { database, NewTitle, State }
 
 pub fn add_routes(edit router: http.Router<Text>) {
   router.write("POST /threads", start)
@@ -19,7 +19,7 @@ pub fn add_routes(edit router: http.Router<Text>) {
   router.read("GET /threads/:thread", show)
 }
 
-data NewThread is Json { title: Title, parts: NewParts }
+data NewThread is Json { title: NewTitle, parts: NewParts }
 data NewReply is Json { parts: NewParts, stands_alone: Bool = false }
 data Posted is Json { thread: Text, post: Number, version: Version = 1 }
 

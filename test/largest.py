@@ -59,7 +59,7 @@ def start_thread(token, parts):
 
 
 def largest_post(author):
-    text = "\x01" * LONGEST_TEXT  # JSON takes six bytes for each of these.
+    text = "a".ljust(LONGEST_TEXT, "\x01")  # JSON takes six bytes for each \x01.
     thread = start_thread(author, [{"kind": "text", "text": text}] * 20)
     assert [part["text"] for part in timed_get(author, thread)["posts"][0]["parts"]] == [text] * 20
 
