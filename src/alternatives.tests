@@ -165,3 +165,18 @@ test "a description with nothing in it to read doesn't close a gap" with scenari
     expect ann.get("/queue").int_at("total") == 1
   })
 }
+
+test "a stale alternative keeps the stretch that it was written for, or has none" with scenarios {
+  with_server(() => {
+    ann = sign_up("ann")
+    post = "{start_thread(ann, [screenshot(ann)])}/posts/1"
+    _ = help(ann, post, "description", "a door")
+    expect ann.put("{post}/parts/1", sound(ann, 1000)).status() == 204
+    expect not ann.get("{post}/source").json_at("parts.0.stale.0").contains("stretch")
+
+    _ = help(ann, post, "caption", "a creak", (100, 300))
+    expect ann.put("{post}/parts/1", screenshot(ann)).status() == 204
+    expect ann.get("{post}/source").json_at("parts.0.stale.1.stretch")
+      == `{"start_ms":100,"end_ms":300}`
+  })
+}
