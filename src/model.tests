@@ -437,10 +437,7 @@ fn World.check_source(self, index: Int) {
   for at, part in @posts[index].parts {
     shown = source.at("parts").item(at)
     expect notes_in(shown.at("alternatives")) == part.notes
-
-    // A stale alternative's stretch was of a clip that's gone, and nothing is promised of it.
-    expect notes_in(shown.at("stale")).map(note => Note { ..note, stretch: none })
-      == part.stale.map(note => Note { ..note, stretch: none })
+    expect notes_in(shown.at("stale")) == part.stale
   }
 }
 
