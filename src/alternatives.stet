@@ -40,7 +40,7 @@ fn show_source(_: SignedIn<Text>, request: Request, thread: Str, post: Number) -
 fn source_of(number: Number, part: Part, lookup: Lookup) -> SourcePart {
   var alternatives = List<AlternativeView>(), stale = List<AlternativeView>()
   for alternative in part.alternatives {
-    view = reader_view.of_alternative(alternative, part.content, lookup)
+    view = reader_view.of_alternative(alternative, lookup)
     if part.is_stale(alternative) { stale.push(view) } else { alternatives.push(view) }
   }
 

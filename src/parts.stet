@@ -1,6 +1,7 @@
 // One part of a post, and how much of it reaches a reader.
 import json { Json }
 import unicode
+import server/store
 import ./forms { AlternativeForm, Form, Track }
 import ./stretches { Length, Stretch }
 
@@ -81,8 +82,13 @@ pub fn Content.length(self) -> Length { @duration_ms() else 1 }
 // That instant means nothing to a client, so only a clip's stretches are sent.
 pub fn Content.if_timed(self, stretch: Stretch) -> Stretch? { @duration_ms().map(_ => stretch) }
 
-// `added_in` is also its id within the post. Its words are stored apart, to keep a post small.
-pub data Alternative { added_in: Version, form: AlternativeForm, stretch: Stretch, author: Text }
+// `added_in` is also its id within the post. Its words are stored apart, to keep a post small. One
+// that was written for an image has no stretch.
+pub data Alternative { added_in: Version, form: AlternativeForm, stretch: Stretch?, author: Text }
+
+const only_instant = Stretch { start_ms: 0, end_ms: 1 }
+
+fn Alternative.covered(self) -> Stretch { @stretch else only_instant }
 
 // `set_in` is the version in which the part got this content.
 pub data Part {
@@ -111,7 +117,7 @@ pub fn Part.offered(self, accepted: [Form]) -> List<Alternative> {
 
   @alternatives
     .filter(alternative => @offers(alternative, accepted))
-    .sorted_by(alternative => alternative.stretch.start_ms)
+    .sorted_by(alternative => alternative.covered().start_ms)
 }
 
 // Returns the stretches of a track that don't reach the reader, going by the alternatives that had
@@ -130,7 +136,7 @@ pub fn Part.missing(self, track: Track, accepted: [Form], as_of: Version) -> Lis
       and track_for(@content, alternative.form) == track
   })
 
-  stretches.uncovered(@content.length(), usable.map(alternative => alternative.stretch))
+  stretches.uncovered(@content.length(), usable.map(alternative => alternative.covered()))
 }
 
 pub fn Part.is_covered(self, accepted: [Form], as_of: Version) -> Bool {
@@ -144,6 +150,39 @@ pub fn Part.is_covered(self, accepted: [Form], as_of: Version) -> Bool {
   }
 
   true
+}
+
+// ## Parts that were saved when an image's description had a stretch
+
+data AlternativeV1 { added_in: Version, form: AlternativeForm, stretch: Stretch, author: Text }
+
+data PartV1 {
+  content: Content,
+  is_essential: Bool,
+  set_in: Version,
+  alternatives: List<AlternativeV1> = [],
+}
+
+pub PartV1 is store.Row
+
+pub Part is store.Row {
+  version = 2
+  fn upgrade(take old: PartV1) -> Part {
+    Part {
+      content: old.content,
+      is_essential: old.is_essential,
+      set_in: old.set_in,
+      alternatives: old.alternatives.map(alternative => alternative.upgraded(old)),
+    }
+  }
+}
+
+// What a stale alternative was written for is gone, but nobody describes one millisecond of a clip.
+fn AlternativeV1.upgraded(self, part: PartV1) -> Alternative {
+  may_be_of_image = @added_in <= part.set_in or part.content is :image(_)
+  is_of_image = may_be_of_image and @form is :description and @stretch == only_instant
+  stretch = if is_of_image { none } else { some(@stretch) }
+  Alternative { added_in: @added_in, form: @form, stretch, author: @author }
 }
 
 // ## What the claims mean by "covered"
@@ -164,6 +203,10 @@ pub spec fn is_within(content: Content, instant: Int) -> Bool {
   }
 }
 
+pub spec fn spans(stretch: Stretch?, instant: Int) -> Bool {
+  if stretch is some(timed) { timed.start_ms <= instant < timed.end_ms } else { instant == 0 }
+}
+
 // A description tells what's seen, or what's heard if there's nothing to see.
 pub spec fn conveys(form: AlternativeForm, content: Content, track: Track) -> Bool {
   if form is :description { track is not :audio or content is :audio(_) } else { track is :audio }
@@ -174,7 +217,7 @@ pub spec fn reaches(part: Part, track: Track, instant: Int, accepted: [Form], as
     part.set_in < alternative.added_in <= as_of
       and accepted.has(alternative.form.form)
       and conveys(alternative.form, part.content, track)
-      and alternative.stretch.start_ms <= instant < alternative.stretch.end_ms
+      and spans(alternative.stretch, instant)
   }
 }
 

@@ -50,3 +50,22 @@ test "an alternative doesn't count before it was added, or once the content is n
   expect part.is_covered(deaf, 2) and not part.is_covered(deaf, 1)
   expect not Part { ..part, set_in: 3 }.is_covered(deaf, 3)
 }
+
+test "an older part's alternatives keep their stretches, unless they were of an image" {
+  (screenshot, sound) = (Content.image(Picture { file: "f" }), Content.audio(clip))
+  (current, stale, start) = (1, 2, Stretch { start_ms: 0, end_ms: 40 })
+  cases: List<(Content, Version, AlternativeForm, Stretch, Stretch?)> = [
+    (screenshot, current, :description, only_instant, none),
+    (sound, current, :description, only_instant, only_instant),
+    (sound, stale, :description, only_instant, none),
+    (sound, stale, :caption, only_instant, only_instant),
+    (screenshot, stale, :description, start, start),
+  ]
+
+  for (content, set_in, form, saved, expected) in cases {
+    alternative = AlternativeV1 { added_in: 2, form, stretch: saved, author: "bo" }
+    part = PartV1 { content, is_essential: true, set_in, alternatives: [alternative] }
+    expect alternative.upgraded(part)
+      == Alternative { added_in: 2, form, stretch: expected, author: "bo" }
+  }
+}

@@ -190,8 +190,9 @@ pub fn Post.add_alternative(edit self, helper: Str, part: Number, new: NewAltern
       and added.added_in == result
       and @parts[part - 1].set_in < result <= @version
       and added.form == new.form
+      and (added.stretch is none) == (@parts[part - 1].content is :image(_))
       and every instant: Int {
-        (added.stretch.start_ms <= instant < added.stretch.end_ms)
+        parts.spans(added.stretch, instant)
           == if new.stretch is some(asked) {
             asked.start_ms <= instant < asked.end_ms
           } else {
@@ -225,7 +226,7 @@ pub fn Post.add_alternative(edit self, helper: Str, part: Number, new: NewAltern
   @version
 }
 
-fn stretch_for(content: Content, new: NewAlternative) -> Stretch {
+fn stretch_for(content: Content, new: NewAlternative) -> Stretch? {
   if parts.track_for(content, new.form) is none {
     fail error.bad_request(
       "Captions and transcripts are for sound, and descriptions for images and clips.",
@@ -233,7 +234,7 @@ fn stretch_for(content: Content, new: NewAlternative) -> Stretch {
     )
   }
 
-  stretch = new.stretch else return Stretch { start_ms: 0, end_ms: content.length() }
+  stretch = new.stretch else return Stretch { start_ms: 0, end_ms: try content.duration_ms() }
   is_inside = content.duration_ms() is some(duration_ms) and stretch.end_ms <= duration_ms
   error.check(is_inside, "A stretch has to lie within a clip.", code: "bad_stretch")
   stretch

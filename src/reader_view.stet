@@ -105,8 +105,7 @@ fn of_part(
     text: if content is :text(writing) { writing.text } else { none },
     duration_ms: content.duration_ms(),
     original: original_of(content, accepted),
-    alternatives: part.offered(accepted)
-      .map(alternative => of_alternative(alternative, content, lookup)),
+    alternatives: part.offered(accepted).map(alternative => of_alternative(alternative, lookup)),
     missing: missing_from(part, accepted, version),
   }
 }
@@ -144,17 +143,13 @@ fn original_of(content: Content, accepted: [Form]) -> Original? {
   if tracks.is_empty() { none } else { Original { url: "/files/{try content.file()}", tracks } }
 }
 
-pub fn of_alternative(
-  alternative: Alternative,
-  content: Content,
-  lookup: Lookup,
-) -> AlternativeView {
-  claim shows_alternative(result, alternative, content, lookup)
+pub fn of_alternative(alternative: Alternative, lookup: Lookup) -> AlternativeView {
+  claim shows_alternative(result, alternative, lookup)
 
   AlternativeView {
     id: alternative.added_in,
     form: alternative.form,
-    stretch: content.if_timed(alternative.stretch),
+    stretch: alternative.stretch,
     text: lookup.state.words_of(lookup.thread, lookup.post, alternative.added_in),
     author: lookup.members.get(alternative.author)?.name,
   }
@@ -215,13 +210,12 @@ spec fn gives_alternatives(
 ) -> Bool {
   (every view in given {
     any alternative in part.alternatives {
-      is_due(alternative, part, accepted)
-        and shows_alternative(view, alternative, part.content, lookup)
+      is_due(alternative, part, accepted) and shows_alternative(view, alternative, lookup)
     }
   })
     and every alternative in part.alternatives {
       if is_due(alternative, part, accepted) {
-        any view in given { shows_alternative(view, alternative, part.content, lookup) }
+        any view in given { shows_alternative(view, alternative, lookup) }
       }
     }
 }
@@ -230,19 +224,10 @@ spec fn is_due(alternative: Alternative, part: Part, accepted: [Form]) -> Bool {
   alternative.added_in > part.set_in and accepted.has(alternative.form.form)
 }
 
-spec fn shows_alternative(
-  view: AlternativeView,
-  alternative: Alternative,
-  content: Content,
-  lookup: Lookup,
-) -> Bool {
+spec fn shows_alternative(view: AlternativeView, alternative: Alternative, lookup: Lookup) -> Bool {
   view.id == alternative.added_in
     and view.form == alternative.form
-    and (if content is :text(_) | :image(_) {
-      view.stretch is none
-    } else {
-      view.stretch == alternative.stretch
-    })
+    and view.stretch == alternative.stretch
     and lookup.state.has_words(lookup.thread, lookup.post, alternative.added_in, view.text)
 }
 
@@ -263,11 +248,7 @@ spec fn marks_what_is_missing(
 }
 
 spec fn is_marked(missing: [Missing], track: Track, instant: Int) -> Bool {
-  any hole in missing { hole.track == track and spans(hole.stretch, instant) }
-}
-
-spec fn spans(stretch: Stretch?, instant: Int) -> Bool {
-  if stretch is some(timed) { timed.start_ms <= instant < timed.end_ms } else { instant == 0 }
+  any hole in missing { hole.track == track and parts.spans(hole.stretch, instant) }
 }
 
 // This looks only at what the reader is sent, and not at the stored alternatives.
@@ -278,7 +259,7 @@ spec fn delivers(view: PartView, content: Content, accepted: [Form]) -> Bool {
         or any given in view.alternatives {
           accepted.has(given.form.form)
             and parts.conveys(given.form, content, track)
-            and spans(given.stretch, instant)
+            and parts.spans(given.stretch, instant)
         }
     }
   }
