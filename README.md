@@ -84,7 +84,7 @@ An error is `{"error":CODE,"message":TEXT}`.
 ## What's proved, and what's only tested
 
 Proved of every route, including any that's added later, by the rules in src/state.stet:
-- No route removes a post or changes its author, or lets anyone but its author change a part.
+- No route removes a thread or a post, changes a post's author, or lets anyone else change its parts.
 - New content leaves all of a part's earlier alternatives stale, and no later change gets one of them
   offered again.
 - No route edits a posted file, or an alternative or its words. Only its helper or the post's author

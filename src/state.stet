@@ -89,7 +89,12 @@ pub State is saved_state.Stored {
 
   fn rules(before: State, after: State, edit tx: Tx) {
     // A new table won't compile until it's listed here.
-    State { threads: _, posts, words, files, uploads: _, read_marks, accepted_forms } = after
+    State { threads, posts, words, files, uploads: _, read_marks, accepted_forms } = after
+
+    // Its posts and their gaps are found through it.
+    threads_stay = threads.all_changes(before.threads, (_, _, now) => now is not none)
+    kept_threads = tx.keeps_rule("a thread stays", threads_stay)
+    proved require kept_threads
 
     only_own_parts = posts.all_changes(before.posts, (_, old_post, new_post) => {
       now = new_post else return false

@@ -37,6 +37,13 @@ fn broken_by_saving(member: Str, was: Post, now: Post) -> Text? {
   broken_by(state_with(was), member, state => state.posts.put(("t", 1), now))
 }
 
+test "a thread stays" {
+  var before = state_with(described("ann", [picture("f")]))
+  before.add_thread("t", "A bug")
+  expect is_allowed(before, "bo", state => state.add_thread("u", "Another"))
+  expect broken_by(before, "ann", state => state.threads.remove("t")) == "a thread stays"
+}
+
 test "a post stays, and only its author can change a part" {
   rule = "a post stays, and only its author can change a part"
   was = described("ann", [picture("f"), picture("g")])
