@@ -105,7 +105,7 @@ Proved of the functions that work out a page of a thread or of the queue, for an
   that could close it, and has nothing else. It's sorted by score, and a page skips and keeps just
   the gaps that it was asked to.
 - A gap's `readers` is exactly the number of those members. Its `dependent_replies` is exactly the
-  number of replies that depend on its post, directly or through others.
+  number of replies that depend on its post, directly or through others. Its `version` is the post's.
 
 Proved of the functions that make a change:
 - A new post has the parts that it was given, and a new alternative has the form, the stretch and the

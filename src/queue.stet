@@ -171,7 +171,7 @@ fn page_of(state: State, paging: Paging) -> Queue {
   claim if succeeds {
     result.total == expected.size
       and result.gaps.size == min(paging.limit, max(expected.size - paging.skip, 0))
-      and every i, entry in result.gaps { shows_gap(entry, expected[paging.skip + i]) }
+      and every i, entry in result.gaps { shows_gap(entry, expected[paging.skip + i], state) }
   }
 
   audience = state.audience()
@@ -181,7 +181,7 @@ fn page_of(state: State, paging: Paging) -> Queue {
 }
 
 fn entry_for(state: State, gap: Gap, audience: [Group]) -> Entry {
-  claim if succeeds { shows_gap(result, gap) }
+  claim if succeeds { shows_gap(result, gap, state) }
 
   thread = state.threads.get(gap.thread) else panic("the gap was found in this thread")
   post = state.post(gap.thread, gap.post)
@@ -263,8 +263,10 @@ spec fn holds_up_anyone(post: Post, index: Int, track: Track, audience: [Group])
   }
 }
 
-spec fn shows_gap(entry: Entry, gap: Gap) -> Bool {
+// A helper sends `version` back with an alternative, which is refused if it's too old or too new.
+spec fn shows_gap(entry: Entry, gap: Gap, state: State) -> Bool {
   (entry.thread, entry.post, entry.part, entry.track) == (gap.thread, gap.post, gap.part, gap.track)
+    and state.posts.row((gap.thread, gap.post))?.version == entry.version
     and entry.readers == gap.readers
     and entry.dependent_replies == gap.dependent_replies
     and entry.score == gap.readers * (1 + gap.dependent_replies)
