@@ -22,3 +22,28 @@ test "only the admin can remove someone else" with scenarios {
     expect ann.get("/me/forms").status() == 401
   })
 }
+
+// The access test lets a leaver use what's shared, which here is nearly everything.
+test "someone who has left or been removed is refused by every route, even on their own post"
+    with scenarios {
+  with_server(() => {
+    ann = sign_up("ann")
+    file = scenes.upload(ann, "image/png")
+    thread = scenes.start_thread(ann, [scenes.image_part(file)])
+    _ = scenes.help(ann, "{thread}/posts/1", "description", "a door")
+    (by, path) = each(("ann", "/me"), ("admin", "/members/ann"))
+    expect scenes.log_in(by).delete(path).status() == 204
+
+    ids = [thread.trim_prefix("/threads/"), file, "1", "2"]
+    for (method, pattern) in scenarios.served_routes() {
+      if pattern is "/join" | "/login" | "/healthz" { continue }
+      for filled in scenarios.fill_in_path(pattern, ids) {
+        expect ann.call(method, filled, "").status() == 401
+      }
+    }
+
+    login = "name=ann&password=ann+password"
+    expect anonymous().post("/login", login, :form).status() == 401
+    expect sign_up("ann").put("{thread}/posts/1/parts/1", scenes.text("mine")).status() == 403
+  })
+}
