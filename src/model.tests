@@ -436,6 +436,10 @@ fn World.check_source(self, index: Int) {
   source = json.parse(@readers[0].client.get("{@path(index)}/source").body)
   for at, part in @posts[index].parts {
     shown = source.at("parts").item(at)
+    expect shown.at("number").int() == at + 1 and shown.at("essential").bool() == part.is_essential
+    expect shown.at("kind").text() == part.kind.name
+    expect shown.at(if part.kind is :text { "text" } else { "file" }).text() == part.content
+    expect shown.at("duration_ms").opt_int() == part.duration_ms
     expect notes_in(shown.at("alternatives")) == part.notes
     expect notes_in(shown.at("stale")) == part.stale
   }
