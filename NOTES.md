@@ -10,7 +10,16 @@
 - **Does silence need a caption?** Here it does, since the service can't tell silence from a line
   that was skipped. A helper covers it with a caption such as "[silence]".
 - **Is it all right that the queue shows counts?** It names nobody, but in a small studio "one reader
-  needs a transcript" may say who, and so may a change in the counts as someone joins or is removed.
+  needs a transcript" may say who. Any member who compares the queue before and after someone joins or
+  is removed can tell which alternatives that person needs. Rounded or delayed counts would tell less.
+- **Should the admin be able to withdraw an alternative?** Here only its helper and the post's author
+  can. Once both have left, a wrong description stays for good, and still makes its post available.
+- **Should stale alternatives count toward a post's 2,000?** Here they do, so after a heavily captioned
+  clip is replaced, other helpers are refused until the old captions are withdrawn, one at a time.
+  Any one member can also use up a post's 2,000.
+- **Is an author's word enough for a clip's duration and tracks?** Here it is, and only they can
+  correct it. A video with speech that's listed as `silent_video` is called available to a deaf
+  reader, and so is a clip that's listed as shorter than it is, once that much has captions.
 
 ## What must always hold
 1. I'm told that a post is available only when all of every essential part reaches me in a form that
@@ -45,6 +54,7 @@
   enough, because an alternative was withdrawn or they changed their forms.
 - A part's file has to be its author's own upload, with a Content-Type that suits its kind, and can be
   in only one part. A replaced file is deleted.
+- A file is sent from its start, even if a range is asked for, unless a download is being resumed.
 - An upload that isn't posted within a day is deleted.
 - Posts can't be deleted. When a member leaves, their posts and alternatives stay, without their name.
 - Someone who was removed can join again until the join code is changed.

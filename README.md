@@ -53,9 +53,10 @@ reach them, as it is or through alternatives that cover all of it.
 | `silent_video` | `file`, `duration_ms` | `video`: a description |
 
 A part is essential unless it has `"essential":false`. A stretch is `{"start_ms":0,"end_ms":900}`,
-and doesn't include its end. A post's `version` goes up as it changes. Send back the one that you
-were looking at when you add an alternative or mark the post read. A mark also sends back that post's
-`shown_in`, which is the forms that you accepted when you fetched it.
+and doesn't include its end. A post's `version` goes up when a part is changed or an alternative is
+added, but not when one is withdrawn. Send back the version that you were looking at when you add an
+alternative or mark the post read. A mark also sends back that post's `shown_in`, which is the forms
+that you accepted when you fetched it.
 
 ## Routes
 
@@ -87,8 +88,8 @@ Proved of every route, including any that's added later, by the rules in src/sta
 - No route removes a thread or a post, changes a post's author, or lets anyone else change its parts.
 - New content leaves all of a part's earlier alternatives stale, and no later change gets one of them
   offered again.
-- No route edits a posted file, or an alternative or its words. Only its helper or the post's author
-  can withdraw one.
+- No route overwrites a posted file, or an alternative or its words. Only its helper or the post's
+  author can withdraw an alternative. That a file stays for as long as a part has it is only tested.
 - No route saves a read mark unless the reader could use that version of the post, in forms that it
   was shown in and that they still accept.
 - No route changes another member's forms or read marks.
@@ -98,8 +99,8 @@ Proved of the functions that work out a page of a thread or of the queue, for an
   every millisecond of every track of its essential parts reaches them in a form that they accept,
   and all of that is then in the page. It's never shown as read while it's unavailable.
 - A part's `missing` is exactly the milliseconds that don't reach them. Its `alternatives` are exactly
-  the current ones in forms that they accept, with the words saved for each. Its `original` is its
-  own file, with exactly the tracks that they accept.
+  the current ones in forms that they accept, with the words and stretch saved for each. Its
+  `original` is its own file, with exactly the tracks that they accept.
 - Nothing in a post depends on another member's forms or marks. That proof leaves out `waiting_on`.
 - The queue has every track of an essential part that a member lacks some of, if they accept a form
   that could close it, and has nothing else. It's sorted by score, and a page skips and keeps just
@@ -119,14 +120,17 @@ request that panics.
 
 Only tested, mostly against a plain model of the service:
 - That each route passes those functions what was sent, saves their changes and writes their answers
-  as JSON, and that a valid alternative is taken.
+  as JSON.
+- That a valid alternative is taken, that text with nothing to read is refused, and that a withdrawal
+  removes just the one alternative.
 - The two small tables in src/forms.stet that name each track's and alternative's form.
-- That a thread's pages have every post, a reply's `waiting_on`, the list of threads and its counts,
-  and a post's source.
+- That a thread's pages have every post, each post's `author`, `reply_to` and `waiting_on`, each
+  part's `kind` and `duration_ms`, the list of threads and its counts, and a post's source.
 - That no gap is listed twice, the order of ties, and a gap's remedies.
-- That strangers are kept out, and that no other reply or refusal depends on another member's forms
-  or read marks, apart from the queue's counts.
+- That strangers and leavers are kept out, and that no other reply or refusal depends on another
+  member's forms or read marks, apart from the queue's counts.
 - Uploads and which files are deleted, requests that race, crashes and retries, and the largest inputs.
+- That a write costs no more for all that its member wrote before.
 
 Checked at run time: quotas, that a thread's posts are numbered without holes and answer earlier ones,
 and that each alternative has its words.
