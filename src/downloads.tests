@@ -1,9 +1,9 @@
 // Tests of what GET /files/:id sends.
 import server/scenarios { TestClient, anonymous }
-import ./scenes { clip_part, reader, sees_and_hears, start_thread, with_server }
+import ./scenes { clip_part, image_part, reader, sees_and_hears, start_thread, with_server }
 
 // Returns the paths of the post and of its file.
-fn post_video(author: TestClient, contents: Str) -> (Text, Text) {
+fn post_video(author: TestClient, contents: [u8]) -> (Text, Text) {
   file = scenes.upload(author, "video/webm", contents)
   ("{start_thread(author, [clip_part("video", file, 1000)])}/posts/1", "/files/{file}")
 }
@@ -54,5 +54,90 @@ test "a range is only for members, and of a file that's in a post" with scenario
 
     expect ann.put("{post}/parts/1", scenes.video(ann, 1000)).status() == 204
     expect player.get(file).status() == 404
+  })
+}
+
+type Offset = Int where 0 <= it <= 40
+type Contents = List<u8> where 1 <= it.size <= 30
+type Range = between(Offset, Offset) | from(Offset) | last(Offset)
+
+fn Range.header(self) -> Text {
+  match self {
+    :between(a, b) => "bytes={min(a, b)}-{max(a, b)}"
+    :from(first) => "bytes={first}-"
+    :last(count) => "bytes=-{count}"
+  }
+}
+
+fn Range.asks_for(self, at: Int, size: Int) -> Bool {
+  match self {
+    :between(a, b) => min(a, b) <= at <= max(a, b)
+    :from(first) => at >= first
+    :last(count) => at >= size - count
+  }
+}
+
+test "a range gives exactly those bytes, with or without If-Range" (
+  contents: Contents,
+  ranges: List<Range>,
+) with scenarios {
+  with_server(() => {
+    ann = scenes.sign_up("ann")
+    (_, file) = post_video(ann, contents)
+    resuming = ann.with_header("if-range", ann.get(file).header("etag"))
+    for range in ranges {
+      asked =
+        List.filled_by(contents.size, at => at).filter(at => range.asks_for(at, contents.size))
+      for client in [resuming, ann] {
+        reply = client.with_header("range", range.header()).get(file)
+        if asked.is_empty() {
+          expect reply.status() == 416
+          expect reply.header("content-range") == "bytes */{contents.size}"
+        } else {
+          expect reply.status() == 206 and reply.bytes() == asked.map(at => contents[at])
+          expect reply.header("content-range")
+            == "bytes {asked[0]}-{asked[asked.size - 1]}/{contents.size}"
+        }
+      }
+    }
+  })
+}
+
+// Each type that's uploaded, with the type that it's sent as.
+const media_types: List<(Text, Text)> = [
+  ("video/webm", "video/webm"),
+  (`video/mp4; codecs="avc1.4d002a"`, `video/mp4; codecs="avc1.4d002a"`),
+  (`video/mp4; codecs="a, b"`, "video/mp4"),
+  ("IMAGE/PNG", "IMAGE/PNG"),
+  ("image/svg+xml", "image/svg+xml"),
+  ("image/svg+xml; a=b", "image/svg+xml; a=b"),
+  ("image/page+xml", "text/plain"),
+  ("image/png, text/html", "application/octet-stream"),
+]
+
+test "a file and its ranges keep their type, and can't run as a page" with scenarios {
+  with_server(() => {
+    ann = scenes.sign_up("ann")
+    for (uploaded, sent) in media_types {
+      id = scenes.upload(ann, uploaded, "0123456789")
+      part = if sent.starts_with("video") { clip_part("video", id, 5) } else { image_part(id) }
+      _ = start_thread(ann, [part])
+
+      (file, player) = ("/files/{id}", ann.with_header("range", "bytes=0-3"))
+      tag = ann.get(file).header("etag")
+      for (client, body) in [
+        (ann, "0123456789"),
+        (player.with_header("if-range", tag), "0123"),
+        (player, "0123"),
+      ] {
+        reply = client.get(file)
+        expect reply.body == body and reply.header("content-type") == sent
+        expect reply.header("content-disposition").starts_with("attachment; filename=\"{id}\"")
+        expect reply.header("content-security-policy") == "sandbox; default-src 'none'"
+        expect reply.header("x-content-type-options") == "nosniff"
+        expect reply.header("cache-control") == "private, no-store"
+        expect reply.header("accept-ranges") == "bytes" and reply.header("etag") == tag
+      }
+    }
   })
 }

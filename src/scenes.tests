@@ -38,7 +38,7 @@ pub fn text(words: Str) -> Text {
 }
 
 // Returns the file's id.
-pub fn upload(client: TestClient, media_type: Str, contents: Str = "bytes") -> Text {
+pub fn upload(client: TestClient, media_type: Str, contents: [u8] = "bytes") -> Text {
   client.with_header("content-type", media_type)
     .call_with_bytes("POST", "/files", contents)
     .text_at("file")
