@@ -32,6 +32,7 @@
 6. Nobody else can change which forms I accept or what I've read, or see either, apart from the
    queue's nameless counts of forms.
 7. Only I can replace a part of my post.
+8. A range gives me exactly those bytes of the file.
 
 ## Other rules
 - A member who hasn't said what they accept gets only text.
@@ -54,7 +55,7 @@
   enough, because an alternative was withdrawn or they changed their forms.
 - A part's file has to be its author's own upload, with a Content-Type that suits its kind, and can be
   in only one part. A replaced file is deleted.
-- A file is sent from its start, even if a range is asked for, unless a download is being resumed.
+- A request for several ranges, or whose If-Range names another file, gets the whole file.
 - An upload that isn't posted within a day is deleted.
 - Posts can't be deleted. When a member leaves, their posts and alternatives stay, without their name.
 - Someone who was removed can join again until the join code is changed.

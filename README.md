@@ -70,7 +70,7 @@ An error is `{"error":CODE,"message":TEXT}`.
 | `POST /logout`, `DELETE /me` | To leave, `password` if the login is over 10 minutes old | Ends the session, or the account |
 | `DELETE /members/:name` | | Removes a member, for the admin |
 | `GET /me/forms`, `PUT /me/forms` | `accepts` | Shows or sets the forms that you accept |
-| `POST /files`, `GET /files/:id` | The bytes, with their Content-Type | Uploads a `file`, or fetches a posted one |
+| `POST /files`, `GET /files/:id` | The bytes, with their Content-Type | Uploads a `file`, or fetches a posted one, whole or by `Range` |
 | `POST /threads` | `title`, `parts` | Starts a thread |
 | `GET /threads` | `?from=&limit=` | Lists threads, newest first, with your `unread` and `unavailable` counts |
 | `GET /threads/:thread` | `?from=&limit=` | Returns the thread in your forms. Pass a page's `next` as `from` |
@@ -129,6 +129,7 @@ Only tested, mostly against a plain model of the service:
 - That no gap is listed twice, the order of ties, and a gap's remedies.
 - That strangers and leavers are kept out, and that no other reply or refusal depends on another
   member's forms or read marks, apart from the queue's counts.
+- That a range gives exactly its bytes, and the headers that stop a file from running as a page.
 - Uploads and which files are deleted, requests that race, crashes and retries, and the largest inputs.
 - That a write costs no more for all that its member wrote before.
 

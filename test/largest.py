@@ -75,6 +75,8 @@ def largest_clip(author, reader, pool):
         sent.update(chunk)
         received.update(download.read(len(chunk)))
     assert download.read() == b"" and sent.digest() == received.digest()
+    last_chunk = {"range": f"bytes={(LARGEST_FILE_MIB - 1) << 20}-"}
+    assert send(reader, "GET", f"/files/{file}", None, last_chunk).read() == chunks[-1]
 
     def caption(i):
         stretch = {"start_ms": i * 1000, "end_ms": i * 1000 + 999}
