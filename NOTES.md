@@ -1,25 +1,7 @@
 # Notes
 
 ## Open questions about the spec
-- **Can a reply be read while the post that it answers can't?** Here it can. Availability goes by a
-  post's own parts, as the spec words it, and the reply says which earlier post it's waiting on.
-- **Who are a thread's readers?** Here it's everyone with an account, so a gap is queued before
-  anyone has run into it.
-- **How do readers and replies combine into one order?** Here a gap's score is its readers times the
-  posts that it holds up, which are its own post and that post's dependent replies.
-- **Does silence need a caption?** Here it does, since the service can't tell silence from a line
-  that was skipped. A helper covers it with a caption such as "[silence]".
-- **Is it all right that the queue shows counts?** It names nobody, but in a small studio "one reader
-  needs a transcript" may say who. Any member who compares the queue before and after someone joins or
-  is removed can tell which alternatives that person needs. Rounded or delayed counts would tell less.
-- **Should the admin be able to withdraw an alternative?** Here only its helper and the post's author
-  can. Once both have left, a wrong description stays for good, and still makes its post available.
-- **Should stale alternatives count toward a post's 2,000?** Here they do, so after a heavily captioned
-  clip is replaced, other helpers are refused until the old captions are withdrawn, one at a time.
-  Any one member can also use up a post's 2,000.
-- **Is an author's word enough for a clip's duration and tracks?** Here it is, and only they can
-  correct it. A video with speech that's listed as `silent_video` is called available to a deaf
-  reader, and so is a clip that's listed as shorter than it is, once that much has captions.
+None.
 
 ## What must always hold
 1. I'm told that a post is available only when all of every essential part reaches me in a form that
@@ -33,20 +15,38 @@
    queue's nameless counts of forms.
 7. Only I can replace a part of my post.
 8. A range gives me exactly those bytes of the file.
+9. My alternative goes only when I, the post's author or the admin withdraw it, or when it's stale and
+   the author's replacement pushes it past the 2,000 stale ones.
+10. What was written for a replaced clip never uses up the room that a post has for new captions.
 
 ## Other rules
+- Every member is a reader of every thread, so a gap is queued before anyone has run into it.
 - A member who hasn't said what they accept gets only text.
 - A reader who accepts no form that could close a gap isn't counted for it, since no helper could.
 - An optional part is marked as missing, but holds up nobody and isn't queued.
 - A post needs an essential part, or it would be available with nothing in it to use.
 - A title, a text or an alternative needs a character that isn't a space, a control character or
   invisible. An alternative that was saved without one counts until it's withdrawn.
+- Silence needs a caption, such as "[silence]", since the service can't tell it from a skipped line.
+- A clip's duration and tracks go by its author's word, and only they can correct them.
+- A gap's score is its readers times the posts that it holds up, which are its own post and that
+  post's dependent replies.
+- The queue's nameless counts are exact, even though they change when someone joins or is removed,
+  which can tell another member what that person needs.
 - Gaps with the same score go by more readers, and then by the older post.
+- A reply is available by its own parts, even while the post that it answers isn't.
 - A reply depends on the post that it answers, and on all that that one depends on.
 - A reader is given each current alternative in a form that they accept, even beside the original.
 - Any new content makes a part's alternatives stale, even a corrected duration. Changing only whether
   it's essential doesn't, and sending the part as it is changes nothing.
 - A stale alternative never counts again. A helper can copy its words into a new one.
+- A post keeps up to 2,000 stale alternatives. When new content would leave it more, the replaced
+  part's are deleted, lowest id first, until it has 2,000. Other parts keep theirs, and the replacement
+  is never refused for this. One that's deleted is gone as if withdrawn, and frees its helper's quota.
+- The admin can withdraw any alternative, current or stale, whether or not its helper and the post's
+  author are still members. Otherwise they can do no more to a post than any member can.
+- One member may use all of a post's 2,000 current alternatives, since its author or the admin can
+  withdraw them.
 - Fetching a thread marks nothing read.
 - A form counts toward a read mark only if the post was shown in it and the reader still accepts it.
   A mark from before marks had `shown_in` counts as shown in every form.
@@ -59,7 +59,7 @@
 - An upload that isn't posted within a day is deleted.
 - Posts can't be deleted. When a member leaves, their posts and alternatives stay, without their name.
 - Someone who was removed can join again until the join code is changed.
-- A post has up to 20 parts and 2,000 alternatives, including stale ones. A text has up to 10,000
-  bytes, a title 200 characters, a clip 24 hours and a file 512 MiB. A page has up to 200 items.
+- A post has up to 20 parts and 2,000 current alternatives. A text has up to 10,000 bytes, a
+  title 200 characters, a clip 24 hours and a file 512 MiB. A page has up to 200 items.
 - A member may store 100,000 files of 20 GiB in all, and 100 MB of text, where each post or
   alternative counts as 1,000 bytes more than its text.

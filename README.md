@@ -5,7 +5,7 @@ anyone can add a description, a transcript or a caption (an *alternative*) for a
 it. Each reader gets the thread in the forms that they accept, with what's missing marked. Helpers
 get a queue of the gaps, with those that hold up the most readers and replies first.
 
-NOTES.md has the open questions, the rules and the limits.
+NOTES.md has the rules and the limits.
 
 ## Running it
 

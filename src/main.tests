@@ -74,7 +74,7 @@ test "nobody else can tell which forms Ann accepts" with scenarios {
   })
 }
 
-// Removing a member takes them out of the counts, which does tell. NOTES.md asks about that.
+// Removing a member takes them out of the counts, which does tell. NOTES.md allows that.
 test "the queue doesn't tell which member needs which forms" with scenarios {
   set_time_limit(5m)
   two_worlds.run(
