@@ -14,7 +14,7 @@ NOTES.md has the rules and the limits.
 
 It listens on 127.0.0.1:8080 and saves in data/, unless you set `HOST`, `PORT` or `DATA`. Anyone who
 has `JOIN_CODE` can join and read every thread, so choose a long one. Set `ADMIN_NAME` and
-`ADMIN_PASSWORD` to add an admin, who can remove members.
+`ADMIN_PASSWORD` to add an admin, who can remove members and withdraw any alternative.
 
 ## An example
 
@@ -80,7 +80,7 @@ An error is `{"error":CODE,"message":TEXT}`.
 | `GET /queue` | `?skip=&limit=` | Lists the gaps, each with the forms and stretches that would close it |
 | `GET …/source` | | Shows a helper the post's files and all its alternatives, with the stale ones apart |
 | `POST …/parts/:part/alternatives` | `version`, `form`, `text`, and `stretch` if it's not for the whole part | Adds an alternative |
-| `DELETE …/alternatives/:id` | | Withdraws one, for its helper or the post's author |
+| `DELETE …/alternatives/:id` | | Withdraws one, for its helper, the post's author or the admin |
 
 ## What's proved, and what's only tested
 
@@ -88,8 +88,9 @@ Proved of every route, including any that's added later, by the rules in src/sta
 - No route removes a thread or a post, changes a post's author, or lets anyone else change its parts.
 - New content leaves all of a part's earlier alternatives stale, and no later change gets one of them
   offered again.
-- No route overwrites a posted file, or an alternative or its words. Only its helper or the post's
-  author can withdraw an alternative. That a file stays for as long as a part has it is only tested.
+- No route overwrites a posted file, or an alternative or its words. Only its helper, the post's
+  author or the admin can take an alternative out of a post. That a file stays for as long as a part
+  has it is only tested.
 - No route saves a read mark unless the reader could use that version of the post, in forms that it
   was shown in and that they still accept.
 - No route changes another member's forms or read marks.

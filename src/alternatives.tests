@@ -1,7 +1,8 @@
 import tasks
 import server/scenarios
 import ./scenes {
-  blind, deaf, help, reader, screenshot, sign_up, sound, start_thread, text, with_server,
+  blind, deaf, help, log_in, reader, screenshot, sees_and_hears, sign_up, sound, start_thread, text,
+  with_server,
 }
 
 test "a clip is available once it's all covered in forms that the reader accepts" with scenarios {
@@ -54,6 +55,50 @@ test "an alternative can be withdrawn by its helper or the post's author" with s
       expect withdrawer.delete(path).status() == 204 and withdrawer.delete(path).status() == 404
       expect cy.get(thread).json_at("posts.0.parts.0.missing") == `[{"track":"image"}]`
     }
+  })
+}
+
+test "the admin can withdraw a description whose helper and author have left, but can't edit a post"
+    with scenarios {
+  with_server(() => {
+    (ann, dee) = (reader("ann", sees_and_hears), reader("dee", sees_and_hears))
+    (bo, cy) =
+      (reader("bo", `["audio","description"]`), reader("cy", `["image","video","caption"]`))
+    (admin, thread) = (log_in("admin"), start_thread(ann, [screenshot(ann)]))
+    post = "{thread}/posts/1"
+    expect help(dee, post, "description", "x").int_at("id") == 2
+    expect scenes.mark_read(bo, post, 2).status() == 204
+    expect cy.delete("{post}/alternatives/2").status() == 403
+    expect admin.put("{post}/parts/1", text("a door")).status() == 403
+    expect bo.get(thread).json_at("posts.0.available") == "true"
+    expect bo.get(thread).json_at("posts.0.is_read") == "true"
+
+    for name in ["ann", "dee"] { expect admin.delete("/members/{name}").status() == 204 }
+    expect admin.delete("{post}/alternatives/2").status() == 204
+    seen = bo.get(thread)
+    expect seen.int_at("posts.0.version") == 2
+    expect seen.json_at("posts.0.available") == "false"
+      and seen.json_at("posts.0.is_read") == "false"
+    expect seen.json_at("posts.0.parts.0.missing") == `[{"track":"image"}]`
+    expect bo.get("/queue").int_at("total") == 1 and bo.get("/queue").int_at("gaps.0.readers") == 1
+    expect admin.delete("{post}/alternatives/2").status() == 404
+  })
+}
+
+test "of three who withdraw one stale alternative at once, just one does" with scenarios {
+  with_server(() => {
+    (ann, bo) = (sign_up("ann"), sign_up("bo"))
+    post = "{start_thread(ann, [screenshot(ann)])}/posts/1"
+    for _ in 0..2 { _ = help(bo, post, "description", "a door") }
+    expect ann.put("{post}/parts/1", screenshot(ann)).status() == 204
+
+    withdrawers = [log_in("admin"), ann, bo]
+    statuses = simulate(only: [], () => tasks.map_index(3, i => {
+      withdrawers[i].delete("{post}/alternatives/2").status()
+    }))
+
+    expect statuses.sorted() == [204, 404, 404]
+    expect ann.get("{post}/source").int_at("parts.0.stale.size") == 1
   })
 }
 

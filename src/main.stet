@@ -16,7 +16,7 @@ import ./media
 import ./profile
 import ./queue
 import ./read_marks
-import ./state { database }
+import ./state { admin_role, database }
 import ./threads
 
 fn add_routes(edit router: http.Router<Text>) {
@@ -40,13 +40,13 @@ pub fn main() {
   host = settings.host("HOST") else "127.0.0.1"
   port = settings.port("PORT") else 8080
   secret = settings.secret("JOIN_CODE") else fail error.other("JOIN_CODE isn't set")
-  http_config = http.Config { staff_role: 1 }
+  http_config = http.Config { staff_role: admin_role }
 
   // Check the settings first, since opening the data may upgrade it, and that can't be undone.
   http_config.validate(host)
   with saved_state.Store = database.open(saved_state.Options { files: media.quota }),
       settings.Given = settings.give(JoinCode { secret }) {
-    members.add_admin_from_env("ADMIN_NAME", "ADMIN_PASSWORD", database)
+    members.add_admin_from_env("ADMIN_NAME", "ADMIN_PASSWORD", database, admin_role)
     cores.each(config.core_count(port), _ => {
       http.serve(
         host,

@@ -23,7 +23,7 @@ type Action =
   | reply(Small, Small, Plans, Bool)  // to which post, and whether it stands alone
   | help(Small, Spot, Aid, Small)     // over which of `spans`
   | help_late(Small, Spot, Aid)       // on the part as it is on their screen
-  | withdraw(Small, Spot)             // the part's oldest current alternative
+  | withdraw(Small?, Spot, Small)     // which alternative, current or stale. None is the admin.
   | replace(Spot, Plan)
   | set_essential(Spot, Bool)
   | try_replacing(Small, Spot, Plan)
@@ -137,7 +137,7 @@ fn Reader.has_read(self, index: Int, post: ModelPost) -> Bool {
 }
 
 // The posts of all threads are in one list, oldest first.
-data World { posts: List<ModelPost> = [], readers: List<Reader>, steps: Int = 0 }
+data World { posts: List<ModelPost> = [], readers: List<Reader>, admin: TestClient, steps: Int = 0 }
 
 fn World.threads(self) -> List<ModelThread> {
   @posts.filter(post => post.number == 1).map(post => post.thread)
@@ -224,7 +224,7 @@ fn World.act(edit self, action: Action) {
       @help(who % members, spot, aid, spans[span])
     }
     :help_late(who, spot, aid) => @help(who % members, spot, aid, none)
-    :withdraw(who, spot) => @withdraw(who % members, spot)
+    :withdraw(who, spot, pick) => @withdraw(who.map(each => each % members), spot, pick)
     :replace(spot, plan) => @replace(@posts[spot.among(@posts).0].author, spot, plan)
     :set_essential(spot, is_essential) => {
       (index, at) = spot.among(@posts)
@@ -323,13 +323,21 @@ fn World.help(edit self, who: Int, spot: Spot, aid: Aid, span: (Int, Int)?) {
   }
 }
 
-fn World.withdraw(edit self, who: Int, spot: Spot) {
+fn World.withdraw(edit self, who: Int?, spot: Spot, pick: Small) {
   (index, at) = spot.among(@posts)
-  note = @posts[index].parts[at].notes.first() else return
-  is_allowed = who == note.helper or who == @posts[index].author
-  reply = @readers[who].client.delete("{@path(index)}/alternatives/{note.id}")
+  notes = @posts[index].parts[at].notes + @posts[index].parts[at].stale
+  if notes.is_empty() { return }
+
+  note = notes[pick % notes.size]
+  client = if who is some(member) { @readers[member].client } else { @admin }
+  is_allowed = who is none or who == note.helper or who == @posts[index].author
+  reply = client.delete("{@path(index)}/alternatives/{note.id}")
   expect reply.status() == if is_allowed { 204 } else { 403 }
-  if is_allowed { @posts[index].parts[at].notes.remove(0) }
+  if is_allowed {
+    edit part = @posts[index].parts[at]
+    part.notes.retain(each => each != note)
+    part.stale.retain(each => each != note)
+  }
 }
 
 fn World.look(edit self, who: Int) {
@@ -549,6 +557,7 @@ fn compare(first: Kind, actions: [Action]) {
         client: scenes.reader("reader{i}", json.encode(profiles[i])),
         accepts: profiles[i],
       }),
+      admin: scenes.log_in("admin"),
     }
 
     world.start(0, [Plan { kind: first, length: 2, is_essential: true }])
@@ -592,7 +601,8 @@ fn draw(edit rng: random.Rng) -> Action {
     1..=3 => :reply(who, pick, draw_plans(edit rng), rng.chance(0.2))
     4..=18 => :help(who, spot, aid, pick)
     19..=21 => :help_late(who, spot, aid)
-    22..=26 => :withdraw(who, spot)
+    22..=25 => :withdraw(who, spot, pick)
+    26 => :withdraw(none, spot, pick)
     27..=29 => :replace(spot, draw_plan(edit rng))
     30..=31 => :set_essential(spot, rng.chance(0.5))
     32 => :try_replacing(who, spot, draw_plan(edit rng))

@@ -27,13 +27,13 @@ pub fn only_moves_on(was: Post, now: Post) -> Bool {
 }
 
 // An alternative is never edited or moved, and a new one is the member's own and has a new id.
-// Only its helper or the post's author takes one away.
-pub fn keeps_alternatives(was: Post, now: Post, member: Str) -> Bool {
+// Only its helper, the post's author or the admin takes one away.
+pub fn keeps_alternatives(was: Post, now: Post, member: Str, is_admin: Bool) -> Bool {
   now.parts.size == was.parts.size and every i in 0..was.parts.size {
     only_in(now.parts[i], was.parts[i])
         .all(added => added.author == member and added.added_in > was.version)
       and only_in(was.parts[i], now.parts[i])
-        .all(gone => gone.author == member or was.author == member)
+        .all(gone => gone.author == member or was.author == member or is_admin)
   }
 }
 

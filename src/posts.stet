@@ -240,12 +240,13 @@ fn stretch_for(content: Content, new: NewAlternative) -> Stretch? {
   stretch
 }
 
-// The post's author may do this too, so that a wrong description doesn't outlast its helper.
-pub fn Post.withdraw_alternative(edit self, member: Str, id: Int) {
+// The post's author and the admin may do this too, so that a wrong description doesn't outlast its
+// helper.
+pub fn Post.withdraw_alternative(edit self, member: Str, id: Int, is_admin: Bool = false) {
   for edit part in @parts {
     at = part.alternatives.find_where(alternative => alternative.added_in == id) else continue
-    if member != part.alternatives[at].author and member != @author {
-      fail error.forbidden("Only its helper or the post's author can withdraw it.")
+    if member != part.alternatives[at].author and member != @author and not is_admin {
+      fail error.forbidden("Only its helper, the post's author or the admin can withdraw it.")
     }
 
     part.alternatives.remove(at)

@@ -117,7 +117,7 @@ pub State is saved_state.Stored {
 
     same_alternatives = posts.all_changes(before.posts, (_, old_post, new_post) => {
       was = old_post else return true
-      new_post is some(now) and post_changes.keeps_alternatives(was, now, tx.user_id)
+      new_post is some(now) and post_changes.keeps_alternatives(was, now, tx.user_id, is_admin(tx))
     })
 
     kept_alternatives =
@@ -170,6 +170,11 @@ fn State.bytes_written_by(self, member: Str) -> Int {
 }
 
 // ## Members
+
+// Everyone who joins has role 0.
+pub const admin_role = 1
+
+fn is_admin(tx: Tx) -> Bool { tx.role >= admin_role }
 
 // Until a member says otherwise they accept only text, so nothing is wrongly called available.
 fn State.forms_of(self, member: Str) -> Forms { @accepted_forms.get(member) else [] }
@@ -339,7 +344,7 @@ pub fn State.add_alternative(
 
 pub fn State.withdraw_alternative(edit self, tx: Tx, thread: Str, number: Number, id: Int) {
   var post = @post(thread, number)
-  post.withdraw_alternative(tx.user_id, id)
+  post.withdraw_alternative(tx.user_id, id, is_admin(tx))
   @posts.put((thread, number), post)
   @words.remove((thread, number, id))
 }

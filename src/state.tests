@@ -4,7 +4,8 @@ import format
 
 // Returns the rule that `member` would break by this edit.
 fn broken_by(before: State, member: Str, make_edit: fn(edit State)) -> Text? {
-  var after = copy before, tx = saved_state.fake_tx(member, Moment.epoch())
+  role = if member == "admin" { admin_role } else { 0 }
+  var after = copy before, tx = saved_state.fake_tx(member, Moment.epoch(), role)
   make_edit(edit after)
   saved_state.run_rules(before, after, edit tx)
   tx.broken_rule.map(rule => "{rule.text()}")
@@ -51,6 +52,7 @@ test "a post stays, and only its author can change a part" {
     var now = copy was
     now.replace_part("ann", 2, new)
     expect broken_by_saving("ann", was, now) is none and broken_by_saving("bo", was, now) == rule
+    expect broken_by_saving("admin", was, now) == rule
   }
 
   expect broken_by_saving("bo", was, described("ann", [picture("f")])) == rule
@@ -73,15 +75,19 @@ test "new content leaves earlier alternatives stale, and nothing brings them bac
   expect broken_by_saving("ann", was, described("ann", [picture("f")])) == rule
 }
 
-test "an alternative is only added by its helper, or withdrawn by them or the post's author" {
+test "an alternative is only added by its helper, or withdrawn by them, the author or the admin" {
   rule = "an alternative is only added or withdrawn"
   (bare, helped) = (described("ann", [picture("f")]), described("ann", [picture("f")], ["bo"]))
   expect broken_by_saving("bo", bare, helped) is none
     and broken_by_saving("cy", bare, helped) == rule
+  expect broken_by_saving("admin", bare, helped) == rule
 
   var withdrawn = copy helped
   withdrawn.withdraw_alternative("bo", 2)
-  for member in ["ann", "bo"] { expect broken_by_saving(member, helped, withdrawn) is none }
+  for member in ["ann", "bo", "admin"] {
+    expect broken_by_saving(member, helped, withdrawn) is none
+  }
+
   expect broken_by_saving("cy", helped, withdrawn) == rule
   expect broken_by_saving("bo", withdrawn, helped) == rule
 }
