@@ -101,6 +101,9 @@ pub data Part {
 // A stale alternative was written for content that has since been replaced.
 pub fn Part.is_stale(self, alternative: Alternative) -> Bool { alternative.added_in <= @set_in }
 
+pub fn Part.stale_count(self) -> Size { @alternatives.count(each => @is_stale(each)) }
+pub fn Part.current_count(self) -> Size { @alternatives.count(each => not @is_stale(each)) }
+
 // Whether a reader who accepts these forms is given this alternative.
 fn Part.offers(self, alternative: Alternative, accepted: [Form]) -> Bool {
   not @is_stale(alternative) and accepted.has(alternative.form.form)

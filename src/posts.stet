@@ -27,7 +27,9 @@ pub data NewAlternative is Json {
   stretch: Stretch?,
 }
 
-const max_alternatives = 2_000
+// A post's alternatives are limited apart, so that a replaced clip's leave room for the new one's.
+const max_current = 2_000
+const max_stale = 2_000
 
 // Posts are numbered from 1 within their thread, and parts within their post.
 pub type Number = Int where it >= 1
@@ -135,9 +137,14 @@ fn Post.index_of(self, part: Number) -> Size {
   part - 1
 }
 
-// Alternatives are kept, so that a helper can reuse their words. Changing only whether the part is
-// essential leaves them current.
-pub fn Post.replace_part(edit self, member: Str, number: Number, new: NewPart) {
+// Alternatives are kept, so that a helper can reuse their words, and this returns those that
+// there's no room to keep. Changing only whether the part is essential leaves them current.
+pub fn Post.replace_part(
+  edit self,
+  member: Str,
+  number: Number,
+  new: NewPart,
+) -> List<Alternative> {
   // The author can always replace a part, so long as an essential one is left.
   claim succeeds
     == (number <= (old @parts).size
@@ -162,9 +169,16 @@ pub fn Post.replace_part(edit self, member: Str, number: Number, new: NewPart) {
 
   var part = @parts[index]
   is_new_content = part.content != new.content.value
-  if not is_new_content and part.is_essential == new.essential { return }
+  if not is_new_content and part.is_essential == new.essential { return [] }
 
+  var deleted = List<Alternative>()
   if is_new_content {
+    excess = @parts.sum(each => each.stale_count()) + part.current_count() - max_stale
+    if excess > 0 {
+      deleted.extend(part.alternatives[..excess])
+      part.alternatives.remove_range(0, excess)
+    }
+
     part.content = new.content.value
     part.set_in = @version + 1
   }
@@ -177,6 +191,7 @@ pub fn Post.replace_part(edit self, member: Str, number: Number, new: NewPart) {
   @version += 1
   @edited_in = @version
   @parts = new_parts
+  deleted
 }
 
 // Returns the alternative's id.
@@ -208,7 +223,7 @@ pub fn Post.add_alternative(edit self, helper: Str, part: Number, new: NewAltern
   }
 
   stretch = stretch_for(@parts[index].content, new)
-  if @parts.sum(each => each.alternatives.size) >= max_alternatives {
+  if @parts.sum(each => each.current_count()) >= max_current {
     fail error.conflict(
       "The post has too many alternatives. Withdraw some.",
       code: "too_many_alternatives",

@@ -17,7 +17,7 @@ test "only essential parts decide whether a post is available" {
 
 expect post_of([listed(screenshot, essential: false)]) fails error.Error { status: 400, .. }
 
-test "a post has at most 2,000 alternatives" {
+test "a post has at most 2,000 current alternatives" {
   var post = post_of([listed(screenshot)])
   description = NewAlternative { version: 1, form: :description, text: "a door", stretch: none }
   for _ in 0..2_000 { _ = post.add_alternative("bo", 1, description) }
@@ -27,7 +27,7 @@ test "a post has at most 2,000 alternatives" {
 
 test "a post's last essential part can't be made optional" {
   var post = post_of([listed(greeting), listed(screenshot)])
-  post.replace_part("ann", 2, listed(screenshot, essential: false))
+  _ = post.replace_part("ann", 2, listed(screenshot, essential: false))
   expect post.is_available([])
   expect post.replace_part("ann", 1, listed(greeting, essential: false)) fails error.Error {
     status: 400,

@@ -307,8 +307,9 @@ pub fn State.replace_part(
 ) {
   before = @post(thread, number)
   var post = before
-  post.replace_part(tx.user_id, part, new)
+  deleted = post.replace_part(tx.user_id, part, new)
   @posts.put((thread, number), post)
+  for alternative in deleted { @words.remove((thread, number, alternative.added_in)) }
 
   content = new.content.value
   if before.parts[part - 1].content.file() is some(old_id) {

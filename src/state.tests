@@ -50,7 +50,7 @@ test "a post stays, and only its author can change a part" {
   was = described("ann", [picture("f"), picture("g")])
   for new in [picture("h"), picture("g", essential: false)] {
     var now = copy was
-    now.replace_part("ann", 2, new)
+    _ = now.replace_part("ann", 2, new)
     expect broken_by_saving("ann", was, now) is none and broken_by_saving("bo", was, now) == rule
     expect broken_by_saving("admin", was, now) == rule
   }
@@ -65,7 +65,7 @@ test "new content leaves earlier alternatives stale, and nothing brings them bac
   rule = "new content leaves earlier alternatives stale"
   was = described("ann", [picture("f")], ["bo"])
   var replaced = copy was
-  replaced.replace_part("ann", 1, picture("g"))
+  _ = replaced.replace_part("ann", 1, picture("g"))
   expect broken_by_saving("ann", was, replaced) is none
 
   expect broken_by_saving("ann", was, described("ann", [picture("g")], ["bo"])) == rule
@@ -144,6 +144,27 @@ test "a member's posts and alternatives share one quota" {
     helper: "bo",
     text,
   }))
+}
+
+test "a stale alternative that's deleted no longer counts toward its helper's quota" {
+  var state = state_with(Post("ann", Moment.epoch(), none, [picture("f")]))
+  (ann, bo) =
+    (saved_state.fake_tx("ann", Moment.epoch()), saved_state.fake_tx("bo", Moment.epoch()))
+  for file in ["g", "h"] {
+    version = state.post("t", 1).version
+    description = NewAlternative { version, form: :description, text: "a door", stretch: none }
+    for _ in 0..1_200 { _ = state.add_alternative(bo, "t", 1, 1, description) }
+
+    state.add_upload(ann, file, MediaFile {
+      file: attachments.fake_file(file),
+      media_type: "image/png",
+      uploaded_at: Moment.epoch(),
+    })
+
+    state.replace_part(ann, "t", 1, 1, picture(file))
+  }
+
+  expect state.bytes_written_by("bo") == 2_000 * 1_006
 }
 
 test "a removed member's private rows are deleted, and nobody else's are" {
