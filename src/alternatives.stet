@@ -9,7 +9,11 @@ import ./reader_view { AlternativeView, Lookup }
 import ./state { database }
 
 pub fn add_routes(edit router: http.Router<Text>) {
-  router.read("GET /threads/:thread/posts/:post/source", show_source)
+  // With 4,000 alternatives of the characters that JSON spells longest, a source is 240 MB.
+  router.with(http.Options { memory: 512 << 20 }, group => {
+    group.read("GET /threads/:thread/posts/:post/source", show_source)
+  })
+
   router.write("POST /threads/:thread/posts/:post/parts/:part/alternatives", add)
   router.write("DELETE /threads/:thread/posts/:post/alternatives/:id", withdraw)
 }
@@ -25,15 +29,16 @@ data SourcePart {
   stale: List<AlternativeView>,
 }
 
-fn show_source(_: SignedIn<Text>, request: Request, thread: Str, post: Number) -> Source {
+// The JSON is written inside the read, where other requests get their turns.
+fn show_source(_: SignedIn<Text>, request: Request, thread: Str, post: Number) -> Response {
   members = database.members()
   database.read(request, state => {
     found = state.post(thread, post)
     lookup = Lookup { state, members, thread, post }
-    Source {
+    http.json_of(200, Source {
       version: found.version,
       parts: List.filled_by(found.parts.size, i => source_of(i + 1, found.parts[i], lookup)),
-    }
+    })
   })
 }
 

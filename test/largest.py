@@ -10,6 +10,7 @@ import time
 from concurrent.futures import ThreadPoolExecutor
 
 LONGEST_TEXT = 10_000
+WIDEST_TEXT = "a".ljust(LONGEST_TEXT, "\x01")  # JSON takes six bytes for each \x01.
 LONGEST_CLIP_MS = 86_400_000
 LARGEST_FILE_MIB = 512
 MOST_ALTERNATIVES = 2_000
@@ -35,10 +36,10 @@ def call(token, method, path, body=None):
     return json.loads(reply) if reply else None
 
 
-def timed_get(token, path):
+def timed(token, method, path, body=None):
     started = time.monotonic()
-    reply = call(token, "GET", path)
-    print(f"{time.monotonic() - started:.2f} s  GET {path}")
+    reply = call(token, method, path, body)
+    print(f"{time.monotonic() - started:.2f} s  {method} {path}")
     return reply
 
 
@@ -59,9 +60,9 @@ def start_thread(token, parts):
 
 
 def largest_post(author):
-    text = "a".ljust(LONGEST_TEXT, "\x01")  # JSON takes six bytes for each \x01.
-    thread = start_thread(author, [{"kind": "text", "text": text}] * 20)
-    assert [part["text"] for part in timed_get(author, thread)["posts"][0]["parts"]] == [text] * 20
+    thread = start_thread(author, [{"kind": "text", "text": WIDEST_TEXT}] * 20)
+    parts = timed(author, "GET", thread)["posts"][0]["parts"]
+    assert [part["text"] for part in parts] == [WIDEST_TEXT] * 20
 
 
 def largest_clip(author, reader, pool):
@@ -78,15 +79,31 @@ def largest_clip(author, reader, pool):
     last_chunk = {"range": f"bytes={(LARGEST_FILE_MIB - 1) << 20}-"}
     assert send(reader, "GET", f"/files/{file}", None, last_chunk).read() == chunks[-1]
 
-    def caption(i):
-        stretch = {"start_ms": i * 1000, "end_ms": i * 1000 + 999}
-        body = {"version": 1, "form": "caption", "text": "a" * LONGEST_TEXT, "stretch": stretch}
-        call(author, "POST", f"{thread}/posts/1/parts/1/alternatives", body)
+    post = f"{thread}/posts/1"
 
-    list(pool.map(caption, range(MOST_ALTERNATIVES)))
-    part = timed_get(reader, thread)["posts"][0]["parts"][0]
+    def fill_with_captions(version, text):
+        def caption(i):
+            stretch = {"start_ms": i * 1000, "end_ms": i * 1000 + 999}
+            body = {"version": version, "form": "caption", "text": text, "stretch": stretch}
+            return call(author, "POST", f"{post}/parts/1/alternatives", body)["id"]
+
+        return sorted(pool.map(caption, range(MOST_ALTERNATIVES)))
+
+    def start_again(last_id):
+        shorter = {"kind": "video", "file": file, "duration_ms": LONGEST_CLIP_MS - last_id}
+        timed(author, "PUT", f"{post}/parts/1", shorter)
+        return fill_with_captions(last_id + 1, WIDEST_TEXT)
+
+    first = fill_with_captions(1, "a" * LONGEST_TEXT)
+    part = timed(reader, "GET", thread)["posts"][0]["parts"][0]
     assert len(part["alternatives"]) == len(part["missing"]) == MOST_ALTERNATIVES
-    assert timed_get(author, f"{thread}/posts/1/source")["version"] == MOST_ALTERNATIVES + 1
+    assert timed(author, "GET", f"{post}/source")["version"] == MOST_ALTERNATIVES + 1
+
+    second = start_again(first[-1])
+    third = start_again(second[-1])  # This deletes all of the first.
+    part = timed(author, "GET", f"{post}/source")["parts"][0]
+    for listed, ids in [(part["stale"], second), (part["alternatives"], third)]:
+        assert [(each["id"], each["text"]) for each in listed] == [(id, WIDEST_TEXT) for id in ids]
 
 
 def long_thread(authors, reader, pool):
@@ -102,9 +119,9 @@ def long_thread(authors, reader, pool):
 
     for first in range(0, REPLIES, 500):  # Each batch answers posts from earlier batches.
         list(pool.map(reply, range(first, first + 500)))
-    assert timed_get(reader, f"{thread}?limit=200")["posts"][199]["waiting_on"] == 1
-    assert timed_get(reader, "/threads")["threads"][0]["posts"] == REPLIES + 1
-    queue = timed_get(reader, "/queue?limit=200")
+    assert timed(reader, "GET", f"{thread}?limit=200")["posts"][199]["waiting_on"] == 1
+    assert timed(reader, "GET", "/threads")["threads"][0]["posts"] == REPLIES + 1
+    queue = timed(reader, "GET", "/queue?limit=200")
     assert queue["gaps"][0]["dependent_replies"] == REPLIES and queue["total"] == REPLIES // 5 + 3
 
 
