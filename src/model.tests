@@ -289,6 +289,10 @@ fn World.put_part(edit self, who: Int, spot: Spot, part: ModelPart) {
   var post = copy @posts[index]
   if post.parts[at] != part { post.edits += 1 }
   post.parts[at] = part
+  while post.parts.sum(each => each.stale.size) > 2_000 {
+    edit stale = post.parts[at].stale
+    stale.remove(stale.find_min_by(note => note.id) else panic("the part has a stale note"))
+  }
 
   is_valid = post.parts.any(each => each.is_essential)
   expected = if who != post.author { 403 } else if is_valid { 204 } else { 400 }
@@ -308,7 +312,17 @@ fn World.help(edit self, who: Int, spot: Spot, aid: Aid, span: (Int, Int)?) {
   is_replaced = sight.post.parts[at].content != part.content
   suits = tracks_of(part.kind).any(((_, aids)) => aids.has(aid))
   fits = instants_of(stretch).all(ms => instants_of(part.whole()).has(ms))
-  expected = if is_replaced { 409 } else if suits and fits { 201 } else { 400 }
+  is_full = @posts[index].parts.sum(each => each.notes.size) >= 2_000
+  expected = if is_replaced {
+    409
+  } else if not (suits and fits) {
+    400
+  } else if is_full {
+    409
+  } else {
+    201
+  }
+
   expect reply.status() == expected
   if expected == 201 {
     note = Note {
@@ -550,30 +564,39 @@ fn World.check_queue(self) {
   expect queued == expected
 }
 
+// Starts with three readers, who have all seen one post.
+fn World.new(first: [Plan]) -> World {
+  var world = World {
+    readers: List.filled_by(3, i => Reader {
+      client: scenes.reader("reader{i}", json.encode(profiles[i])),
+      accepts: profiles[i],
+    }),
+    admin: scenes.log_in("admin"),
+  }
+
+  world.start(0, first)
+  for who in 0..world.readers.size { world.look(who) }
+  world
+}
+
+fn World.follow(edit self, actions: [Action]) {
+  for action in actions {
+    @act(action)
+    for reader in @readers {
+      @check_posts(reader)
+      @check_list(reader)
+    }
+
+    @check_queue()
+  }
+
+  for index in 0..@posts.size { @check_source(index) }
+}
+
 fn compare(first: Kind, actions: [Action]) {
   with_server(() => {
-    var world = World {
-      readers: List.filled_by(3, i => Reader {
-        client: scenes.reader("reader{i}", json.encode(profiles[i])),
-        accepts: profiles[i],
-      }),
-      admin: scenes.log_in("admin"),
-    }
-
-    world.start(0, [Plan { kind: first, length: 2, is_essential: true }])
-    for who in 0..world.readers.size { world.look(who) }
-
-    for action in actions {
-      world.act(action)
-      for reader in world.readers {
-        world.check_posts(reader)
-        world.check_list(reader)
-      }
-
-      world.check_queue()
-    }
-
-    for index in 0..world.posts.size { world.check_source(index) }
+    var world = World([Plan { kind: first, length: 2, is_essential: true }])
+    world.follow(actions)
   })
 }
 
@@ -618,4 +641,27 @@ test "the server agrees with a plain model through a long conversation" with sce
   set_time_limit(120s)
   var rng = random.new(each(0..12))
   compare(:video, List.filled_by(100, _ => draw(edit rng)))
+}
+
+// No drawn list is long enough to fill a post.
+test "the server agrees with a plain model at a post's limits" with scenarios {
+  set_time_limit(5m)
+  with_server(() => {
+    clip = Plan { kind: :audio, length: 2, is_essential: true }
+    (first, second) = (Spot { post: 0, part: 0 }, Spot { post: 0, part: 1 })
+    var world = World([clip, clip])
+    for i in 0..2_000 {
+      world.act(:help_late(i % 3, if i < 2 { first } else { second }, :caption))
+    }
+
+    // The parts share the room, and a withdrawal or a replacement frees some.
+    help_first = Action.help(1, first, :transcript, 0)
+    world.follow([help_first, :withdraw(none, second, 5), help_first, help_first])
+    world.follow([:replace(first, clip), help_first, help_first, help_first, help_first])
+
+    // The first leaves exactly 2,000 stale ones, and each of the others would leave more.
+    world.follow([:replace(second, clip)])
+    world.follow([:replace(first, clip)])
+    world.follow([:help(2, second, :caption, 0), :replace(second, clip), :crash])
+  })
 }
