@@ -58,6 +58,9 @@ added, but not when one is withdrawn. Send back the version that you were lookin
 alternative or mark the post read. A mark also sends back that post's `shown_in`, which is the forms
 that you accepted when you fetched it.
 
+A post has room for 2,000 current alternatives. Replacing a part makes its alternatives stale, and the
+post keeps up to 2,000 of those as well, for helpers to copy from.
+
 ## Routes
 
 Send the token from /join or /login as a bearer token. Below, `…` stands for
@@ -91,6 +94,7 @@ Proved of every route, including any that's added later, by the rules in src/sta
 - No route overwrites a posted file, or an alternative or its words. Only its helper, the post's
   author or the admin can take an alternative out of a post. That a file stays for as long as a part
   has it is only tested.
+- No route leaves a post with more than 2,000 current alternatives, or more than 2,000 stale ones.
 - No route saves a read mark unless the reader could use that version of the post, in forms that it
   was shown in and that they still accept.
 - No route changes another member's forms or read marks.
@@ -112,8 +116,14 @@ Proved of the functions that work out a page of a thread or of the queue, for an
 Proved of the functions that make a change:
 - A new post has the parts that it was given, and a new alternative has the form, the stretch and the
   words that it was given. One that was written for a replaced clip is refused.
+- An alternative that suits its part is taken exactly when the post has fewer than 2,000 current ones,
+  however many are stale. New content frees all the room that the part's alternatives took.
 - An author's replacement is taken whenever it leaves an essential part, and changes no other part.
   Whether its file is allowed is only tested.
+- A replacement deletes alternatives only if it has new content. They're that part's, lowest id first,
+  and just enough to leave the post 2,000 stale ones.
+- A withdrawal takes away no alternative but the one that it names. The admin's or the author's is
+  taken whenever the post has that one.
 - A read mark is taken whenever the rule above allows it, and the post is then read.
 
 The proofs rely on the library's store and sign-in working as documented, and say nothing of a
@@ -122,8 +132,9 @@ request that panics.
 Only tested, mostly against a plain model of the service:
 - That each route passes those functions what was sent, saves their changes and writes their answers
   as JSON.
-- That a valid alternative is taken, that text with nothing to read is refused, and that a withdrawal
-  removes just the one alternative.
+- That text with nothing to read is refused, that a helper can withdraw their own alternative, and that
+  a withdrawn one is gone.
+- That a deleted alternative's words go with it, which frees its helper's quota, and no other's do.
 - The two small tables in src/forms.stet that name each track's and alternative's form.
 - That a thread's pages have every post, each post's `author`, `reply_to` and `waiting_on`, each
   part's `kind` and `duration_ms`, the list of threads and its counts, and a post's source.

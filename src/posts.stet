@@ -63,6 +63,16 @@ pub type Post {
       and every alternative in part.alternatives { alternative.added_in <= @version }
   }
 
+  // A part's first alternatives are those with the lowest ids.
+  claim every part in @parts {
+    every i in 1..part.alternatives.size {
+      part.alternatives[i - 1].added_in < part.alternatives[i].added_in
+    }
+  }
+
+  claim @parts.sum(part => part.stale_count()) <= 2_000
+  claim @parts.sum(part => part.current_count()) <= 2_000
+
 pub Post is store.Row
 
 pub fn Post.new(author: Str, posted_at: Moment, reply_to: ReplyTo?, listed: NewParts) -> Post {
@@ -162,6 +172,20 @@ pub fn Post.replace_part(
     every accepted: List<Form> { @parts[number - 1].offered(accepted).is_empty() }
   }
 
+  // It deletes what it returns, which is the part's oldest alternatives, and just enough of them.
+  claim if succeeds {
+    (old @parts)[number - 1].alternatives == result + @parts[number - 1].alternatives
+  }
+
+  claim if succeeds and not result.is_empty() {
+    (old @parts)[number - 1].content != new.content.value and stale_in(@parts) == 2_000
+  }
+
+  // No room is left taken by what was written for the old content.
+  claim if succeeds and (old @parts)[number - 1].content != new.content.value {
+    current_in(@parts) == current_in(old @parts) - current_of((old @parts)[number - 1])
+  }
+
   index = @index_of(number)
   if member != @author {
     fail error.forbidden("Only a post's author can replace its parts.")
@@ -174,6 +198,9 @@ pub fn Post.replace_part(
   var deleted = List<Alternative>()
   if is_new_content {
     excess = @parts.sum(each => each.stale_count()) + part.current_count() - max_stale
+
+    // The other parts are within the limit, so this one always has enough to delete.
+    prove excess <= part.alternatives.size
     if excess > 0 {
       deleted.extend(part.alternatives[..excess])
       part.alternatives.remove_range(0, excess)
@@ -186,6 +213,13 @@ pub fn Post.replace_part(
   part.is_essential = new.essential
   var new_parts = @parts
   new_parts[index] = part
+  prove if is_new_content {
+    stale_of(new_parts[index]) == new_parts[index].alternatives.size
+  }
+
+  prove @parts.sum(each => each.stale_count()) == stale_in(@parts)
+  prove stale_in(new_parts)
+    == stale_in(@parts) - stale_of(@parts[index]) + stale_of(new_parts[index])
   if not new_parts.any(each => each.is_essential) { fail no_essential_part() }
 
   @version += 1
@@ -198,6 +232,13 @@ pub fn Post.replace_part(
 pub fn Post.add_alternative(edit self, helper: Str, part: Number, new: NewAlternative) -> Version {
   // What was written for one clip never lands on the clip that replaced it.
   claim if succeeds { (old @parts)[part - 1].set_in <= new.version }
+
+  // One that fits its part is taken exactly when the post has room, whatever is stale.
+  claim succeeds
+    == (part <= (old @parts).size
+      and (old @parts)[part - 1].set_in <= new.version <= (old @version)
+      and fits(new, (old @parts)[part - 1].content)
+      and current_in(old @parts) < 2_000)
 
   // It counts at once, in the helper's form, and for no more of the part than they said.
   claim if succeeds {
@@ -258,6 +299,21 @@ fn stretch_for(content: Content, new: NewAlternative) -> Stretch? {
 // The post's author and the admin may do this too, so that a wrong description doesn't outlast its
 // helper.
 pub fn Post.withdraw_alternative(edit self, member: Str, id: Int, is_admin: Bool = false) {
+  claim if is_admin or member == (old @author) {
+    succeeds == any part in old @parts {
+      any each in part.alternatives { each.added_in == id }
+    }
+  }
+
+  // It adds nothing, and takes away only the one that was named, for one of those three.
+  claim @parts.size == (old @parts).size and every i, was in old @parts {
+    (every each in @parts[i].alternatives { was.alternatives.has(each) })
+      and every each in was.alternatives {
+        @parts[i].alternatives.has(each)
+          or (each.added_in == id and (member == each.author or member == @author or is_admin))
+      }
+  }
+
   for edit part in @parts {
     at = part.alternatives.find_where(alternative => alternative.added_in == id) else continue
     if member != part.alternatives[at].author and member != @author and not is_admin {
@@ -269,4 +325,29 @@ pub fn Post.withdraw_alternative(edit self, member: Str, id: Int, is_admin: Bool
   }
 
   fail error.not_found()
+}
+
+// ## What the claims mean by a post's room
+// These restate the rules above on purpose, and call none of them.
+
+spec fn current_of(part: Part) -> Int {
+  part.alternatives.count(each => each.added_in > part.set_in)
+}
+
+spec fn current_in(listed: [Part]) -> Int { listed.sum(part => current_of(part)) }
+
+spec fn stale_of(part: Part) -> Int {
+  part.alternatives.count(each => each.added_in <= part.set_in)
+}
+
+spec fn stale_in(listed: [Part]) -> Int { listed.sum(part => stale_of(part)) }
+
+spec fn fits(new: NewAlternative, content: Content) -> Bool {
+  match content {
+    :text(_) => false
+    :image(_) => new.form is :description and new.stretch is none
+    :audio(clip) | :video(clip) | :silent_video(clip) => (new.form is :description
+        or content is not :silent_video(_))
+      and if new.stretch is some(asked) { asked.end_ms <= clip.duration_ms }
+  }
 }
