@@ -1,7 +1,12 @@
 # Notes
 
 ## Open questions about the spec
-None.
+- **Can the toolchain have `server/blobs`, so that a player can seek by itself?** A `Range` with no
+  `If-Range` should get 206, but still gets 200 and the whole file. `attachments.send` and
+  `attachments.show` both insist on `If-Range`, and a handler can't add it to a request. Only
+  `server/blobs` serves a plain range of an upload, or can open one, and it isn't part of this kit.
+  Doing without it would mean storing files ourselves, with their quotas, cleanup and backups, and
+  wouldn't help those already posted. Until then, a client sends `If-Range`, as README.md shows.
 
 ## What must always hold
 1. I'm told that a post is available only when all of every essential part reaches me in a form that
@@ -14,7 +19,7 @@ None.
 6. Nobody else can change which forms I accept or what I've read, or see either, apart from the
    queue's nameless counts of forms.
 7. Only I can replace a part of my post.
-8. A range gives me exactly those bytes of the file.
+8. A range gives me exactly those bytes of the file. For now I have to send `If-Range` to get one.
 9. My alternative goes only when I, the post's author or the admin withdraw it, or when it's stale and
    the author's replacement pushes it past the 2,000 stale ones.
 10. What was written for a replaced clip never uses up the room that a post has for new captions.
@@ -55,7 +60,7 @@ None.
   enough, because an alternative was withdrawn or they changed their forms.
 - A part's file has to be its author's own upload, with a Content-Type that suits its kind, and can be
   in only one part. A replaced file is deleted.
-- A request for several ranges, or whose If-Range names another file, gets the whole file.
+- A request for several ranges, or with no `If-Range` that names the file, gets 200 and the whole file.
 - An upload that isn't posted within a day is deleted.
 - Posts can't be deleted. When a member leaves, their posts and alternatives stay, without their name.
 - Someone who was removed can join again until the join code is changed.

@@ -5,7 +5,7 @@ anyone can add a description, a transcript or a caption (an *alternative*) for a
 it. Each reader gets the thread in the forms that they accept, with what's missing marked. Helpers
 get a queue of the gaps, with those that hold up the most readers and replies first.
 
-NOTES.md has the rules and the limits.
+NOTES.md has the open questions, the rules and the limits.
 
 ## Running it
 
@@ -37,6 +37,14 @@ Ann posts a bare screenshot, shot.png, which Bo can't see.
     api $ann $thread/posts/1/parts/1/alternatives --json '{"version":1,"form":"description","text":"The door is half inside the wall."}'
     api $bo $thread   # "available":true, "version":2, and the description
     api $bo $thread/posts/1/read -X PUT --json '{"version":2,'$shown'}'
+
+## Fetching part of a file
+
+Send the file's ETag as `If-Range`, along with one `Range`. A file never changes, so one HEAD request
+is enough to learn it. A `Range` by itself gets 200 and the whole file, and NOTES.md says why.
+
+    etag=$(api $bo /files/$file -I | tr -d '\r' | sed -n 's/^etag: //p')
+    api $bo /files/$file -H 'Range: bytes=0-3' -H "If-Range: $etag"   # 206, and the first four bytes
 
 ## Forms and parts
 
@@ -73,7 +81,7 @@ An error is `{"error":CODE,"message":TEXT}`.
 | `POST /logout`, `DELETE /me` | To leave, `password` if the login is over 10 minutes old | Ends the session, or the account |
 | `DELETE /members/:name` | | Removes a member, for the admin |
 | `GET /me/forms`, `PUT /me/forms` | `accepts` | Shows or sets the forms that you accept |
-| `POST /files`, `GET /files/:id` | The bytes, with their Content-Type | Uploads a `file`, or fetches a posted one, whole or by `Range` |
+| `POST /files`, `GET /files/:id` | The bytes, with their Content-Type | Uploads a `file`, or fetches a posted one |
 | `POST /threads` | `title`, `parts` | Starts a thread |
 | `GET /threads` | `?from=&limit=` | Lists threads, newest first, with your `unread` and `unavailable` counts |
 | `GET /threads/:thread` | `?from=&limit=` | Returns the thread in your forms. Pass a page's `next` as `from` |
@@ -141,7 +149,8 @@ Only tested, mostly against a plain model of the service:
 - That no gap is listed twice, the order of ties, and a gap's remedies.
 - That strangers and leavers are kept out, and that no other reply or refusal depends on another
   member's forms or read marks, apart from the queue's counts.
-- That a range gives exactly its bytes, and the headers that stop a file from running as a page.
+- That a range with `If-Range` gives exactly its bytes, and the headers that stop a file from running
+  as a page.
 - Uploads and which files are deleted, requests that race, crashes and retries, and the largest inputs.
 - That a write costs no more for all that its member wrote before.
 

@@ -2,7 +2,6 @@
 import error
 import json { Json }
 import server/attachments
-import server/blobs
 import server/http { Created, Reply, Request, SignedIn }
 import server/jobs
 import server/rules
@@ -48,21 +47,8 @@ fn upload(caller: SignedIn<Text>, edit out: http.Stream, request: Request, heade
   )
 }
 
-// A file never changes, so captions that came with its address can't end up over another clip, and
-// a range needs no If-Range. `attachments.send` would insist on one, which a player doesn't send.
+// A file never changes, so captions that came with its address can't end up over another clip.
 fn download(_: SignedIn<Text>, edit out: http.Stream, id: Str, request: Request) {
   found = error.found(database.state().files.get(id))
-  head = download_head(request, found.media_type, id)
-  blobs.send_with_headers(request, database.upload_folder(), found.file.blob, head, edit out)
-}
-
-// `user_file_download` makes a type that could run as a page text/plain, but it also drops
-// parameters, such as a clip's codecs. `any_type_download` is used only to keep those.
-fn download_head(request: Request, media_type: MediaType, name: Str) -> http.Response {
-  usual = http.user_file_download(media_type, name, [])
-  usual_type = usual.get_header("content-type") else panic("a download has a type")
-  if usual_type.starts_with("text/plain") { return usual }
-
-  exact = http.any_type_download(request, media_type, name, [])
-  if exact.get_header("content-type") == usual_type { usual } else { exact }
+  attachments.send(request, database.upload_folder(), found.file, found.media_type, id, edit out)
 }

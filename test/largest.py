@@ -76,7 +76,7 @@ def largest_clip(author, reader, pool):
         sent.update(chunk)
         received.update(download.read(len(chunk)))
     assert download.read() == b"" and sent.digest() == received.digest()
-    last_chunk = {"range": f"bytes={(LARGEST_FILE_MIB - 1) << 20}-"}
+    last_chunk = {"range": f"bytes=-{1 << 20}", "if-range": download.getheader("etag")}
     assert send(reader, "GET", f"/files/{file}", None, last_chunk).read() == chunks[-1]
 
     post = f"{thread}/posts/1"
