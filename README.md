@@ -100,8 +100,8 @@ Proved of every route, including any that's added later, by the rules in src/sta
 - New content leaves all of a part's earlier alternatives stale, and no later change gets one of them
   offered again.
 - No route overwrites a posted file, or an alternative or its words. Only its helper, the post's
-  author or the admin can take an alternative out of a post. That a file stays for as long as a part
-  has it is only tested.
+  author or the admin can take an alternative out of a post. Who counts as the admin is only tested,
+  and so is that a file stays for as long as a part has it.
 - No route leaves a post with more than 2,000 current alternatives, or more than 2,000 stale ones.
 - No route saves a read mark unless the reader could use that version of the post, in forms that it
   was shown in and that they still accept.
@@ -124,8 +124,8 @@ Proved of the functions that work out a page of a thread or of the queue, for an
 Proved of the functions that make a change:
 - A new post has the parts that it was given, and a new alternative has the form, the stretch and the
   words that it was given. One that was written for a replaced clip is refused.
-- An alternative that suits its part is taken exactly when the post has fewer than 2,000 current ones,
-  however many are stale. New content frees all the room that the part's alternatives took.
+- A post takes an alternative that suits its part as it now is exactly when it has fewer than 2,000
+  current ones, however many are stale. New content frees all the room that the part's took.
 - An author's replacement is taken whenever it leaves an essential part, and changes no other part.
   Whether its file is allowed is only tested.
 - A replacement deletes alternatives only if it has new content. They're that part's, lowest id first,
