@@ -1,16 +1,14 @@
 # Notes
 
 ## Open questions about the spec
-- **Can the toolchain have `server/blobs`, so that a player can seek by itself?** A `Range` with no
-  `If-Range` should get 206, but still gets 200 and the whole file. `attachments.send` and
-  `attachments.show` both insist on `If-Range`, and a handler can't add it to a request. Only
-  `server/blobs` serves a plain range of an upload, or can open one, and it isn't part of this kit.
-  Doing without it would mean storing files ourselves, with their quotas, cleanup and backups, and
-  wouldn't help those already posted. Until then, a client sends `If-Range`, as README.md shows.
+- **Should an alternative that says only `[missing]` be refused when it's added by itself?** It's
+  taken, as it always was, and covers its stretch. In a played file only its id tells it from a mark,
+  and a player doesn't show ids. If that file is sent back, the cue is skipped like a mark.
 
 ## What must always hold
 1. I'm told that a post is available only when all of every essential part reaches me in a form that
-   I accept. A clip that's described but for one millisecond isn't available.
+   I accept. A clip that's described but for one millisecond isn't available. Rule 12 has the one
+   exception.
 2. I'm never given a description, transcript or caption of a clip that has since been replaced.
 3. A post is never marked read for me unless I could use it as it was shown to me.
 4. Whatever I'm missing is marked, to the millisecond, and nothing else is.
@@ -19,10 +17,15 @@
 6. Nobody else can change which forms I accept or what I've read, or see either, apart from the
    queue's nameless counts of forms.
 7. Only I can replace a part of my post.
-8. A range gives me exactly those bytes of the file. For now I have to send `If-Range` to get one.
+8. A range gives me exactly those bytes of the file. I have to send `If-Range` to get one.
 9. My alternative goes only when I, the post's author or the admin withdraw it, or when it's stale and
    the author's replacement pushes it past the 2,000 stale ones.
 10. What was written for a replaced clip never uses up the room that a post has for new captions.
+11. A subtitle file that I send is saved whole or not at all.
+12. A pause that has no words counts as covered only while it belongs to a current cue of a file that
+    its helper called complete.
+13. The file that I play has exactly the current alternatives in that form, and marks exactly what they
+    don't cover. Nobody's words can add or hide a cue.
 
 ## Other rules
 - Every member is a reader of every thread, so a gap is queued before anyone has run into it.
@@ -33,6 +36,7 @@
 - A title, a text or an alternative needs a character that isn't a space, a control character or
   invisible. An alternative that was saved without one counts until it's withdrawn.
 - Silence needs a caption, such as "[silence]", since the service can't tell it from a skipped line.
+  The one exception is the pauses of a subtitle file that's called complete.
 - A clip's duration and tracks go by its author's word, and only they can correct them.
 - A gap's score is its readers times the posts that it holds up, which are its own post and that
   post's dependent replies.
@@ -52,7 +56,17 @@
   author are still members. Otherwise they can do no more to a post than any member can.
 - One member may use all of a post's 2,000 current alternatives, since its author or the admin can
   withdraw them.
-- Fetching a thread marks nothing read.
+- A subtitle file that isn't sent as `text/vtt` gets 415. Its version and form are checked before it's
+  read, and room and quota after.
+- Only an empty line ends a block of a subtitle file. A cue with no empty line before it is refused, so
+  that it's never lost in the header, a note or another cue. So is a cue with `-->` in its words, or
+  with words that aren't UTF-8. A block whose second line is a cue's times is a cue, even if its first
+  line is `NOTE`.
+- A tag has to close on its own line, before the next `<`. An `&` that starts none of the four escapes
+  is kept as it is. A cue's words aren't trimmed.
+- A cue says only `[missing]` if that's all that's left without its tags and the space around it. It's
+  skipped even if it lies outside the clip.
+- Fetching a thread, or playing its subtitles, marks nothing read.
 - A form counts toward a read mark only if the post was shown in it and the reader still accepts it.
   A mark from before marks had `shown_in` counts as shown in every form.
 - A mark for an older version doesn't replace a newer one that still counts.

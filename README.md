@@ -41,7 +41,7 @@ Ann posts a bare screenshot, shot.png, which Bo can't see.
 ## Fetching part of a file
 
 Send the file's ETag as `If-Range`, along with one `Range`. A file never changes, so one HEAD request
-is enough to learn it. A `Range` by itself gets 200 and the whole file, and NOTES.md says why.
+is enough to learn it. A `Range` by itself gets 200 and the whole file.
 
     etag=$(api $bo /files/$file -I | tr -d '\r' | sed -n 's/^etag: //p')
     api $bo /files/$file -H 'Range: bytes=0-3' -H "If-Range: $etag"   # 206, and the first four bytes
