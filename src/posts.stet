@@ -27,6 +27,9 @@ pub data NewAlternative is Json {
   stretch: Stretch?,
 }
 
+// One cue of a subtitle file.
+pub data NewCue { stretch: Stretch, text: NewWords }
+
 // A post's alternatives are limited apart, so that a replaced clip's leave room for the new one's.
 const max_current = 2_000
 const max_stale = 2_000

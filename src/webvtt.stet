@@ -1,0 +1,133 @@
+// The WebVTT format of subtitle files.
+import error { Sentence }
+import unicode
+import ./posts { NewCue, NewWords }
+import ./stretches { Length, Stretch }
+
+// What a cue says where nobody has written any words yet.
+const missing_mark = "[missing]"
+
+const spaces = ascii_set(" \t")
+
+const escapes: List<(Text, Text)> = [
+  ("&lt;", "<"),
+  ("&gt;", ">"),
+  ("&nbsp;", "\u{a0}"),
+  ("&amp;", "&"),
+]  // `&amp;` has to be last.
+
+// Some lines with no empty one among them, and the number of the first.
+data Block { line: Int, lines: [[u8]] }
+
+// Returns the cues to save for a clip of this length, in the file's order.
+pub fn read(file: [u8], length: Length, is_complete: Bool) -> List<NewCue> {
+  text = (file.strip_prefix("\u{feff}") else file).replace("\r\n", "\n").replace("\r", "\n")
+  lines = text.split('\n').list()
+  if not starts_with_word(lines[0], "WEBVTT") { fail bad_block(1, "isn't a WEBVTT header") }
+
+  var cues = List<NewCue>(), at = 0
+  while at < lines.size {
+    size = lines[at..].find_where(line => line.is_empty()) else lines.size - at
+    block = Block { line: at + 1, lines: lines[at..at + size] }
+    if block.cue(length, is_complete) is some(cue) { cues.push(cue) }
+    at += size + 1
+  }
+
+  error.check(not cues.is_empty(), "The file has no cue to save.", code: "bad_subtitles")
+  cues
+}
+
+fn bad_block(line: Int, fault: Sentence) -> error.Error {
+  error.bad_request("The block at line {line} {fault}.", code: "bad_subtitles")
+}
+
+fn starts_with_word(line: [u8], word: Str) -> Bool {
+  line.strip_prefix(word) is some(rest) and (rest.is_empty() or spaces.has(rest[0]))
+}
+
+// Returns none for a block that has nothing to save.
+fn Block.cue(self, length: Length, is_complete: Bool) -> NewCue? {
+  if @lines.all(line => line.trim().is_empty()) { return none }
+
+  // A cue's times come first, or else after its identifier.
+  at = @lines.find_where(line => times_in(line) is not none) else {
+    if @line == 1 or ["NOTE", "STYLE", "REGION"].any(word => starts_with_word(@lines[0], word)) {
+      return none
+    }
+
+    fail bad_block(@line, "has no readable times")
+  }
+
+  // Otherwise a cue could be lost, and its stretch then be taken for a pause.
+  if @line == 1 or at > 1 or @lines.count(line => line.contains("-->")) > 1 {
+    fail bad_block(@line, "has a stray -->, or a cue with no empty line before it")
+  }
+
+  words = @lines[at + 1..].map(line => @words_in(line)).join("\n")
+  if unicode.trim(words) == missing_mark {
+    if is_complete {
+      fail bad_block(@line, "is marked as missing, so the file isn't complete")
+    }
+
+    return none
+  }
+
+  text = NewWords.of(words) else fail bad_block(@line, "needs words to read, of up to 10,000 bytes")
+  (start_ms, end_ms) = times_in(@lines[at]) else panic("it was found by its times")
+  if start_ms >= length { fail bad_block(@line, "starts after the clip has ended") }
+  if start_ms >= end_ms { fail bad_block(@line, "has to end after it starts") }
+  NewCue { stretch: Stretch { start_ms, end_ms: min(end_ms, length) }, text }
+}
+
+// Reads a line such as "00:01.000 --> 00:03.000 align:start".
+fn times_in(line: [u8]) -> (Size, Size)? {
+  (before, after) = line.cut_bytes("-->")
+  (try time_in(before.trim()), try time_in(try (try after).words().first()))
+}
+
+// A cue may run any distance past its clip's end, and no clip is this long.
+const hours_past_any_clip = 25
+
+fn time_in(text: [u8]) -> Size? {
+  (clock, fraction) = text.cut('.')
+  (hours, minutes, seconds) = match clock.split(':').list() {
+    [m, s] => (0, m, s)
+    [h, m, s] => (min(try h.parse_size_clamped(10), hours_past_any_clip), m, s)
+    else => return none
+  }
+
+  whole_minutes = hours * 60 + try number_in(minutes, digits: 2, limit: 60)
+  whole_seconds = whole_minutes * 60 + try number_in(seconds, digits: 2, limit: 60)
+  whole_seconds * 1000 + try number_in(try fraction, digits: 3, limit: 1000)
+}
+
+fn number_in(text: [u8], digits: Int, limit: Int) -> Size? {
+  number = try text.parse_digits(10)
+  if text.size == digits and number < limit { number } else { none }
+}
+
+// Returns a line of a cue without its markup.
+fn Block.words_in(self, line: [u8]) -> Text {
+  pieces = (line.utf8() else fail bad_block(@line, "isn't UTF-8")).split('<').list()
+  var words = unescaped(pieces[0])
+  for piece in pieces[1..] {
+    (tag, some(after)) = piece.cut('>') else fail bad_block(@line, "has a < that isn't closed")
+    if speaker_in(tag) is some(speaker) { words.add("{unescaped(speaker)}: ") }
+    words.add(unescaped(after))
+  }
+
+  words
+}
+
+// Reads a tag such as "v Ann", or "v.loud Ann" with a class.
+fn speaker_in(tag: Str) -> Str? {
+  at = try tag.find_in(spaces)
+  speaker = tag[at..].trim()
+  if tag[..at].cut('.').0 == "v" and not speaker.is_empty() { speaker } else { none }
+}
+
+fn unescaped(text: Str) -> Text {
+  var plain = copy text
+  for (escape, meaning) in escapes { plain = plain.replace(escape, meaning) }
+  plain
+}

@@ -1,0 +1,147 @@
+// Each cue that's read for a clip of ten seconds.
+fn cues_in(file: [u8], is_complete: Bool = false) -> List<(Int, Int, Text)> {
+  read(file, 10_000, is_complete).map(cue => (cue.stretch.start_ms, cue.stretch.end_ms, cue.text))
+}
+
+// Whether the file is refused for the block that starts at this line.
+fn is_bad_at(line: Int, file: [u8], is_complete: Bool = false) -> Bool {
+  _ = cues_in(file, is_complete) catch e {
+    return e.client_code() == "bad_subtitles" and e.public_message().contains("line {line} ")
+  }
+
+  false
+}
+
+fn saying(words: Str) -> Text { "WEBVTT\n\n00:01.000 --> 00:02.000\n{words}" }
+fn timed(times: Str) -> Text { "WEBVTT\n\n{times}\na" }
+
+test "a file may have a byte order mark, and any line ends" {
+  (mark, end, last) = (each("", "\u{feff}"), each("\n", "\r\n", "\r"), each("", "\n", "\n\n \n"))
+  file = "{mark}WEBVTT\n\n\n00:05.000 --> 00:07.000\na\nb\n\n00:02.000 --> 00:06.000\nc{last}"
+  expect cues_in(file.replace("\n", end)) == [(5000, 7000, "a\nb"), (2000, 6000, "c")]
+  expect is_bad_at(8, file.replace("c", "<").replace("\n", end))
+}
+
+test "all but a cue's times and words is ignored" {
+  file = """
+    WEBVTT - take 2 --> 3
+    Kind: captions
+
+    STYLE
+    ::cue(b) \{ color: red }
+
+    REGION
+    id:top
+
+    NOTE a < b,
+    and b --> c
+
+    NOTES 1
+    00:01.000 --> 00:02.000 align:start region:top
+    NOTE this
+
+    NOTE
+    00:03.000 --> 00:04.000
+    b
+    """
+  expect cues_in(file) == [(1000, 2000, "NOTE this"), (3000, 4000, "b")]
+}
+
+test "a time may have hours, and a cue is cut at the clip's end" {
+  expect cues_in(timed("00:00:01.001-->\t0:00:02.020")) == [(1001, 2020, "a")]
+  expect read(timed("01:02:03.004 --> 23:59:59.999"), 86_400_000, false)[0].stretch
+    == Stretch { start_ms: 3_723_004, end_ms: 86_399_999 }
+  for end in ["00:10.000", "00:10.001", "24:00:00.001", "{"9".repeat(30)}:00:00.000"] {
+    expect cues_in(timed("00:09.999 --> {end}")) == [(9999, 10_000, "a")]
+  }
+}
+
+test "a cue needs readable times, for a stretch of the clip" {
+  for end in [
+    "", "00:02", "00:02,000", "00:02.00", "00:02.0000", "0:02.000", "00:60.000", "60:00.000",
+    "02.000", "-1:00:02.000", ":00:02.000", "0:0:00:02.000", "00:02.000x", "00:01.000", "00:00.999",
+  ] {
+    expect is_bad_at(3, timed("00:01.000 --> {end}"))
+  }
+
+  expect is_bad_at(3, timed("00:10.000 --> 00:11.000")) and is_bad_at(3, timed("NOTES"))
+}
+
+test "a speaker is named, other tags are dropped, and escapes are decoded once" {
+  for (sent, saved) in [
+    ("<v Ann>It's <i>stuck</i>.</v>", "Ann: It's stuck."),
+    ("<v.loud.first\tR&amp;D lead >Hi\n<v Bo>Ho", "R&D lead: Hi\nBo: Ho"),
+    ("<v>a<v >b<video x>c<c.v d>d<00:01.500>e<>", "abcde"),
+    ("&lt;i&gt;a&nbsp;> b", "<i>a\u{a0}> b"),
+    ("&amp;lt; &am<i>p; &quot; R&D", "&lt; &amp; &quot; R&D"),
+    (" 門\n \n♪ ", " 門\n \n♪ "),
+    ("<b>{"&amp;".repeat(10_000)}</b>", "&".repeat(10_000)),
+  ] {
+    expect cues_in(saying(sent)) == [(1000, 2000, saved)]
+  }
+}
+
+test "a cue needs closed tags, and words that an alternative could have" {
+  for words in ["", "<i></i>", "&nbsp;", "\u{200b}", "1 < 2", "1 < <b>2</b>", "1 < 2\n3 > 2"] {
+    expect is_bad_at(3, saying(words))
+  }
+
+  expect is_bad_at(3, saying("a".repeat(10_001)))
+  expect is_bad_at(3, concat([saying("caf"), [0xe9]]))
+}
+
+test "a cue is never lost in the block before it" {
+  cue = "00:03.000 --> 00:04.000\nb"
+  expect is_bad_at(1, "WEBVTT\n{cue}\n\n{cue}")
+  for before in ["NOTE\nabout it", "00:01.000 --> 00:02.000\na", "00:01.000 --> 00:02"] {
+    expect is_bad_at(3, "WEBVTT\n\n{before}\n{cue}")
+  }
+}
+
+test "a file needs a header and a cue" {
+  for header in ["", "\nWEBVTT", "webvtt", "WEBVTTX"] {
+    expect is_bad_at(1, saying("a").replace("WEBVTT", header))
+  }
+
+  expect is_bad_at(1, "")
+  for file in ["WEBVTT", "WEBVTT\n\nNOTE a", saying("[missing]")] {
+    expect cues_in(file) fails error.Error { status: 400, .. }
+  }
+}
+
+test "a cue that only says that it's missing is skipped, unless the file is called complete" {
+  words = each("[missing]", "<i>[missing]</i> ")
+  file = saying("[missing] it\n\n{each("00:03.000", "00:11.000")} --> 00:12.000\n{words}")
+  expect cues_in(file) == [(1000, 2000, "[missing] it")]
+  expect is_bad_at(6, file, is_complete: true)
+}
+
+test "the first bad block is named, whatever is wrong with a later one" {
+  expect is_bad_at(3, timed("late\n00:11.000 --> 00:12.000") + "\n\nunreadable")
+}
+
+const scraps: List<Text> = [
+  "\n",
+  "\r",
+  "\n\n00:01.000 --> 00:02.000\n",
+  "00:",
+  "09.000",
+  "-->",
+  " ",
+  "<",
+  "<v ",
+  ">",
+  "&lt;",
+  "門",
+  "NOTE",
+  "[missing]",
+  ".",
+]
+
+test "any file is read or refused" (picks: List<u8>, noise: List<u8>) {
+  picked = picks.map(pick => scraps[Int(pick) % scraps.size]).join("")
+  _ = cues_in(concat([saying(picked), noise])) catch e {
+    expect e.client_code() == "bad_subtitles"
+    return
+  }
+}
