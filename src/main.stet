@@ -17,6 +17,7 @@ import ./profile
 import ./queue
 import ./read_marks
 import ./state { admin_role, database }
+import ./subtitles
 import ./threads
 
 fn add_routes(edit router: http.Router<Text>) {
@@ -25,6 +26,7 @@ fn add_routes(edit router: http.Router<Text>) {
   media.add_routes(edit router)
   threads.add_routes(edit router)
   alternatives.add_routes(edit router)
+  subtitles.add_routes(edit router)
   read_marks.add_routes(edit router)
   queue.add_routes(edit router)
   router.health("/healthz", () => true)

@@ -17,6 +17,8 @@ fn set_up_member(name: Str) -> Customer {
 
   _ = member.put("{thread}/posts/2/parts/1", text("{name} corrects it"))
   _ = scenes.mark_read(member, "{thread}/posts/1", 3)
+  file = scenes.one_cue("{name} subtitles it")
+  _ = scenes.send_subtitles(member, "{thread}/posts/1/parts/1", "version=1&form=caption", file)
 
   Customer {
     people: [member],
@@ -50,9 +52,10 @@ test "nobody else can tell what Ann has read" with scenarios {
       () => scenes.mark_read(ann, "{thread}/posts/1", 1),
     )
 
-    // The search can't make up these two requests.
+    // The search can't make up these requests.
     _ = reply_to(bo, thread, 1, [scenes.screenshot(bo)])
     _ = scenes.help(bo, "{thread}/posts/2", "description", "a door")
+    subtitle_a_reply(bo, thread)
   })
 }
 
@@ -107,4 +110,10 @@ fn send_hard_requests(outsider: TestClient, thread: Str) {
   _ = scenes.help(outsider, "{thread}/posts/1", "description", "a wall")
   _ = scenes.mark_read(outsider, "{thread}/posts/1", 3)
   _ = reply_to(outsider, thread, 1, [text("which door?")])
+  subtitle_a_reply(outsider, thread)
+}
+
+fn subtitle_a_reply(outsider: TestClient, thread: Str) {
+  part = "{thread}/posts/{reply_to(outsider, thread, 1, [scenes.sound(outsider, 2)])}/parts/1"
+  _ = scenes.send_subtitles(outsider, part, "version=1&form=caption", scenes.one_cue("a creak"))
 }

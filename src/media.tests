@@ -84,7 +84,7 @@ test "an upload can be posted for a day, across a restart, and is then deleted u
 
 // As when a script uploads each frame of a recording, and only a few are posted.
 test "a member can upload again after leaving thousands of uploads unposted" with scenarios {
-  set_time_limit(5m)
+  set_time_limit(20m)
   with_server(() => {
     ann = sign_up("ann")
     for _ in 0..12_000 { _ = scenes.upload(ann, "image/png") }

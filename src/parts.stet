@@ -1,4 +1,5 @@
 // One part of a post, and how much of it reaches a reader.
+import error
 import json { Json }
 import unicode
 import server/store
@@ -76,6 +77,11 @@ pub fn Content.duration_ms(self) -> Length? {
   }
 }
 
+pub fn Content.length_to_subtitle(self, form: AlternativeForm) -> Length {
+  if track_for(self, form) is not none and @duration_ms() is some(length) { return length }
+  fail error.bad_request("Subtitles are for a clip that suits their form.", code: "unsuited_form")
+}
+
 // What has no duration counts as one instant, so it's covered either wholly or not at all.
 pub fn Content.length(self) -> Length { @duration_ms() else 1 }
 
@@ -84,7 +90,13 @@ pub fn Content.if_timed(self, stretch: Stretch) -> Stretch? { @duration_ms().map
 
 // `added_in` is also its id within the post. Its words are stored apart, to keep a post small. One
 // that was written for an image has no stretch.
-pub data Alternative { added_in: Version, form: AlternativeForm, stretch: Stretch?, author: Text }
+pub data Alternative {
+  added_in: Version,
+  form: AlternativeForm,
+  stretch: Stretch?,
+  author: Text,
+  batch: Version? = none,  // For a cue of a subtitle file, it's the id of the file's first cue.
+}
 
 const only_instant = Stretch { start_ms: 0, end_ms: 1 }
 

@@ -6,7 +6,7 @@ import server/store
 import ./forms { AlternativeForm, Form, Forms }
 import ./legible { is_legible }
 import ./parts { Alternative, Content, Part, Version, Words }
-import ./stretches { Stretch }
+import ./stretches { Length, Stretch }
 
 // A part as its author sends it.
 pub data NewPart is Json { content: format.Flat<Content>, essential: Bool = true }
@@ -29,6 +29,9 @@ pub data NewAlternative is Json {
 
 // One cue of a subtitle file.
 pub data NewCue { stretch: Stretch, text: NewWords }
+
+// A subtitle file's cues, in its order.
+pub data NewBatch { version: Version, form: AlternativeForm, cues: List<NewCue> }
 
 // A post's alternatives are limited apart, so that a replaced clip's leave room for the new one's.
 const max_current = 2_000
@@ -260,19 +263,9 @@ pub fn Post.add_alternative(edit self, helper: Str, part: Number, new: NewAltern
       }
   }
 
-  index = @index_of(part)
-  error.check(new.version <= @version, "The post has no such version.", code: "no_such_version")
-  if new.version < @parts[index].set_in {
-    fail error.conflict("The part has been replaced since you looked at it.", code: "replaced")
-  }
-
+  index = @index_as_seen(part, new.version)
   stretch = stretch_for(@parts[index].content, new)
-  if @parts.sum(each => each.current_count()) >= max_current {
-    fail error.conflict(
-      "The post has too many alternatives. Withdraw some.",
-      code: "too_many_alternatives",
-    )
-  }
+  @check_room(1)
 
   @version += 1
   @parts[index].alternatives.push(Alternative {
@@ -283,6 +276,26 @@ pub fn Post.add_alternative(edit self, helper: Str, part: Number, new: NewAltern
   })
 
   @version
+}
+
+// Fails unless the part is still what a helper saw in that version.
+fn Post.index_as_seen(self, part: Number, seen: Version) -> Size {
+  index = @index_of(part)
+  error.check(seen <= @version, "The post has no such version.", code: "no_such_version")
+  if seen < @parts[index].set_in {
+    fail error.conflict("The part has been replaced since you looked at it.", code: "replaced")
+  }
+
+  index
+}
+
+fn Post.check_room(self, wanted: Size) {
+  if @parts.sum(each => each.current_count()) + wanted > max_current {
+    fail error.conflict(
+      "The post has too many alternatives. Withdraw some.",
+      code: "too_many_alternatives",
+    )
+  }
 }
 
 fn stretch_for(content: Content, new: NewAlternative) -> Stretch? {
@@ -297,6 +310,30 @@ fn stretch_for(content: Content, new: NewAlternative) -> Stretch? {
   is_inside = content.duration_ms() is some(duration_ms) and stretch.end_ms <= duration_ms
   error.check(is_inside, "A stretch has to lie within a clip.", code: "bad_stretch")
   stretch
+}
+
+pub fn Post.length_to_subtitle(self, part: Number, seen: Version, form: AlternativeForm) -> Length {
+  @parts[@index_as_seen(part, seen)].content.length_to_subtitle(form)
+}
+
+// Returns the first cue's id.
+pub fn Post.add_batch(edit self, helper: Str, part: Number, new: NewBatch) -> Version {
+  length = @length_to_subtitle(part, new.version, new.form)
+  if new.cues.any(cue => cue.stretch.end_ms > length) { panic("cues are cut as they're read") }
+  @check_room(new.cues.size)
+
+  batch = @version + 1
+  added = List.filled_by(new.cues.size, i => Alternative {
+    added_in: batch + i,
+    form: new.form,
+    stretch: new.cues[i].stretch,
+    author: helper,
+    batch,
+  })
+
+  @version += added.size
+  @parts[part - 1].alternatives.append(added)
+  batch
 }
 
 // The post's author and the admin may do this too, so that a wrong description doesn't outlast its

@@ -41,6 +41,7 @@ pub data Lookup { state: read State, members: read Members, thread: Str, post: N
 
 pub data AlternativeView {
   id: Version,
+  batch: Version?,
   form: AlternativeForm,
   stretch: Stretch?,
   text: Text,
@@ -148,6 +149,7 @@ pub fn of_alternative(alternative: Alternative, lookup: Lookup) -> AlternativeVi
 
   AlternativeView {
     id: alternative.added_in,
+    batch: alternative.batch,
     form: alternative.form,
     stretch: alternative.stretch,
     text: lookup.state.words_of(lookup.thread, lookup.post, alternative.added_in),
@@ -226,6 +228,7 @@ spec fn is_due(alternative: Alternative, part: Part, accepted: [Form]) -> Bool {
 
 spec fn shows_alternative(view: AlternativeView, alternative: Alternative, lookup: Lookup) -> Bool {
   view.id == alternative.added_in
+    and view.batch == alternative.batch
     and view.form == alternative.form
     and view.stretch == alternative.stretch
     and lookup.state.has_words(lookup.thread, lookup.post, alternative.added_in, view.text)

@@ -91,6 +91,15 @@ pub fn help(
   helper.post("{post}/parts/1/alternatives", alternative(version, form, words, stretch))
 }
 
+// Sends a subtitle file to the part whose path is given.
+pub fn send_subtitles(helper: TestClient, part: Str, query: Str, file: Str) -> Reply {
+  helper.with_header("content-type", "text/vtt")
+    .call_with_bytes("POST", "{part}/subtitles?{query}", file)
+}
+
+// A subtitle file for the first millisecond of a clip.
+pub fn one_cue(words: Str) -> Text { "WEBVTT\n\n00:00.000 --> 00:00.001\n{words}" }
+
 // Marks a post as it was shown in these forms, or else in those that the reader accepts now.
 pub fn mark_read(client: TestClient, post: Str, version: Int, shown_in: Str? = none) -> Reply {
   accepted = client.get("/me/forms").json_at("accepts")

@@ -9,7 +9,7 @@ import ./gaps { Group }
 import ./legible { is_legible }
 import ./parts { Content, Version, Words }
 import ./post_changes
-import ./posts { NewAlternative, NewPart, Number, Post, ReadMark }
+import ./posts { NewAlternative, NewBatch, NewPart, Number, Post, ReadMark }
 
 pub type Title = Text
   where it.char_count() <= 200 and not it.is_blank(), "must have 1 to 200 characters"
@@ -341,6 +341,24 @@ pub fn State.add_alternative(
   @posts.put((thread, number), post)
   @words.insert((thread, number, id), Written { helper: tx.user_id, text: new.text })
   id
+}
+
+pub fn State.add_batch(
+  edit self,
+  tx: Tx,
+  thread: Str,
+  number: Number,
+  part: Number,
+  new: NewBatch,
+) -> Version {
+  var post = @post(thread, number)
+  batch = post.add_batch(tx.user_id, part, new)
+  @posts.put((thread, number), post)
+  for i, cue in new.cues {
+    @words.insert((thread, number, batch + i), Written { helper: tx.user_id, text: cue.text })
+  }
+
+  batch
 }
 
 pub fn State.withdraw_alternative(edit self, tx: Tx, thread: Str, number: Number, id: Int) {

@@ -1,6 +1,7 @@
 // These tests break each rule in `State.rules` on purpose. The routes never do, so nothing else
 // would notice if a rule were weakened or removed.
 import format
+import ./stretches { Stretch }
 
 // Returns the rule that `member` would break by this edit.
 fn broken_by(before: State, member: Str, make_edit: fn(edit State)) -> Text? {
@@ -144,6 +145,34 @@ test "a member's posts and alternatives share one quota" {
     helper: "bo",
     text,
   }))
+}
+
+// Ann's post of one sound, for which Bo has sent a file of two cues.
+fn subtitled() -> State {
+  clip = NewPart { content: format.Flat(Content.audio(parts.Clip { file: "f", duration_ms: 9 })) }
+  var state = state_with(Post("ann", Moment.epoch(), none, [clip]))
+  _ = state.add_batch(saved_state.fake_tx("bo", Moment.epoch()), "t", 1, 1, two_cues)
+  state
+}
+
+const cue = posts.NewCue { stretch: Stretch { start_ms: 1, end_ms: 2 }, text: "a creak" }
+const two_cues = NewBatch { version: 1, form: :caption, cues: [cue, cue] }
+
+test "all of a file's cues have to fit in its helper's quota" {
+  var before = subtitled()
+  expect before.bytes_written_by("bo") == 2 * 1_007
+
+  // This leaves room for one more cue.
+  for id in 1..=9_999 {
+    before.words.put(("u", 1, id), Written { helper: "bo", text: "a".repeat(9_000) })
+  }
+
+  before.words.put(("v", 1, 2), Written { helper: "bo", text: "a".repeat(5_979) })
+  bo = saved_state.fake_tx("bo", Moment.epoch())
+  one_cue = NewBatch { ..two_cues, cues: [cue] }
+  expect is_allowed(before, "bo", state => { _ = state.add_batch(bo, "t", 1, 1, one_cue) })
+  expect broken_by(before, "bo", state => { _ = state.add_batch(bo, "t", 1, 1, two_cues) })
+    == "You have written as much as one member may."
 }
 
 test "a stale alternative that's deleted no longer counts toward its helper's quota" {

@@ -1,0 +1,43 @@
+// The routes for a whole subtitle file, whose cues are ordinary alternatives.
+import error
+import json { Json }
+import server/http { Created, Reply, Request, Response, SignedIn }
+import server/verbs { Verbs }
+import ./forms { AlternativeForm }
+import ./parts { Version }
+import ./posts { NewBatch, Number }
+import ./state { database }
+import ./webvtt
+
+const max_file_bytes = 1 << 20
+const media_type = "text/vtt"
+
+pub fn add_routes(edit router: http.Router<Text>) {
+  router.with(http.Options { max_body: max_file_bytes }, group => {
+    group.write("POST /threads/:thread/posts/:post/parts/:part/subtitles", send)
+  })
+}
+
+data Sending is http.Query { version: Version, form: AlternativeForm }
+data Sent is Json { batch: Version, cues: Int, version: Version }
+
+fn send(
+  caller: SignedIn<Text>,
+  request: Request,
+  thread: Str,
+  post: Number,
+  part: Number,
+  sending: Sending,
+  file: http.Body,
+) -> Response {
+  if request.media_type() != media_type { fail error.new(415, "Send the file as text/vtt.") }
+
+  Sending { version, form } = sending
+  database.write(request, caller, (state, tx) => {
+    // Which block is the first bad one depends on the clip's length, so the file is read in here.
+    length = state.post(thread, post).length_to_subtitle(part, version, form)
+    cues = webvtt.read(file.bytes, length, false)
+    batch = state.add_batch(tx, thread, post, part, NewBatch { version, form, cues })
+    Created(Sent { batch, cues: cues.size, version: batch + cues.size - 1 }).respond()
+  })
+}

@@ -1,0 +1,173 @@
+import json
+import tasks
+import server/scenarios { TestClient, kill, start }
+import ./scenes { reader, sees_and_hears, start_thread, video, with_server }
+
+const file_a = """
+  WEBVTT
+
+  00:01.000 --> 00:03.000
+  <v Ann>It's <i>stuck</i>.
+
+  00:04.000 --> 00:06.000
+  [door creaks]
+
+  00:08.000 --> 00:10.040
+  R&amp;D knows.
+
+  """
+
+const words_of_a: List<Text> = ["Ann: It's stuck.", "[door creaks]", "R&D knows."]
+const stretches_of_a: List<(Int, Int)?> = [(1000, 3000), (4000, 6000), (8000, 10_000)]
+const plain = "version=1&form=caption"
+
+// The ticket's four members, and a thread of Ann's.
+data Studio { ann: TestClient, bo: TestClient, cy: TestClient, dee: TestClient, thread: Text }
+
+fn Studio.new(duration_ms: Int = 10_000) -> Studio {
+  ann = reader("ann", sees_and_hears)
+  Studio {
+    ann,
+    bo: reader("bo", `["audio","description"]`),
+    cy: reader("cy", `["image","video","caption"]`),
+    dee: reader("dee", sees_and_hears),
+    thread: start_thread(ann, [video(ann, duration_ms)]),
+  }
+}
+
+fn Studio.in_new_thread(self, part: Str) -> Studio {
+  Studio { ..self, thread: start_thread(@ann, [part]) }
+}
+
+fn Studio.post(self) -> Text { "{@thread}/posts/1" }
+
+fn Studio.send(self, file: Str, query: Str = plain) -> scenarios.Reply {
+  scenes.send_subtitles(@dee, "{@post()}/parts/1", query, file)
+}
+
+// A field of the post as Cy is shown it, as JSON.
+fn Studio.shown(self, field: Str) -> Text { @cy.get(@thread).json_at("posts.0.{field}") }
+
+data Span { start_ms: Int, end_ms: Int }
+data Given is Json { id: Int, batch: Int?, text: Text, stretch: Span?, covers: Span? }
+data Hole is Json { track: Text, stretch: Span }
+
+fn pair(span: Span?) -> (Int, Int)? { span.map(each => (each.start_ms, each.end_ms)) }
+
+// What Cy is given, by id.
+fn Studio.given(self) -> List<Given> {
+  json.decode<List<Given>>(@shown("parts.0.alternatives")).sorted_by(each => each.id)
+}
+
+// The stretches of sound that Cy is missing.
+fn Studio.missing(self) -> List<(Int, Int)> {
+  holes = json.decode<List<Hole>>(@shown("parts.0.missing"))
+  expect holes.all(hole => hole.track == "audio")
+  holes.map(hole => (hole.stretch.start_ms, hole.stretch.end_ms))
+}
+
+fn Studio.is_untouched(self) -> Bool { @shown("version") == "1" and @given().is_empty() }
+
+fn is_refused(reply: scenarios.Reply, status: Int, code: Str) -> Bool {
+  reply.status() == status and reply.text_at("error") == code
+}
+
+// ## Sending
+
+test "each cue of a file becomes an alternative, and its pauses are missing" with scenarios {
+  with_server(() => {
+    studio = Studio()
+    sent = studio.send(file_a)
+    expect sent.status() == 201 and sent.body == `{"batch":2,"cues":3,"version":4}`
+
+    given = studio.given()
+    expect given.map(each => each.id) == [2, 3, 4]
+    expect given.all(each => each.batch == 2 and each.covers is none)
+    expect given.map(each => each.text) == words_of_a
+    expect given.map(each => pair(each.stretch)) == stretches_of_a
+    expect studio.shown("available") == "false" and studio.shown("version") == "4"
+    expect studio.missing() == [(0, 1000), (3000, 4000), (6000, 8000)]
+  })
+}
+
+test "a bad file is refused with its first bad block's line, and saves nothing" with scenarios {
+  with_server(() => {
+    studio = Studio()
+    short = studio.in_new_thread(video(studio.ann, 8000))
+    for (to, file, message) in [
+      (studio, file_a.replace("04.000 --> 00:06.000", "06.000 --> 00:04.000"), "line 6"),
+      (studio, file_a.replace("[door creaks]", "<i></i>"), "line 6"),
+      (studio, file_a.replace("[door creaks]", "1 < 2"), "line 6"),
+      (short, file_a, "line 9"),
+      (studio, file_a.replace("WEBVTT\n", ""), "line 1"),
+      (studio, "", "line 1"),
+      (studio, "WEBVTT", "no cue"),
+    ] {
+      reply = to.send(file)
+      expect is_refused(reply, 400, "bad_subtitles") and reply.text_at("message").contains(message)
+      expect to.is_untouched()
+    }
+  })
+}
+
+test "only a clip that suits the form has subtitles" with scenarios {
+  with_server(() => {
+    studio = Studio()
+    silent = scenes.clip_part("silent_video", scenes.upload(studio.ann, "video/webm"), 10_000)
+    for (part, form) in [
+      (scenes.screenshot(studio.ann), "description"),
+      (silent, "caption"),
+      (scenes.text("hello"), "transcript"),
+    ] {
+      other = studio.in_new_thread(part)
+      expect is_refused(other.send(file_a, "version=1&form={form}"), 400, "unsuited_form")
+    }
+  })
+}
+
+test "a file needs a part, a version, a form and its type, and has up to 1 MiB" with scenarios {
+  with_server(() => {
+    studio = Studio()
+    expect scenes.send_subtitles(studio.dee, "{studio.post()}/parts/2", plain, file_a).status()
+      == 404
+    expect is_refused(studio.send(file_a, "version=2&form=caption"), 400, "no_such_version")
+    for query in ["version=1", "form=caption", "version=1&form=audio"] {
+      expect studio.send(file_a, query).status() == 400
+    }
+
+    path = "{studio.post()}/parts/1/subtitles?{plain}"
+    expect studio.dee.post(path, file_a, :text).status() == 415
+
+    largest = "{file_a}\nNOTE ".pad_end(1 << 20, 'x')
+    expect studio.send(largest + "x").status() == 413 and studio.is_untouched()
+    typed = studio.dee.with_header("content-type", "Text/VTT; charset=utf-8")
+    expect typed.call_with_bytes("POST", path, largest).status() == 201
+  })
+}
+
+test "files that are sent at once each get consecutive ids" with scenarios {
+  with_server(() => {
+    studio = Studio()
+    helpers = [studio.ann, studio.bo, studio.dee]
+    batches = simulate(only: [], () => tasks.map_index(3, i => {
+      scenes.send_subtitles(helpers[i], "{studio.post()}/parts/1", plain, file_a).int_at("batch")
+    }))
+
+    expect batches.sorted() == [2, 5, 8] and studio.given().size == 9
+    for i, each in studio.given() {
+      expect each.id == i + 2 and each.batch == 2 + i / 3 * 3 and each.text == words_of_a[i % 3]
+    }
+  })
+}
+
+test "a file is saved whole or not at all, whatever fails" with scenarios {
+  with_server(() => {
+    studio = Studio()
+    sent = simulate(() => studio.send(file_a))
+    kill()
+    start([])
+
+    is_whole = studio.given().map(each => each.text) == words_of_a
+    expect is_whole or (studio.is_untouched() and sent.end is not :status(201))
+  })
+}
