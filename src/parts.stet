@@ -95,12 +95,14 @@ pub data Alternative {
   form: AlternativeForm,
   stretch: Stretch?,
   author: Text,
-  batch: Version? = none,  // For a cue of a subtitle file, it's the id of the file's first cue.
+  batch: Version? = none,   // For a cue of a subtitle file, it's the id of the file's first cue.
+  covers: Stretch? = none,  // If that file was called complete, it's the stretch with its pauses.
 }
 
 const only_instant = Stretch { start_ms: 0, end_ms: 1 }
 
-fn Alternative.covered(self) -> Stretch { @stretch else only_instant }
+fn Alternative.played(self) -> Stretch { @stretch else only_instant }
+fn Alternative.covered(self) -> Stretch { @covers else @played() }
 
 // `set_in` is the version in which the part got this content.
 pub data Part {
@@ -132,7 +134,7 @@ pub fn Part.offered(self, accepted: [Form]) -> List<Alternative> {
 
   @alternatives
     .filter(alternative => @offers(alternative, accepted))
-    .sorted_by(alternative => alternative.covered().start_ms)
+    .sorted_by(alternative => alternative.played().start_ms)
 }
 
 // Returns the stretches of a track that don't reach the reader, going by the alternatives that had
@@ -232,7 +234,7 @@ pub spec fn reaches(part: Part, track: Track, instant: Int, accepted: [Form], as
     part.set_in < alternative.added_in <= as_of
       and accepted.has(alternative.form.form)
       and conveys(alternative.form, part.content, track)
-      and spans(alternative.stretch, instant)
+      and spans(alternative.covers else alternative.stretch, instant)
   }
 }
 

@@ -30,8 +30,9 @@ pub data NewAlternative is Json {
 // One cue of a subtitle file.
 pub data NewCue { stretch: Stretch, text: NewWords }
 
-// A subtitle file's cues, in its order.
-pub data NewBatch { version: Version, form: AlternativeForm, cues: List<NewCue> }
+// A subtitle file's cues, in its order. It's complete if its helper says that nothing outside them
+// needs words.
+pub data NewBatch { version: Version, form: AlternativeForm, is_complete: Bool, cues: List<NewCue> }
 
 // A post's alternatives are limited apart, so that a replaced clip's leave room for the new one's.
 const max_current = 2_000
@@ -252,6 +253,8 @@ pub fn Post.add_alternative(edit self, helper: Str, part: Number, new: NewAltern
       and added.added_in == result
       and @parts[part - 1].set_in < result <= @version
       and added.form == new.form
+      and added.batch is none
+      and added.covers is none
       and (added.stretch is none) == (@parts[part - 1].content is :image(_))
       and every instant: Int {
         parts.spans(added.stretch, instant)
@@ -322,13 +325,16 @@ pub fn Post.add_batch(edit self, helper: Str, part: Number, new: NewBatch) -> Ve
   if new.cues.any(cue => cue.stretch.end_ms > length) { panic("cues are cut as they're read") }
   @check_room(new.cues.size)
 
+  timed = new.cues.map(cue => cue.stretch)
+  covers = if new.is_complete { some(stretches.with_pauses(length, timed)) } else { none }
   batch = @version + 1
   added = List.filled_by(new.cues.size, i => Alternative {
     added_in: batch + i,
     form: new.form,
-    stretch: new.cues[i].stretch,
+    stretch: timed[i],
     author: helper,
     batch,
+    covers: covers.map(each => each[i]),
   })
 
   @version += added.size

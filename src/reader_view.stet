@@ -44,6 +44,7 @@ pub data AlternativeView {
   batch: Version?,
   form: AlternativeForm,
   stretch: Stretch?,
+  covers: Stretch?,
   text: Text,
   author: Text?,
 }
@@ -152,6 +153,7 @@ pub fn of_alternative(alternative: Alternative, lookup: Lookup) -> AlternativeVi
     batch: alternative.batch,
     form: alternative.form,
     stretch: alternative.stretch,
+    covers: alternative.covers,
     text: lookup.state.words_of(lookup.thread, lookup.post, alternative.added_in),
     author: lookup.members.get(alternative.author)?.name,
   }
@@ -231,6 +233,7 @@ spec fn shows_alternative(view: AlternativeView, alternative: Alternative, looku
     and view.batch == alternative.batch
     and view.form == alternative.form
     and view.stretch == alternative.stretch
+    and view.covers == alternative.covers
     and lookup.state.has_words(lookup.thread, lookup.post, alternative.added_in, view.text)
 }
 
@@ -262,7 +265,7 @@ spec fn delivers(view: PartView, content: Content, accepted: [Form]) -> Bool {
         or any given in view.alternatives {
           accepted.has(given.form.form)
             and parts.conveys(given.form, content, track)
-            and parts.spans(given.stretch, instant)
+            and parts.spans(given.covers else given.stretch, instant)
         }
     }
   }

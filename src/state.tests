@@ -156,7 +156,7 @@ fn subtitled() -> State {
 }
 
 const cue = posts.NewCue { stretch: Stretch { start_ms: 1, end_ms: 2 }, text: "a creak" }
-const two_cues = NewBatch { version: 1, form: :caption, cues: [cue, cue] }
+const two_cues = NewBatch { version: 1, form: :caption, is_complete: true, cues: [cue, cue] }
 
 test "all of a file's cues have to fit in its helper's quota" {
   var before = subtitled()

@@ -48,3 +48,30 @@ pub fn merged(length: Length, stretches: [Stretch]) -> List<Stretch> {
 
   uncovered(length, uncovered(length, stretches))
 }
+
+// Returns each cue's stretch with the pauses that go to it. A pause goes to the first cue that ends
+// where it starts, or if it opens the clip, to the first that starts where it ends.
+pub fn with_pauses(length: Length, cues: [Stretch]) -> List<Stretch> {
+  require every cue in cues { cue.end_ms <= length }
+
+  List.filled_by(cues.size, i => {
+    (cue, earlier) = (cues[i], cues[..i])
+    opens = earlier.all(other => other.start_ms != cue.start_ms)
+      and cues.all(other => other.start_ms >= cue.start_ms)
+    ends_first = earlier.all(other => other.end_ms != cue.end_ms)
+    Stretch {
+      start_ms: if opens { 0 } else { cue.start_ms },
+      end_ms: if ends_first { next_cued(length, cues, cue.end_ms) } else { cue.end_ms },
+    }
+  })
+}
+
+// Returns the first instant from `from` on that a cue has, or else the clip's end.
+fn next_cued(length: Length, cues: [Stretch], from: Position) -> Position {
+  var next: Position = length
+  for cue in cues {
+    if cue.end_ms > from { next = min(next, max(cue.start_ms, from)) }
+  }
+
+  next
+}

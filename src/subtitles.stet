@@ -18,7 +18,7 @@ pub fn add_routes(edit router: http.Router<Text>) {
   })
 }
 
-data Sending is http.Query { version: Version, form: AlternativeForm }
+data Sending is http.Query { version: Version, form: AlternativeForm, complete: Bool = false }
 data Sent is Json { batch: Version, cues: Int, version: Version }
 
 fn send(
@@ -32,12 +32,12 @@ fn send(
 ) -> Response {
   if request.media_type() != media_type { fail error.new(415, "Send the file as text/vtt.") }
 
-  Sending { version, form } = sending
+  Sending { version, form, complete: is_complete } = sending
   database.write(request, caller, (state, tx) => {
     // Which block is the first bad one depends on the clip's length, so the file is read in here.
     length = state.post(thread, post).length_to_subtitle(part, version, form)
-    cues = webvtt.read(file.bytes, length, false)
-    batch = state.add_batch(tx, thread, post, part, NewBatch { version, form, cues })
+    cues = webvtt.read(file.bytes, length, is_complete)
+    batch = state.add_batch(tx, thread, post, part, NewBatch { version, form, is_complete, cues })
     Created(Sent { batch, cues: cues.size, version: batch + cues.size - 1 }).respond()
   })
 }

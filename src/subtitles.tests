@@ -20,6 +20,29 @@ const file_a = """
 const words_of_a: List<Text> = ["Ann: It's stuck.", "[door creaks]", "R&D knows."]
 const stretches_of_a: List<(Int, Int)?> = [(1000, 3000), (4000, 6000), (8000, 10_000)]
 const plain = "version=1&form=caption"
+const complete = "version=1&form=caption&complete=true"
+
+const overlapping = "\u{feff}"
+  + """
+    WEBVTT - take 2
+
+    NOTE The door's cues
+    overlap.
+
+    third
+    00:05.000 --> 00:07.000 align:start
+    - Push.
+    - I am!
+
+    first
+    00:02.000 --> 00:04.000 align:start
+    It's stuck.
+
+    7
+    00:02.000 --> 00:07.000 align:start
+    [rattling]
+
+    """.replace("\n", "\r\n")
 
 // The ticket's four members, and a thread of Ann's.
 data Studio { ann: TestClient, bo: TestClient, cy: TestClient, dee: TestClient, thread: Text }
@@ -131,7 +154,7 @@ test "a file needs a part, a version, a form and its type, and has up to 1 MiB" 
     expect scenes.send_subtitles(studio.dee, "{studio.post()}/parts/2", plain, file_a).status()
       == 404
     expect is_refused(studio.send(file_a, "version=2&form=caption"), 400, "no_such_version")
-    for query in ["version=1", "form=caption", "version=1&form=audio"] {
+    for query in ["version=1", "form=caption", "version=1&form=audio", "{plain}&complete=perhaps"] {
       expect studio.send(file_a, query).status() == 400
     }
 
@@ -169,5 +192,104 @@ test "a file is saved whole or not at all, whatever fails" with scenarios {
 
     is_whole = studio.given().map(each => each.text) == words_of_a
     expect is_whole or (studio.is_untouched() and sent.end is not :status(201))
+  })
+}
+
+// ## Pauses
+
+test "a complete file's cues cover their pauses, until they're withdrawn" with scenarios {
+  with_server(() => {
+    studio = Studio()
+    (post, cy, dee) = (studio.post(), studio.cy, studio.dee)
+    expect studio.send(file_a, complete).status() == 201
+    expect studio.given().map(each => pair(each.stretch)) == stretches_of_a
+    expect studio.given().map(each => pair(each.covers))
+      == [(0, 4000), (4000, 8000), (8000, 10_000)]
+    expect studio.shown("available") == "true" and scenes.mark_read(cy, post, 4).status() == 204
+    expect studio.shown("is_read") == "true"
+    queue = dee.get("/queue")
+    expect queue.int_at("total") == 1 and queue.text_at("gaps.0.track") == "video"
+    expect queue.int_at("gaps.0.readers") == 1
+
+    expect dee.delete("{post}/alternatives/3").status() == 204
+    expect studio.shown("available") == "false" and studio.shown("is_read") == "false"
+    expect studio.missing() == [(4000, 8000)]
+    expect dee.get("/queue").json_at("gaps.1.remedies")
+      == `[{"form":"caption","readers":1,"stretches":[{"start_ms":4000,"end_ms":8000}]}]`
+  })
+}
+
+test "a pause that two cues could have goes to the first in the file" with scenarios {
+  with_server(() => {
+    studio = Studio()
+    expect studio.send(overlapping, complete).status() == 201
+    expect studio.given().map(each => pair(each.covers))
+      == [(5000, 10_000), (0, 4000), (2000, 7000)]
+    expect studio.given()[0].text == "- Push.\n- I am!"
+  })
+}
+
+test "a cue is given in the order that it plays, wherever its pauses start" with scenarios {
+  with_server(() => {
+    studio = Studio()
+    _ = studio.send(file_a, complete)
+    _ = scenes.help(studio.dee, studio.post(), "caption", "[a cough]", (500, 600))
+    expect studio.shown("parts.0.alternatives.0.id") == "5"
+  })
+}
+
+test "a complete file covers nothing of the clip that replaces its own" with scenarios {
+  with_server(() => {
+    studio = Studio()
+    _ = studio.send(file_a, complete)
+    expect studio.ann.put("{studio.post()}/parts/1", video(studio.ann, 10_000)).status() == 204
+    expect studio.given().is_empty() and studio.missing() == [(0, 10_000)]
+    expect is_refused(studio.send(file_a, "version=4&form=caption"), 409, "replaced")
+
+    stale = studio.dee.get("{studio.post()}/source").json_at("parts.0.stale")
+    expect json.decode<List<Given>>(stale).map(each => each.id) == [2, 3, 4]
+  })
+}
+
+test "a complete file that races with a replacement never covers the new clip" with scenarios {
+  with_server(() => {
+    studio = Studio()
+    new_clip = video(studio.ann, 10_000)
+    (replaced, _) = simulate(
+      only: [],
+      () => tasks.all(
+        () => studio.ann.put("{studio.post()}/parts/1", new_clip),
+        () => studio.send(file_a, complete),
+      ),
+    )
+
+    expect replaced.status() == 204 and studio.missing() == [(0, 10_000)]
+  })
+}
+
+fn clock(ms: Int) -> Text {
+  seconds = ms / 1000
+  "{seconds / 3600}:{(seconds / 60 % 60).zero_pad(2)}:{(seconds % 60).zero_pad(2)}.{(ms % 1000).zero_pad(3)}"
+}
+
+test "a two-hour file outlasts a restart, and the next needs room for all its cues" with scenarios {
+  with_server(() => {
+    studio = Studio(7_200_000)
+    cues =
+      List.filled_by(1998, k => "\n{clock(3600 * k + 500)} --> {clock(3600 * k + 3000)}\n{k}\n")
+    expect studio.send("WEBVTT\n{cues.join("")}", complete).body
+      == `{"batch":2,"cues":1998,"version":1999}`
+    expect studio.shown("available") == "true"
+
+    kill()
+    start([])
+    last = studio.given()[1997]
+    expect last.id == 1999 and last.batch == 2 and pair(last.covers) == (7_189_700, 7_200_000)
+    expect studio.shown("available") == "true"
+
+    expect is_refused(studio.send(file_a), 409, "too_many_alternatives")
+    expect studio.shown("version") == "1999" and studio.given().size == 1998
+    expect studio.dee.delete("{studio.post()}/alternatives/2").status() == 204
+    expect studio.send(file_a).body == `{"batch":2000,"cues":3,"version":2002}`
   })
 }
