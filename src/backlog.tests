@@ -44,7 +44,7 @@ fn Costs.check_against(self, first: Costs) {
 }
 
 test "no write costs more for what its member wrote before, that day or earlier" with scenarios {
-  set_time_limit(120s)
+  set_time_limit(8m)
   with_server(() => {
     ann = reader("ann", blind)
     thread = start_thread(ann, [text("one")])

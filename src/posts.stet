@@ -362,15 +362,33 @@ pub fn Post.withdraw_alternative(edit self, member: Str, id: Int, is_admin: Bool
 
   for edit part in @parts {
     at = part.alternatives.find_where(alternative => alternative.added_in == id) else continue
-    if member != part.alternatives[at].author and member != @author and not is_admin {
-      fail error.forbidden("Only its helper, the post's author or the admin can withdraw it.")
-    }
-
+    check_withdrawer(member, part.alternatives[at], @author, is_admin)
     part.alternatives.remove(at)
     return
   }
 
   fail error.not_found()
+}
+
+// Returns all that was left of a subtitle file, current or stale.
+pub fn Post.withdraw_batch(
+  edit self,
+  member: Str,
+  batch: Int,
+  is_admin: Bool,
+) -> List<Alternative> {
+  left = @parts.flat_map(part => part.alternatives.filter(each => each.batch == batch))
+  if left.is_empty() { fail error.not_found() }
+  for cue in left { check_withdrawer(member, cue, @author, is_admin) }
+
+  for edit part in @parts { part.alternatives.retain(each => each.batch != batch) }
+  left
+}
+
+fn check_withdrawer(member: Str, alternative: Alternative, post_author: Str, is_admin: Bool) {
+  if member != alternative.author and member != post_author and not is_admin {
+    fail error.forbidden("Only its helper, the post's author or the admin can withdraw it.")
+  }
 }
 
 // ## What the claims mean by a post's room

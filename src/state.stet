@@ -368,6 +368,13 @@ pub fn State.withdraw_alternative(edit self, tx: Tx, thread: Str, number: Number
   @words.remove((thread, number, id))
 }
 
+pub fn State.withdraw_batch(edit self, tx: Tx, thread: Str, number: Number, batch: Int) {
+  var post = @post(thread, number)
+  withdrawn = post.withdraw_batch(tx.user_id, batch, is_admin(tx))
+  @posts.put((thread, number), post)
+  for cue in withdrawn { @words.remove((thread, number, cue.added_in)) }
+}
+
 pub spec fn State.has_words(self, thread: Str, number: Int, id: Int, text: Str) -> Bool {
   @words.row((thread, number, id)) is some(written) and written.text == text
 }

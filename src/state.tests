@@ -175,6 +175,13 @@ test "all of a file's cues have to fit in its helper's quota" {
     == "You have written as much as one member may."
 }
 
+test "a file that's withdrawn no longer counts toward its helper's quota, and others still do" {
+  var state = subtitled()
+  _ = state.add_batch(saved_state.fake_tx("cy", Moment.epoch()), "t", 1, 1, two_cues)
+  state.withdraw_batch(saved_state.fake_tx("ann", Moment.epoch()), "t", 1, 2)
+  expect state.bytes_written_by("bo") == 0 and state.bytes_written_by("cy") == 2 * 1_007
+}
+
 test "a stale alternative that's deleted no longer counts toward its helper's quota" {
   var state = state_with(Post("ann", Moment.epoch(), none, [picture("f")]))
   (ann, bo) =

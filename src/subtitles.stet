@@ -16,6 +16,8 @@ pub fn add_routes(edit router: http.Router<Text>) {
   router.with(http.Options { max_body: max_file_bytes }, group => {
     group.write("POST /threads/:thread/posts/:post/parts/:part/subtitles", send)
   })
+
+  router.write("DELETE /threads/:thread/posts/:post/subtitles/:batch", withdraw)
 }
 
 data Sending is http.Query { version: Version, form: AlternativeForm, complete: Bool = false }
@@ -39,5 +41,18 @@ fn send(
     cues = webvtt.read(file.bytes, length, is_complete)
     batch = state.add_batch(tx, thread, post, part, NewBatch { version, form, is_complete, cues })
     Created(Sent { batch, cues: cues.size, version: batch + cues.size - 1 }).respond()
+  })
+}
+
+fn withdraw(
+  caller: SignedIn<Text>,
+  request: Request,
+  thread: Str,
+  post: Number,
+  batch: Int,
+) -> Response {
+  database.write(request, caller, (state, tx) => {
+    state.withdraw_batch(tx, thread, post, batch)
+    http.empty(204)
   })
 }

@@ -216,6 +216,11 @@ test "a complete file's cues cover their pauses, until they're withdrawn" with s
     expect studio.missing() == [(4000, 8000)]
     expect dee.get("/queue").json_at("gaps.1.remedies")
       == `[{"form":"caption","readers":1,"stretches":[{"start_ms":4000,"end_ms":8000}]}]`
+
+    batch = "{post}/subtitles/2"
+    expect cy.delete(batch).status() == 403 and studio.given().size == 2
+    expect studio.ann.delete(batch).status() == 204 and studio.ann.delete(batch).status() == 404
+    expect studio.shown("version") == "4" and studio.missing() == [(0, 10_000)]
   })
 }
 
@@ -248,6 +253,8 @@ test "a complete file covers nothing of the clip that replaces its own" with sce
 
     stale = studio.dee.get("{studio.post()}/source").json_at("parts.0.stale")
     expect json.decode<List<Given>>(stale).map(each => each.id) == [2, 3, 4]
+    expect scenes.log_in("admin").delete("{studio.post()}/subtitles/2").status() == 204
+    expect studio.dee.get("{studio.post()}/source").json_at("parts.0.stale") == "[]"
   })
 }
 
@@ -291,5 +298,36 @@ test "a two-hour file outlasts a restart, and the next needs room for all its cu
     expect studio.shown("version") == "1999" and studio.given().size == 1998
     expect studio.dee.delete("{studio.post()}/alternatives/2").status() == 204
     expect studio.send(file_a).body == `{"batch":2000,"cues":3,"version":2002}`
+  })
+}
+
+// ## Withdrawing
+
+test "a helper withdraws what's left of one file, and nothing else" with scenarios {
+  with_server(() => {
+    studio = Studio()
+    (post, dee) = (studio.post(), studio.dee)
+    for _ in 0..2 { _ = studio.send(file_a) }
+    expect scenes.help(dee, post, "caption", "by itself").int_at("id") == 8
+    for other in [1, 3, 8] {
+      expect dee.delete("{post}/subtitles/{other}").status() == 404
+    }
+
+    expect dee.delete("{post}/alternatives/2").status() == 204
+    expect dee.delete("{post}/subtitles/2").status() == 204
+    expect studio.given().map(each => each.id) == [5, 6, 7, 8]
+  })
+}
+
+test "of three who withdraw one file at once, just one does" with scenarios {
+  with_server(() => {
+    studio = Studio()
+    _ = studio.send(file_a)
+    withdrawers = [scenes.log_in("admin"), studio.ann, studio.dee]
+    statuses = simulate(only: [], () => tasks.map_index(3, i => {
+      withdrawers[i].delete("{studio.post()}/subtitles/2").status()
+    }))
+
+    expect statuses.sorted() == [204, 404, 404] and studio.given().is_empty()
   })
 }
