@@ -77,8 +77,12 @@ pub fn Content.duration_ms(self) -> Length? {
   }
 }
 
-pub fn Content.length_to_subtitle(self, form: AlternativeForm) -> Length {
-  if track_for(self, form) is not none and @duration_ms() is some(length) { return length }
+// Returns the track that subtitles in this form stand in for, and its length.
+pub fn Content.to_subtitle(self, form: AlternativeForm) -> (Track, Length) {
+  if track_for(self, form) is some(track) and @duration_ms() is some(length) {
+    return (track, length)
+  }
+
   fail error.bad_request("Subtitles are for a clip that suits their form.", code: "unsuited_form")
 }
 
@@ -101,7 +105,7 @@ pub data Alternative {
 
 const only_instant = Stretch { start_ms: 0, end_ms: 1 }
 
-fn Alternative.played(self) -> Stretch { @stretch else only_instant }
+pub fn Alternative.played(self) -> Stretch { @stretch else only_instant }
 fn Alternative.covered(self) -> Stretch { @covers else @played() }
 
 // `set_in` is the version in which the part got this content.

@@ -149,7 +149,7 @@ pub fn Post.is_read(self, mark: ReadMark?, accepted: [Form]) -> Bool {
   @was_usable_in(shown.version, forms.in_both(shown.shown_in, accepted))
 }
 
-fn Post.index_of(self, part: Number) -> Size {
+pub fn Post.index_of(self, part: Number) -> Size {
   if part > @parts.size { fail error.not_found() }
   part - 1
 }
@@ -316,7 +316,7 @@ fn stretch_for(content: Content, new: NewAlternative) -> Stretch? {
 }
 
 pub fn Post.length_to_subtitle(self, part: Number, seen: Version, form: AlternativeForm) -> Length {
-  @parts[@index_as_seen(part, seen)].content.length_to_subtitle(form)
+  @parts[@index_as_seen(part, seen)].content.to_subtitle(form).1
 }
 
 // Returns the first cue's id.

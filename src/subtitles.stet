@@ -6,8 +6,8 @@ import server/verbs { Verbs }
 import ./forms { AlternativeForm }
 import ./parts { Version }
 import ./posts { NewBatch, Number }
-import ./state { database }
-import ./webvtt
+import ./state { database, State }
+import ./webvtt { Cue }
 
 const max_file_bytes = 1 << 20
 const media_type = "text/vtt"
@@ -17,6 +17,7 @@ pub fn add_routes(edit router: http.Router<Text>) {
     group.write("POST /threads/:thread/posts/:post/parts/:part/subtitles", send)
   })
 
+  router.read("GET /threads/:thread/posts/:post/parts/:part/subtitles", play)
   router.write("DELETE /threads/:thread/posts/:post/subtitles/:batch", withdraw)
 }
 
@@ -55,4 +56,43 @@ fn withdraw(
     state.withdraw_batch(tx, thread, post, batch)
     http.empty(204)
   })
+}
+
+data Playing is http.Query { form: AlternativeForm }
+
+fn play(
+  _: SignedIn<Text>,
+  request: Request,
+  thread: Str,
+  post: Number,
+  part: Number,
+  playing: Playing,
+) -> Response {
+  database.read(request, state => {
+    file = webvtt.write(cues_to_play(state, thread, post, part, playing.form))
+    http.bytes(200, media_type, file.into_bytes())
+  })
+}
+
+// It's what a reader who accepts only this form is given, and a mark for each stretch they miss.
+fn cues_to_play(
+  state: State,
+  thread: Str,
+  number: Number,
+  part_number: Number,
+  form: AlternativeForm,
+) -> List<Cue> {
+  post = state.post(thread, number)
+  part = post.parts[post.index_of(part_number)]
+  (track, _) = part.content.to_subtitle(form)
+
+  written = part.offered([form.form]).map(alternative => Cue {
+    id: alternative.added_in,
+    stretch: alternative.played(),
+    words: state.words_of(thread, number, alternative.added_in),
+  })
+
+  marks = part.missing(track, [form.form], post.version)
+    .map(stretch => Cue { id: none, stretch, words: webvtt.missing_mark })
+  (written + marks).sorted_by(cue => (cue.stretch.start_ms, cue.id else 0))
 }

@@ -17,6 +17,32 @@ const file_a = """
 
   """
 
+const played_a = """
+  WEBVTT
+
+  00:00:00.000 --> 00:00:01.000
+  [missing]
+
+  2
+  00:00:01.000 --> 00:00:03.000
+  Ann: It's stuck.
+
+  00:00:03.000 --> 00:00:04.000
+  [missing]
+
+  3
+  00:00:04.000 --> 00:00:06.000
+  [door creaks]
+
+  00:00:06.000 --> 00:00:08.000
+  [missing]
+
+  4
+  00:00:08.000 --> 00:00:10.000
+  R&amp;D knows.
+
+  """
+
 const words_of_a: List<Text> = ["Ann: It's stuck.", "[door creaks]", "R&D knows."]
 const stretches_of_a: List<(Int, Int)?> = [(1000, 3000), (4000, 6000), (8000, 10_000)]
 const plain = "version=1&form=caption"
@@ -66,6 +92,10 @@ fn Studio.post(self) -> Text { "{@thread}/posts/1" }
 
 fn Studio.send(self, file: Str, query: Str = plain) -> scenarios.Reply {
   scenes.send_subtitles(@dee, "{@post()}/parts/1", query, file)
+}
+
+fn Studio.play(self, form: Str = "caption") -> scenarios.Reply {
+  @bo.get("{@post()}/parts/1/subtitles?form={form}")
 }
 
 // A field of the post as Cy is shown it, as JSON.
@@ -144,6 +174,7 @@ test "only a clip that suits the form has subtitles" with scenarios {
     ] {
       other = studio.in_new_thread(part)
       expect is_refused(other.send(file_a, "version=1&form={form}"), 400, "unsuited_form")
+      expect is_refused(other.play(form), 400, "unsuited_form")
     }
   })
 }
@@ -206,14 +237,15 @@ test "a complete file's cues cover their pauses, until they're withdrawn" with s
     expect studio.given().map(each => pair(each.covers))
       == [(0, 4000), (4000, 8000), (8000, 10_000)]
     expect studio.shown("available") == "true" and scenes.mark_read(cy, post, 4).status() == 204
-    expect studio.shown("is_read") == "true"
+    expect studio.shown("is_read") == "true" and not studio.play().contains("[missing]")
     queue = dee.get("/queue")
     expect queue.int_at("total") == 1 and queue.text_at("gaps.0.track") == "video"
     expect queue.int_at("gaps.0.readers") == 1
 
     expect dee.delete("{post}/alternatives/3").status() == 204
     expect studio.shown("available") == "false" and studio.shown("is_read") == "false"
-    expect studio.missing() == [(4000, 8000)]
+    expect studio.missing() == [(4000, 8000)] and studio.play().body.count("[missing]") == 1
+    expect studio.play().body.contains("\n\n00:00:04.000 --> 00:00:08.000\n[missing]\n")
     expect dee.get("/queue").json_at("gaps.1.remedies")
       == `[{"form":"caption","readers":1,"stretches":[{"start_ms":4000,"end_ms":8000}]}]`
 
@@ -231,6 +263,7 @@ test "a pause that two cues could have goes to the first in the file" with scena
     expect studio.given().map(each => pair(each.covers))
       == [(5000, 10_000), (0, 4000), (2000, 7000)]
     expect studio.given()[0].text == "- Push.\n- I am!"
+    expect studio.play().body.lines().filter_map(line => line.to_int()) == [3, 4, 2]
   })
 }
 
@@ -249,6 +282,7 @@ test "a complete file covers nothing of the clip that replaces its own" with sce
     _ = studio.send(file_a, complete)
     expect studio.ann.put("{studio.post()}/parts/1", video(studio.ann, 10_000)).status() == 204
     expect studio.given().is_empty() and studio.missing() == [(0, 10_000)]
+    expect studio.play().body == "WEBVTT\n\n00:00:00.000 --> 00:00:10.000\n[missing]\n"
     expect is_refused(studio.send(file_a, "version=4&form=caption"), 409, "replaced")
 
     stale = studio.dee.get("{studio.post()}/source").json_at("parts.0.stale")
@@ -329,5 +363,45 @@ test "of three who withdraw one file at once, just one does" with scenarios {
     }))
 
     expect statuses.sorted() == [204, 404, 404] and studio.given().is_empty()
+  })
+}
+
+// ## Playing
+
+test "any member can play a part's captions, with what's missing marked" with scenarios {
+  with_server(() => {
+    studio = Studio()
+    _ = studio.send(file_a)
+    _ = scenes.help(studio.dee, studio.post(), "transcript", "in another form")
+    played = studio.play()
+    expect played.body == played_a and played.header("content-type") == "text/vtt"
+
+    expect scenarios.anonymous().get("{studio.post()}/parts/1/subtitles?form=caption").status()
+      == 401
+    expect studio.bo.get("{studio.post()}/parts/2/subtitles?form=caption").status() == 404
+  })
+}
+
+test "a played file can be sent to another clip, but not as complete" with scenarios {
+  with_server(() => {
+    studio = Studio()
+    refused = studio.send(played_a, complete)
+    expect is_refused(refused, 400, "bad_subtitles")
+      and refused.text_at("message").contains("line 3")
+    expect studio.is_untouched()
+
+    expect studio.send(played_a).int_at("cues") == 3
+    expect studio.given().map(each => each.text) == words_of_a
+    expect studio.given().map(each => pair(each.stretch)) == stretches_of_a
+  })
+}
+
+test "a caption that was added by itself is played, and its words can't add a cue" with scenarios {
+  with_server(() => {
+    studio = Studio()
+    _ = scenes.help(studio.dee, studio.post(), "caption", "a --> b\r\n\r\n<c>")
+    expect not studio.shown("parts.0.alternatives.0").contains("batch")
+    expect studio.play().body
+      == "WEBVTT\n\n2\n00:00:00.000 --> 00:00:10.000\na --&gt; b\n&lt;c&gt;\n"
   })
 }

@@ -1,11 +1,12 @@
 // The WebVTT format of subtitle files.
 import error { Sentence }
 import unicode
+import ./parts { Version }
 import ./posts { NewCue, NewWords }
-import ./stretches { Length, Stretch }
+import ./stretches { Length, Position, Stretch }
 
 // What a cue says where nobody has written any words yet.
-const missing_mark = "[missing]"
+pub const missing_mark = "[missing]"
 
 const spaces = ascii_set(" \t")
 
@@ -15,6 +16,8 @@ const escapes: List<(Text, Text)> = [
   ("&nbsp;", "\u{a0}"),
   ("&amp;", "&"),
 ]  // `&amp;` has to be last.
+
+// ## Reading
 
 // Some lines with no empty one among them, and the number of the first.
 data Block { line: Int, lines: [[u8]] }
@@ -130,4 +133,33 @@ fn unescaped(text: Str) -> Text {
   var plain = copy text
   for (escape, meaning) in escapes { plain = plain.replace(escape, meaning) }
   plain
+}
+
+// ## Writing
+
+pub data Cue { id: Version?, stretch: Stretch, words: Text }
+
+const line_ends = ascii_set("\r\n")
+
+pub fn write(cues: [Cue]) -> Text {
+  var file = "WEBVTT\n"
+  for cue in cues {
+    file.add("\n")
+    if cue.id is some(id) { file.add("{id}\n") }
+    file.add("{timestamp(cue.stretch.start_ms)} --> {timestamp(cue.stretch.end_ms)}\n")
+    for line in lines_of(cue.words) { file.add("{line}\n") }
+  }
+
+  file
+}
+
+fn timestamp(ms: Position) -> Text {
+  (hours, minutes, seconds) = (ms / 3_600_000, ms / 60_000 % 60, ms / 1000 % 60)
+  "{hours.zero_pad(2)}:{minutes.zero_pad(2)}:{seconds.zero_pad(2)}.{(ms % 1000).zero_pad(3)}"
+}
+
+// An empty line would end the cue, a `-->` would start another, and a `<` would hide what follows.
+fn lines_of(words: Str) -> List<Text> {
+  escaped = words.replace("&", "&amp;").replace("<", "&lt;").replace(">", "&gt;")
+  escaped.split_in(line_ends).filter(line => not line.is_empty()).map(line => copy line)
 }

@@ -145,3 +145,26 @@ test "any file is read or refused" (picks: List<u8>, noise: List<u8>) {
     return
   }
 }
+
+test "a cue is written with its hours" {
+  stretch = Stretch { start_ms: 3_723_004, end_ms: 86_400_000 }
+  expect write([Cue { id: 7, stretch, words: "\ra\r \n\n&lt;\n" }])
+    == "WEBVTT\n\n7\n01:02:03.004 --> 24:00:00.000\na\n \n&amp;lt;\n"
+}
+
+test "whatever a cue says, it's read back as one cue" (sent: List<(Stretch, Text, List<u8>)>) {
+  cues = sent.map(((stretch, text, picks)) => Cue {
+    id: 2,
+    stretch,
+    words: picks.first_items(50).map(pick => scraps[Int(pick) % scraps.size]).join("")
+      + "a{text.first_bytes(1000)}",
+  })
+
+  if cues.is_empty() { return }
+  read_back = read(write(cues), 86_400_000, is_complete: true)
+  expect read_back.map(cue => cue.stretch) == cues.map(cue => cue.stretch)
+  for i, cue in cues {
+    lines = cue.words.replace("\r", "\n").split('\n').filter(line => line != "").join("\n")
+    expect read_back[i].text == lines
+  }
+}
