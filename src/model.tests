@@ -17,13 +17,18 @@ type Plans = List<Plan> where it.size <= 3
 // Picks one of the parts that there are.
 data Spot { post: Small, part: Small }
 
+// Each is one of `cue_spans`.
+type Cues = List<Small> where it.size <= 3
+
 // The first Small is who acts, where that isn't the post's author.
 type Action =
   | start(Small, Plans)
   | reply(Small, Small, Plans, Bool)  // to which post, and whether it stands alone
-  | help(Small, Spot, Aid, Small)     // over which of `spans`
-  | help_late(Small, Spot, Aid)       // on the part as it is on their screen
-  | withdraw(Small?, Spot, Small)     // which alternative, current or stale. None is the admin.
+  | help(Small, Spot, Aid, Small)  // over which of `spans`
+  | help_late(Small, Spot, Aid)  // on the part as it is on their screen
+  | withdraw(Small?, Spot, Small)  // which alternative, current or stale. None is the admin.
+  | send_file(Small, Spot, Aid, Cues, Bool)  // and whether it's called complete
+  | withdraw_file(Small?, Spot, Small)  // the file of which alternative
   | replace(Spot, Plan)
   | set_essential(Spot, Bool)
   | try_replacing(Small, Spot, Plan)
@@ -36,6 +41,7 @@ type Actions = List<Action> where it.size <= 20
 
 const lengths_ms = [1, 2, 3, 3, 3, 4]
 const spans: List<(Int, Int)?> = [none, none, (0, 1), (0, 2), (1, 3), (2, 3)]
+const cue_spans: List<(Int, Int)> = [(0, 1), (1, 2), (1, 2), (2, 3), (1, 3), (2, 9)]
 
 const profiles: List<List<Text>> = [
   ["audio", "description", "transcript"],
@@ -48,7 +54,17 @@ const profiles: List<List<Text>> = [
 
 // ## The model
 
-data Note { id: Int, helper: Int, aid: Aid, stretch: (Int, Int)?, words: Text }
+data Note {
+  id: Int,
+  helper: Int,
+  aid: Aid,
+  stretch: (Int, Int)?,
+  words: Text,
+  batch: Int? = none,
+  covers: (Int, Int)? = none,
+}
+
+fn Note.is_for(self, ms: Int) -> Bool { instants_of(@covers else @stretch).has(ms) }
 
 // `content` is the part's text or its file's id, and is different for each content that it has had.
 data ModelPart {
@@ -100,6 +116,59 @@ fn instants_of(stretch: (Int, Int)?) -> List<Int> {
   List.filled_by(end_ms - start_ms, i => start_ms + i)
 }
 
+// The longest stretches that these milliseconds make, which are in order.
+fn runs_of(instants: [Int]) -> List<(Int, Int)> {
+  var runs = List<(Int, Int)>()
+  for ms in instants {
+    if runs.last()?.1 == ms { runs[runs.size - 1].1 += 1 } else { runs.push((ms, ms + 1)) }
+  }
+
+  runs
+}
+
+// Hands out the pauses of a complete file one by one.
+fn covers_of(cues: [(Int, Int)], duration_ms: Int) -> List<(Int, Int)> {
+  var covers = copy cues
+  silent = instants_of((0, duration_ms)).filter(ms => not cues.any(cue => instants_of(cue).has(ms)))
+  for (start_ms, end_ms) in runs_of(silent) {
+    if start_ms == 0 {
+      covers[cues.find_where(cue => cue.0 == end_ms) else panic("a cue follows it")].0 = 0
+    } else {
+      covers[cues.find_where(cue => cue.1 == start_ms) else panic("a cue precedes it")].1 = end_ms
+    }
+  }
+
+  covers
+}
+
+// No clip here lasts a second.
+fn times_of(span: (Int, Int)) -> Text {
+  "00:00:00.{span.0.zero_pad(3)} --> 00:00:00.{span.1.zero_pad(3)}"
+}
+
+fn ModelPart.can_be_subtitled(self, aid: Aid) -> Bool {
+  @duration_ms is not none and tracks_of(@kind).any(((_, aids)) => aids.has(aid))
+}
+
+fn ModelPart.subtitles(self, aid: Aid) -> Text {
+  notes = @notes.filter(note => note.aid == aid).sorted_by(note => note.id)
+  holes = runs_of(instants_of(@whole()).filter(ms => not notes.any(note => note.is_for(ms))))
+  var file = "WEBVTT\n"
+  for ms in instants_of(@whole()) {
+    for hole in holes {
+      if hole.0 == ms { file.add("\n{times_of(hole)}\n[missing]\n") }
+    }
+
+    for note in notes {
+      if note.stretch is some(span) and span.0 == ms {
+        file.add("\n{note.id}\n{times_of(span)}\n{note.words}\n")
+      }
+    }
+  }
+
+  file
+}
+
 fn ModelPart.whole(self) -> (Int, Int)? { @duration_ms.map(end_ms => (0, end_ms)) }
 
 // Each track and millisecond that doesn't reach the reader.
@@ -108,7 +177,7 @@ fn ModelPart.lacks(self, accepts: [Text]) -> List<(Text, Int)> {
   for (track, aids) in tracks_of(@kind) {
     for ms in instants_of(@whole()) {
       is_aided = @notes.any(note => {
-        aids.has(note.aid) and accepts.has(note.aid.name) and instants_of(note.stretch).has(ms)
+        aids.has(note.aid) and accepts.has(note.aid.name) and note.is_for(ms)
       })
 
       if not accepts.has(track) and not is_aided { lacking.push((track, ms)) }
@@ -225,6 +294,9 @@ fn World.act(edit self, action: Action) {
     }
     :help_late(who, spot, aid) => @help(who % members, spot, aid, none)
     :withdraw(who, spot, pick) => @withdraw(who.map(each => each % members), spot, pick)
+    :send_file(who, spot, aid, cues, is_complete) =>
+      @send_file(who % members, spot, aid, cues.map(cue => cue_spans[cue]), is_complete)
+    :withdraw_file(who, spot, pick) => @withdraw_file(who.map(each => each % members), spot, pick)
     :replace(spot, plan) => @replace(@posts[spot.among(@posts).0].author, spot, plan)
     :set_essential(spot, is_essential) => {
       (index, at) = spot.among(@posts)
@@ -354,6 +426,72 @@ fn World.withdraw(edit self, who: Int?, spot: Spot, pick: Small) {
   }
 }
 
+// The helper goes by the part as it is on their screen.
+fn World.send_file(
+  edit self,
+  who: Int,
+  spot: Spot,
+  aid: Aid,
+  cues: [(Int, Int)],
+  is_complete: Bool,
+) {
+  helper = @readers[who]
+  (index, at) = spot.among(helper.screen.map(sight => sight.post))
+  (sight, part) = (helper.screen[index], @posts[index].parts[at])
+  words = List.filled_by(cues.size, i => "cue {i} of step {@steps}")
+  blocks = List.filled_by(cues.size, i => "\n{times_of(cues[i])}\n{words[i]}\n")
+  reply = scenes.send_subtitles(
+    helper.client,
+    "{@path(index)}/parts/{at + 1}",
+    "version={sight.version}&form={aid.name}&complete={is_complete}",
+    "WEBVTT\n{blocks.join("")}",
+  )
+
+  duration_ms = instants_of(part.whole()).size
+  refusal: (Int, Text)? = if sight.post.parts[at].content != part.content {
+    (409, "replaced")
+  } else if not part.can_be_subtitled(aid) {
+    (400, "unsuited_form")
+  } else if cues.is_empty() or cues.any(cue => cue.0 >= duration_ms) {
+    (400, "bad_subtitles")
+  } else if @posts[index].parts.sum(each => each.notes.size) + cues.size > 2_000 {
+    (409, "too_many_alternatives")
+  } else {
+    none
+  }
+
+  if refusal is some((status, code)) {
+    expect reply.status() == status and reply.text_at("error") == code
+    return
+  }
+
+  expect reply.status() == 201 and reply.int_at("cues") == cues.size
+  batch = reply.int_at("batch")
+  cut = cues.map(((start_ms, end_ms)) => (start_ms, min(end_ms, duration_ms)))
+  for i, covered in covers_of(cut, duration_ms) {
+    covers = if is_complete { some(covered) } else { none }
+    note = Note { id: batch + i, helper: who, aid, stretch: cut[i], words: words[i], batch, covers }
+    @posts[index].parts[at].notes.push(note)
+  }
+}
+
+fn World.withdraw_file(edit self, who: Int?, spot: Spot, pick: Small) {
+  (index, at) = spot.among(@posts)
+  notes = @posts[index].parts[at].notes + @posts[index].parts[at].stale
+  if notes.is_empty() { return }
+
+  note = notes[pick % notes.size]
+  client = if who is some(member) { @readers[member].client } else { @admin }
+  is_allowed = who is none or who == note.helper or who == @posts[index].author
+  expected = if note.batch is none { 404 } else if is_allowed { 204 } else { 403 }
+  expect client.delete("{@path(index)}/subtitles/{note.batch else note.id}").status() == expected
+  if expected == 204 {
+    edit part = @posts[index].parts[at]
+    part.notes.retain(each => each.batch != note.batch)
+    part.stale.retain(each => each.batch != note.batch)
+  }
+}
+
 fn World.look(edit self, who: Int) {
   fetched = @fetch_posts(@readers[who].client)
   screen = List.filled_by(@posts.size, i => {
@@ -392,6 +530,8 @@ fn notes_in(alternatives: json.Node) -> List<Note> {
     aid: Aid.from_name(each.at("form").text()) else panic("an aid"),
     stretch: stretch_in(each.at("stretch")),
     words: each.at("text").text(),
+    batch: each.at("batch").opt_int(),
+    covers: stretch_in(each.at("covers")),
   })
 }
 
@@ -464,6 +604,17 @@ fn World.check_source(self, index: Int) {
     expect shown.at("duration_ms").opt_int() == part.duration_ms
     expect notes_in(shown.at("alternatives")) == part.notes
     expect notes_in(shown.at("stale")) == part.stale
+  }
+}
+
+fn World.check_subtitles(self, index: Int, aid: Aid) {
+  for at, part in @posts[index].parts {
+    played = @readers[0].client.get("{@path(index)}/parts/{at + 1}/subtitles?form={aid.name}")
+    if part.can_be_subtitled(aid) {
+      expect played.body == part.subtitles(aid)
+    } else {
+      expect played.text_at("error") == "unsuited_form"
+    }
   }
 }
 
@@ -588,9 +739,13 @@ fn World.follow(edit self, actions: [Action]) {
     }
 
     @check_queue()
+    @check_subtitles(@steps / 3 % @posts.size, Aid.all[@steps % 3])
   }
 
-  for index in 0..@posts.size { @check_source(index) }
+  for index in 0..@posts.size {
+    @check_source(index)
+    for aid in Aid.all { @check_subtitles(index, aid) }
+  }
 }
 
 fn compare(first: Kind, actions: [Action]) {
@@ -619,7 +774,7 @@ fn draw_plans(edit rng: random.Rng) -> Plans {
 fn draw(edit rng: random.Rng) -> Action {
   (who, pick, aid) = (rng.below(6), rng.below(6), Aid.all[rng.below(Aid.all.size)])
   spot = Spot { post: rng.below(6), part: rng.below(6) }
-  match rng.below(50) {
+  match rng.below(60) {
     0 => :start(who, draw_plans(edit rng))
     1..=3 => :reply(who, pick, draw_plans(edit rng), rng.chance(0.2))
     4..=18 => :help(who, spot, aid, pick)
@@ -632,13 +787,22 @@ fn draw(edit rng: random.Rng) -> Action {
     33..=35 => :look(who)
     36..=45 => :mark(who, pick)
     46..=48 => :accept(who, pick)
+    49..=55 => :send_file(
+      who,
+      spot,
+      aid,
+      List.filled_by(1 + rng.below(3), _ => rng.below(6)),
+      rng.chance(0.6),
+    )
+    56..=57 => :withdraw_file(who, spot, pick)
+    58 => :withdraw_file(none, spot, pick)
     else => :crash
   }
 }
 
 // Generated lists are short, and seldom get as far as a mark on a screen that's out of date.
 test "the server agrees with a plain model through a long conversation" with scenarios {
-  set_time_limit(120s)
+  set_time_limit(5m)
   var rng = random.new(each(0..12))
   compare(:video, List.filled_by(100, _ => draw(edit rng)))
 }
@@ -663,5 +827,9 @@ test "the server agrees with a plain model at a post's limits" with scenarios {
     world.follow([:replace(second, clip)])
     world.follow([:replace(first, clip)])
     world.follow([:help(2, second, :caption, 0), :replace(second, clip), :crash])
+
+    // The replacement deletes a file's first cue, and the rest are withdrawn.
+    world.follow([:look(1), :send_file(1, first, :caption, [1, 1, 3], true)])
+    world.follow([:help(1, first, :caption, 0), :replace(first, clip), :withdraw_file(1, first, 0)])
   })
 }
