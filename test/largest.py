@@ -1,5 +1,5 @@
 #!/usr/bin/env python3
-"""Sends the built server the largest post, set of alternatives and file, and a very long thread."""
+"""Sends the built server the largest post, set of alternatives and files, and a very long thread."""
 import hashlib
 import http.client
 import json
@@ -13,6 +13,7 @@ LONGEST_TEXT = 10_000
 WIDEST_TEXT = "a".ljust(LONGEST_TEXT, "\x01")  # JSON takes six bytes for each \x01.
 LONGEST_CLIP_MS = 86_400_000
 LARGEST_FILE_MIB = 512
+LARGEST_SUBTITLES = 1 << 20
 MOST_ALTERNATIVES = 2_000
 REPLIES = int(os.environ.get("REPLIES", 10_000))
 FORMS = ["image", "video", "audio", "description", "transcript", "caption"]
@@ -20,13 +21,14 @@ FORMS = ["image", "video", "audio", "description", "transcript", "caption"]
 local = threading.local()
 
 
-def send(token, method, path, body=None, headers={}):
+def send(token, method, path, body=None, headers={}, refusal=None):
     if not hasattr(local, "connection"):
         local.connection = http.client.HTTPConnection("127.0.0.1", os.environ["PORT"], timeout=60)
     signed_in = {"authorization": f"Bearer {token}"} if token else {}
     local.connection.request(method, path, body, signed_in | headers)
     response = local.connection.getresponse()
-    assert response.status < 300, (method, path, response.status, response.read())
+    is_expected = response.status == refusal if refusal else response.status < 300
+    assert is_expected, (method, path, response.status, response.read())
     return response
 
 
@@ -106,6 +108,61 @@ def largest_clip(author, reader, pool):
         assert [(each["id"], each["text"]) for each in listed] == [(id, WIDEST_TEXT) for id in ids]
 
 
+def clock(seconds):
+    return f"{seconds // 3600:02}:{seconds // 60 % 60:02}:{seconds % 60:02}.000"
+
+
+def largest_subtitles(author, reader, pool):
+    file = upload(author, "video/webm", b"a", 1)
+    thread = start_thread(author, [{"kind": "video", "file": file, "duration_ms": LONGEST_CLIP_MS}])
+    post = f"{thread}/posts/1"
+    subtitles = f"{post}/parts/1/subtitles"
+
+    def send_file(text, version=1, refusal=None):
+        assert len(text) <= LARGEST_SUBTITLES
+        path = f"{subtitles}?version={version}&form=caption&complete=true"
+        started = time.monotonic()
+        body = text.ljust(LARGEST_SUBTITLES, "\n")
+        reply = json.load(send(author, "POST", path, body, {"content-type": "text/vtt"}, refusal))
+        print(f"{time.monotonic() - started:.2f} s  POST {path}")
+        return reply
+
+    def play():
+        started = time.monotonic()
+        played = send(reader, "GET", f"{subtitles}?form=caption").read().decode()
+        print(f"{time.monotonic() - started:.2f} s  GET {subtitles}")
+        return played
+
+    # The most cues, lines, tags and escapes that a file can have.
+    header, times = "WEBVTT\n", "\n00:00.000-->00:00.001\n"
+    assert send_file(header + (times + "a\n") * 41_000, refusal=409)["error"] == "too_many_alternatives"
+    for filler in ["\r", "a\r", "<>", "&", "<v a>"]:
+        text = header + times + filler * (1_048_000 // len(filler))
+        assert send_file(text, refusal=400)["error"] == "bad_subtitles"
+
+    # The most that can be saved, each with a pause, beside as many stale ones.
+    spans = [f"{clock(2 * i + 1)} --> {clock(2 * i + 2)}" for i in range(MOST_ALTERNATIVES)]
+    full = header + "".join(f"\n{span}\n{'a' * 492}\n" for span in spans)
+    version = send_file(full)["version"] + 1
+    call(author, "PUT", f"{post}/parts/1", {"kind": "video", "file": file, "duration_ms": 80_000_000})
+    batch = send_file(full, version)["batch"]
+    assert call(reader, "GET", thread)["posts"][0]["available"]
+    cues = "".join(f"\n{batch + i}\n{span}\n{'a' * 492}\n" for i, span in enumerate(spans))
+    assert play() == header + cues
+    timed(author, "DELETE", f"{post}/subtitles/{batch}")
+
+    # An & takes five bytes to play, so this file is 100 MB.
+    def caption(i):
+        stretch = {"start_ms": 2 * i + 1, "end_ms": 2 * i + 2}
+        body = {"version": version, "form": "caption", "text": "&" * LONGEST_TEXT, "stretch": stretch}
+        call(author, "POST", f"{post}/parts/1/alternatives", body)
+
+    list(pool.map(caption, range(MOST_ALTERNATIVES)))
+    played = play()
+    assert played.count("&amp;") == MOST_ALTERNATIVES * LONGEST_TEXT
+    assert played.count("[missing]") == MOST_ALTERNATIVES + 1
+
+
 def long_thread(authors, reader, pool):
     def sound(author):
         return {"kind": "audio", "file": upload(author, "audio/ogg", b"a", 1), "duration_ms": 5000}
@@ -122,7 +179,7 @@ def long_thread(authors, reader, pool):
     assert timed(reader, "GET", f"{thread}?limit=200")["posts"][199]["waiting_on"] == 1
     assert timed(reader, "GET", "/threads")["threads"][0]["posts"] == REPLIES + 1
     queue = timed(reader, "GET", "/queue?limit=200")
-    assert queue["gaps"][0]["dependent_replies"] == REPLIES and queue["total"] == REPLIES // 5 + 3
+    assert queue["gaps"][0]["dependent_replies"] == REPLIES and queue["total"] == REPLIES // 5 + 5
 
 
 server = subprocess.Popen(
@@ -137,6 +194,7 @@ try:
         deaf = members[profiles.index(["image", "video", "caption"])]
         largest_post(members[0])
         largest_clip(members[0], deaf, pool)
+        largest_subtitles(members[1], deaf, pool)
         long_thread(members, deaf, pool)
 finally:
     server.terminate()
