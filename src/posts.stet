@@ -321,6 +321,47 @@ pub fn Post.length_to_subtitle(self, part: Number, seen: Version, form: Alternat
 
 // Returns the first cue's id.
 pub fn Post.add_batch(edit self, helper: Str, part: Number, new: NewBatch) -> Version {
+  // A file that suits its clip as it now is is taken exactly when all of its cues fit.
+  claim succeeds
+    == (part <= (old @parts).size
+      and (old @parts)[part - 1].set_in <= new.version <= (old @version)
+      and takes_subtitles((old @parts)[part - 1].content, new.form)
+      and current_in(old @parts) + new.cues.size <= 2_000)
+  claim if fails { identical(self, old self) }
+
+  // It adds each cue, under the next ids, and nothing else.
+  spec had = (old @parts).get(part - 1)?.alternatives.size else 0
+  claim if succeeds {
+    result == (old @version) + 1
+      and @version == (old @version) + new.cues.size
+      and @parts[part - 1].alternatives.size == had + new.cues.size
+      and @parts[part - 1].alternatives[..had] == (old @parts)[part - 1].alternatives
+      and every i, cue in new.cues {
+        added = @parts[part - 1].alternatives[had + i]
+        (added.added_in, added.form, added.author) == (result + i, new.form, helper)
+          and added.batch == result
+          and added.stretch == cue.stretch
+      }
+  }
+
+  // Only a complete file covers any pauses, and each cue then has just its own.
+  claim if succeeds {
+    every i in 0..new.cues.size {
+      covers = @parts[part - 1].alternatives[had + i].covers
+      (covers is not none) == new.is_complete
+        and if new.is_complete {
+          every instant: Int {
+            parts.spans(covers, instant) == stretches.belongs_to(
+              i,
+              instant,
+              @parts[part - 1].content.length(),
+              new.cues.map(cue => cue.stretch),
+            )
+          }
+        }
+    }
+  }
+
   length = @length_to_subtitle(part, new.version, new.form)
   if new.cues.any(cue => cue.stretch.end_ms > length) { panic("cues are cut as they're read") }
   @check_room(new.cues.size)
@@ -377,12 +418,76 @@ pub fn Post.withdraw_batch(
   batch: Int,
   is_admin: Bool,
 ) -> List<Alternative> {
-  left = @parts.flat_map(part => part.alternatives.filter(each => each.batch == batch))
-  if left.is_empty() { fail error.not_found() }
-  for cue in left { check_withdrawer(member, cue, @author, is_admin) }
+  claim if is_admin or member == (old @author) {
+    succeeds == any part in old @parts {
+      any each in part.alternatives { each.batch == batch }
+    }
+  }
 
-  for edit part in @parts { part.alternatives.retain(each => each.batch != batch) }
+  claim if succeeds and not is_admin and member != (old @author) {
+    every part in old @parts {
+      every each in part.alternatives {
+        if each.batch == batch { each.author == member }
+      }
+    }
+  }
+
+  // It takes away all of that file, and nothing else.
+  claim if succeeds {
+    @version == (old @version) and @parts.size == (old @parts).size and every i, was in old @parts {
+      identical(@parts[i], Part { ..was, alternatives: @parts[i].alternatives })
+        and every each: Alternative {
+          @parts[i].alternatives.has(each) == (was.alternatives.has(each) and each.batch != batch)
+        }
+    }
+  }
+
+  left = @parts.flat_map(part => part.alternatives.filter(each => each.batch == batch))
+  prove every part in @parts {
+    every each in part.alternatives {
+      if each.batch == batch { left.has(each) }
+    }
+  }
+
+  if left.is_empty() { fail error.not_found() }
+  for done, cue in left {
+    invariant is_admin or member == @author or every i in 0..done { left[i].author == member }
+
+    check_withdrawer(member, cue, @author, is_admin)
+  }
+
+  new_parts = @parts.map(part => Part { ..part, alternatives: without(part.alternatives, batch) })
+  prove every i, part in new_parts {
+    stale_of(part) <= stale_of(@parts[i]) and current_of(part) <= current_of(@parts[i])
+  }
+
+  prove stale_in(new_parts) <= stale_in(@parts) and current_in(new_parts) <= current_in(@parts)
+  prove @parts.sum(each => each.stale_count()) == stale_in(@parts)
+  prove @parts.sum(each => each.current_count()) == current_in(@parts)
+  @parts = new_parts
   left
+}
+
+fn without(alternatives: [Alternative], batch: Int) -> List<Alternative> {
+  claim result == alternatives.filter(each => each.batch != batch)
+  claim if ids_rise(alternatives) { ids_rise(result) }
+
+  var kept = List<Alternative>()
+  for done, each in alternatives {
+    invariant kept == alternatives[..done].filter(other => other.batch != batch)
+    invariant if ids_rise(alternatives) {
+      ids_rise(kept)
+        and if kept.last() is some(last) { last.added_in <= alternatives[done - 1].added_in }
+    }
+
+    if each.batch != batch { kept.push(each) }
+  }
+
+  kept
+}
+
+spec fn ids_rise(alternatives: [Alternative]) -> Bool {
+  every i in 1..alternatives.size { alternatives[i - 1].added_in < alternatives[i].added_in }
 }
 
 fn check_withdrawer(member: Str, alternative: Alternative, post_author: Str, is_admin: Bool) {
@@ -414,4 +519,8 @@ spec fn fits(new: NewAlternative, content: Content) -> Bool {
         or content is not :silent_video(_))
       and if new.stretch is some(asked) { asked.end_ms <= clip.duration_ms }
   }
+}
+
+spec fn takes_subtitles(content: Content, form: AlternativeForm) -> Bool {
+  content is :audio(_) | :video(_) or (content is :silent_video(_) and form is :description)
 }

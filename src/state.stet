@@ -9,7 +9,7 @@ import ./gaps { Group }
 import ./legible { is_legible }
 import ./parts { Content, Version, Words }
 import ./post_changes
-import ./posts { NewAlternative, NewBatch, NewPart, Number, Post, ReadMark }
+import ./posts { NewAlternative, NewBatch, NewCue, NewPart, Number, Post, ReadMark }
 
 pub type Title = Text
   where it.char_count() <= 200 and not it.is_blank(), "must have 1 to 200 characters"
@@ -354,11 +354,28 @@ pub fn State.add_batch(
   var post = @post(thread, number)
   batch = post.add_batch(tx.user_id, part, new)
   @posts.put((thread, number), post)
-  for i, cue in new.cues {
-    @words.insert((thread, number, batch + i), Written { helper: tx.user_id, text: cue.text })
+  @add_words(tx.user_id, thread, number, batch, new.cues)
+  batch
+}
+
+fn State.add_words(
+  edit self,
+  helper: Str,
+  thread: Str,
+  number: Number,
+  batch: Version,
+  cues: [NewCue],
+) {
+  claim every i, cue in cues { @has_words(thread, number, batch + i, cue.text) }
+  claim identical(self, State { ..old self, words: @words })
+  claim every key: (Text, Int, Int) {
+    (key.0 == thread and key.1 == number and key.2 >= batch)
+      or identical(@words.row(key), (old self).words.row(key))
   }
 
-  batch
+  for i, cue in cues {
+    @words.insert((thread, number, batch + i), Written { helper, text: cue.text })
+  }
 }
 
 pub fn State.withdraw_alternative(edit self, tx: Tx, thread: Str, number: Number, id: Int) {

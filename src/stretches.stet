@@ -53,6 +53,31 @@ pub fn merged(length: Length, stretches: [Stretch]) -> List<Stretch> {
 // where it starts, or if it opens the clip, to the first that starts where it ends.
 pub fn with_pauses(length: Length, cues: [Stretch]) -> List<Stretch> {
   require every cue in cues { cue.end_ms <= length }
+  claim result.size == cues.size and every i, covers in result {
+    every instant: Int {
+      (covers.start_ms <= instant < covers.end_ms) == belongs_to(i, instant, length, cues)
+    }
+  }
+
+  // A cue never stands in for what another says, so withdrawing that one always leaves a hole.
+  claim every i, covers in result {
+    every instant in covers.start_ms..covers.end_ms {
+      if includes(cues, instant) { cues[i].start_ms <= instant < cues[i].end_ms }
+    }
+  }
+
+  // No pause is left over.
+  claim if cues.size > 0 {
+    every instant in 0..length { includes(result, instant) }
+  }
+
+  prove every instant in 0..length {
+    if cues.size > 0 {
+      any i in 0..cues.size { belongs_to(i, instant, length, cues) }
+    }
+  } by {
+    has_a_cue(instant, length, cues)
+  }
 
   List.filled_by(cues.size, i => {
     (cue, earlier) = (cues[i], cues[..i])
@@ -68,10 +93,70 @@ pub fn with_pauses(length: Length, cues: [Stretch]) -> List<Stretch> {
 
 // Returns the first instant from `from` on that a cue has, or else the clip's end.
 fn next_cued(length: Length, cues: [Stretch], from: Position) -> Position {
+  claim result <= length and every cue in cues {
+    if cue.end_ms > from { result <= max(cue.start_ms, from) }
+  }
+
+  claim result == length
+    or any cue in cues { cue.end_ms > from and result == max(cue.start_ms, from) }
+
   var next: Position = length
   for cue in cues {
     if cue.end_ms > from { next = min(next, max(cue.start_ms, from)) }
   }
 
   next
+}
+
+// Whether an instant is in a cue, or in a pause that goes to it.
+pub spec fn belongs_to(index: Int, instant: Int, length: Int, cues: [Stretch]) -> Bool {
+  cue = cues.get(index) else return false
+  if instant < cue.start_ms {
+    instant >= 0
+      and is_silent(0, cue.start_ms, cues)
+      and every i in 0..index { cues[i].start_ms != cue.start_ms }
+  } else if instant >= cue.end_ms {
+    instant < length
+      and is_silent(cue.end_ms, instant + 1, cues)
+      and every i in 0..index { cues[i].end_ms != cue.end_ms }
+  } else {
+    true
+  }
+}
+
+spec fn is_silent(from: Int, to: Int, cues: [Stretch]) -> Bool {
+  every cue in cues { cue.end_ms <= from or to <= cue.start_ms }
+}
+
+proof fn has_a_cue(instant: Int, length: Int, cues: [Stretch]) {
+  require 0 <= instant < length
+  claim if cues.size > 0 {
+    any i in 0..cues.size { belongs_to(i, instant, length, cues) }
+  }
+
+  if cues.size > 0 {
+    prove belongs_to(owner_of(instant, cues), instant, length, cues)
+  }
+}
+
+// Of the cues that have started, it's the first that ends last. If none has, it's the first to
+// start.
+spec fn owner_of(instant: Int, cues: [Stretch]) -> Int {
+  claim if cues.size > 0 {
+    0 <= result < cues.size and every i, cue in cues {
+      if i < result {
+        rank(cue, instant) < rank(cues[result], instant)
+      } else {
+        rank(cue, instant) <= rank(cues[result], instant)
+      }
+    }
+  }
+
+  if cues.size <= 1 { return 0 }
+  (best, last) = (owner_of(instant, cues[..cues.size - 1]), cues.size - 1)
+  if rank(cues[last], instant) > rank(cues[best], instant) { last } else { best }
+}
+
+spec fn rank(cue: Stretch, instant: Int) -> Int {
+  if cue.start_ms <= instant { cue.end_ms } else { -cue.start_ms }
 }

@@ -4,7 +4,7 @@ import json { Json }
 import server/http { Created, Reply, Request, Response, SignedIn }
 import server/verbs { Verbs }
 import ./forms { AlternativeForm }
-import ./parts { Version }
+import ./parts { Alternative, Part, Version }
 import ./posts { NewBatch, Number }
 import ./state { database, State }
 import ./webvtt { Cue }
@@ -70,7 +70,7 @@ fn play(
 ) -> Response {
   database.read(request, state => {
     file = webvtt.write(cues_to_play(state, thread, post, part, playing.form))
-    http.bytes(200, media_type, file.into_bytes())
+    http.bytes(200, media_type, file)
   })
 }
 
@@ -82,6 +82,20 @@ fn cues_to_play(
   part_number: Number,
   form: AlternativeForm,
 ) -> List<Cue> {
+  claim if succeeds {
+    state.posts.row((thread, number)) is some(saved)
+      and saved.parts.get(part_number - 1) is some(clip)
+      and has_just_the_current(result, clip, form, state, thread, number)
+      and marks_what_is_uncovered(result, clip, form)
+  }
+
+  claim if succeeds {
+    every i in 0..result.size, j in i..result.size {
+      (result[i].stretch.start_ms, result[i].id else 0)
+        <= (result[j].stretch.start_ms, result[j].id else 0)
+    }
+  }
+
   post = state.post(thread, number)
   part = post.parts[post.index_of(part_number)]
   (track, _) = part.content.to_subtitle(form)
@@ -95,4 +109,47 @@ fn cues_to_play(
   marks = part.missing(track, [form.form], post.version)
     .map(stretch => Cue { id: none, stretch, words: webvtt.missing_mark })
   (written + marks).sorted_by(cue => (cue.stretch.start_ms, cue.id else 0))
+}
+
+// ## What the claims ask of a played file
+
+spec fn is_current_in(alternative: Alternative, part: Part, form: AlternativeForm) -> Bool {
+  alternative.added_in > part.set_in and alternative.form == form
+}
+
+spec fn is_cue_of(cue: Cue, alternative: Alternative) -> Bool {
+  cue.id == alternative.added_in and if alternative.stretch is some(timed) { cue.stretch == timed }
+}
+
+spec fn has_just_the_current(
+  cues: [Cue],
+  part: Part,
+  form: AlternativeForm,
+  state: State,
+  thread: Str,
+  number: Int,
+) -> Bool {
+  (every cue in cues {
+    if cue.id is some(id) {
+      state.has_words(thread, number, id, cue.words) and any each in part.alternatives {
+        is_current_in(each, part, form) and is_cue_of(cue, each)
+      }
+    } else {
+      cue.words == "[missing]"
+    }
+  })
+    and every each in part.alternatives {
+      if is_current_in(each, part, form) {
+        any cue in cues { is_cue_of(cue, each) }
+      }
+    }
+}
+
+spec fn marks_what_is_uncovered(cues: [Cue], part: Part, form: AlternativeForm) -> Bool {
+  every instant: Int {
+    (any cue in cues { cue.id is none and parts.spans(cue.stretch, instant) })
+      == (parts.is_within(part.content, instant) and not any each in part.alternatives {
+        is_current_in(each, part, form) and parts.spans(each.covers else each.stretch, instant)
+      })
+  }
 }

@@ -139,15 +139,13 @@ fn unescaped(text: Str) -> Text {
 
 pub data Cue { id: Version?, stretch: Stretch, words: Text }
 
-const line_ends = ascii_set("\r\n")
-
-pub fn write(cues: [Cue]) -> Text {
-  var file = "WEBVTT\n"
+pub fn write(cues: [Cue]) -> List<u8> {
+  var file = copy "WEBVTT\n".bytes
   for cue in cues {
-    file.add("\n")
-    if cue.id is some(id) { file.add("{id}\n") }
-    file.add("{timestamp(cue.stretch.start_ms)} --> {timestamp(cue.stretch.end_ms)}\n")
-    for line in lines_of(cue.words) { file.add("{line}\n") }
+    file.push('\n')
+    if cue.id is some(id) { file.extend("{id}\n") }
+    file.extend("{timestamp(cue.stretch.start_ms)} --> {timestamp(cue.stretch.end_ms)}\n")
+    file.append(lines_of(cue.words))
   }
 
   file
@@ -158,8 +156,32 @@ fn timestamp(ms: Position) -> Text {
   "{hours.zero_pad(2)}:{minutes.zero_pad(2)}:{seconds.zero_pad(2)}.{(ms % 1000).zero_pad(3)}"
 }
 
-// An empty line would end the cue, a `-->` would start another, and a `<` would hide what follows.
-fn lines_of(words: Str) -> List<Text> {
-  escaped = words.replace("&", "&amp;").replace("<", "&lt;").replace(">", "&gt;")
-  escaped.split_in(line_ends).filter(line => not line.is_empty()).map(line => copy line)
+// Returns a cue's words as they're written, with an LF after each line.
+fn lines_of(words: [u8]) -> List<u8> {
+  // An empty line would end the cue, a `-->` would start another, and a `<` would hide what
+  // follows.
+  claim every byte in result { byte is not '\r' | '<' | '>' }
+  claim every i, byte in result {
+    if byte == '\n' { i > 0 and result[i - 1] != '\n' }
+  }
+
+  claim result.is_empty() or result.last() == '\n'
+
+  var lines = List<u8>()
+  for byte in words {
+    match byte {
+      '&' => lines.extend("&amp;")
+      '<' => lines.extend("&lt;")
+      '>' => lines.extend("&gt;")
+      '\r' | '\n' => end_line(edit lines)
+      else => lines.push(byte)
+    }
+  }
+
+  end_line(edit lines)
+  lines
+}
+
+fn end_line(edit lines: List<u8>) {
+  if lines.last() is some(last) and last != '\n' { lines.push('\n') }
 }

@@ -148,7 +148,7 @@ test "any file is read or refused" (picks: List<u8>, noise: List<u8>) {
 
 test "a cue is written with its hours" {
   stretch = Stretch { start_ms: 3_723_004, end_ms: 86_400_000 }
-  expect write([Cue { id: 7, stretch, words: "\ra\r \n\n&lt;\n" }])
+  expect write([Cue { id: 7, stretch, words: "\ra\r \n\n&lt;\n" }]).utf8()
     == "WEBVTT\n\n7\n01:02:03.004 --> 24:00:00.000\na\n \n&amp;lt;\n"
 }
 
