@@ -472,18 +472,7 @@ fn without(alternatives: [Alternative], batch: Int) -> List<Alternative> {
   claim result == alternatives.filter(each => each.batch != batch)
   claim if ids_rise(alternatives) { ids_rise(result) }
 
-  var kept = List<Alternative>()
-  for done, each in alternatives {
-    invariant kept == alternatives[..done].filter(other => other.batch != batch)
-    invariant if ids_rise(alternatives) {
-      ids_rise(kept)
-        and if kept.last() is some(last) { last.added_in <= alternatives[done - 1].added_in }
-    }
-
-    if each.batch != batch { kept.push(each) }
-  }
-
-  kept
+  alternatives.filter(each => each.batch != batch)
 }
 
 spec fn ids_rise(alternatives: [Alternative]) -> Bool {
