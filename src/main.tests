@@ -56,6 +56,7 @@ test "nobody else can tell what Ann has read" with scenarios {
     _ = reply_to(bo, thread, 1, [scenes.screenshot(bo)])
     _ = scenes.help(bo, "{thread}/posts/2", "description", "a door")
     subtitle_a_reply(bo, thread)
+    expect bo.delete("/members/ann").status() == 403
   })
 }
 
