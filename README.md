@@ -38,6 +38,30 @@ Ann posts a bare screenshot, shot.png, which Bo can't see.
     api $bo $thread   # "available":true, "version":2, and the description
     api $bo $thread/posts/1/read -X PUT --json '{"version":2,'$shown'}'
 
+## Subtitle files
+
+A helper can send a clip's WebVTT file, of up to 1 MiB. Each cue becomes an alternative, and shows
+`batch`, the first cue's id. Here `$post` is the path of a post whose first part is a video.
+
+    api $ann "$post/parts/1/subtitles?version=1&form=caption&complete=true" \
+      -H 'Content-Type: text/vtt' --data-binary @door.vtt   # {"batch":2,"cues":3,"version":4}
+    api $bo "$post/parts/1/subtitles?form=caption" > play.vtt
+    api $ann $post/subtitles/2 -X DELETE
+
+Only a cue's times and words are kept. `<v Ann>` becomes `Ann: `, other tags are dropped, `&amp;`,
+`&lt;`, `&gt;` and `&nbsp;` are decoded, and a cue is cut at the clip's end. A file that can't be saved
+gets 400 `bad_subtitles`, with the line where its first bad block starts. A part that isn't a clip, or
+doesn't suit the form, gets 400 `unsuited_form`.
+
+`complete=true` says that nothing outside the cues needs words. Each cue then also shows `covers`: its
+stretch with the pause after it, and for the earliest, the pause that opens the clip. If two cues could
+have a pause, the first in the file does. Availability, what's missing, read marks and the queue go by
+`covers`, so withdrawing a cue opens its pauses too.
+
+The file that you play has the part's current alternatives in that form, however they were added, by
+start and then id. Each stretch that they don't cover is a cue with no id that says `[missing]`. Those
+are skipped if you send the file back, or refused if you call it complete.
+
 ## Fetching part of a file
 
 Send the file's ETag as `If-Range`, along with one `Range`. A file never changes, so one HEAD request
@@ -92,6 +116,9 @@ An error is `{"error":CODE,"message":TEXT}`.
 | `GET …/source` | | Shows a helper the post's files and all its alternatives, with the stale ones apart |
 | `POST …/parts/:part/alternatives` | `version`, `form`, `text`, and `stretch` if it's not for the whole part | Adds an alternative |
 | `DELETE …/alternatives/:id` | | Withdraws one, for its helper, the post's author or the admin |
+| `POST …/parts/:part/subtitles` | `?version=&form=&complete=`, and a `text/vtt` file | Adds all of its cues, or none |
+| `GET …/parts/:part/subtitles` | `?form=` | Returns a `text/vtt` file to play |
+| `DELETE …/subtitles/:batch` | | Withdraws all that's left of a file, for the same three |
 
 ## What's proved, and what's only tested
 
@@ -107,19 +134,23 @@ Proved of every route, including any that's added later, by the rules in src/sta
   was shown in and that they still accept.
 - No route changes another member's forms or read marks.
 
-Proved of the functions that work out a page of a thread or of the queue, for any saved data:
+Proved of the functions that work out a page of a thread or of the queue, or a file to play, for any
+saved data. An alternative that has `covers` counts for all of that:
 - Each post in a page goes by the caller's own forms and mark. It's called available exactly when
   every millisecond of every track of its essential parts reaches them in a form that they accept,
   and all of that is then in the page. It's never shown as read while it's unavailable.
 - A part's `missing` is exactly the milliseconds that don't reach them. Its `alternatives` are exactly
-  the current ones in forms that they accept, with the words and stretch saved for each. Its
-  `original` is its own file, with exactly the tracks that they accept.
+  the current ones in forms that they accept, with the words, stretch, `batch` and `covers` saved for
+  each. Its `original` is its own file, with exactly the tracks that they accept.
 - Nothing in a post depends on another member's forms or marks. That proof leaves out `waiting_on`.
 - The queue has every track of an essential part that a member lacks some of, if they accept a form
   that could close it, and has nothing else. It's sorted by score, and a page skips and keeps just
   the gaps that it was asked to.
 - A gap's `readers` is exactly the number of those members. Its `dependent_replies` is exactly the
   number of replies that depend on its post, directly or through others. Its `version` is the post's.
+- The cues to play are the part's current alternatives in that form, with their words and stretches,
+  and marks on exactly the milliseconds that those don't cover. They go by start, then id.
+- A cue's words are written with no empty line, CR, `<` or `>`, so they can't end it or start another.
 
 Proved of the functions that make a change:
 - A new post has the parts that it was given, and a new alternative has the form, the stretch and the
@@ -132,6 +163,12 @@ Proved of the functions that make a change:
   and just enough to leave the post 2,000 stale ones.
 - A withdrawal takes away no alternative but the one that it names. The admin's or the author's is
   taken whenever the post has that one.
+- A file's cues are taken exactly when their form suits the clip as it now is, and there's room for
+  them all. They get the next ids in order, with their own stretches. Otherwise the post is unchanged.
+- Only a complete file's cues get `covers`. Each has exactly its stretch and the pauses that go to it,
+  so together they cover the clip, and none stands in for what another cue of the file says.
+- Withdrawing a file takes all of its cues, and nothing else. The admin's or the author's is taken
+  whenever some are left.
 - A read mark is taken whenever the rule above allows it, and the post is then read.
 
 The proofs rely on the library's store and sign-in working as documented, and say nothing of a
@@ -140,8 +177,10 @@ request that panics.
 Only tested, mostly against a plain model of the service:
 - That each route passes those functions what was sent, saves their changes and writes their answers
   as JSON.
-- That text with nothing to read is refused, that a helper can withdraw their own alternative, and that
-  a withdrawn one is gone.
+- That text with nothing to read is refused, that a helper can withdraw their own alternative or file,
+  and that a withdrawn alternative is gone.
+- Reading a subtitle file, and that it's saved whole or not at all through a crash or a bad disk.
+- The text of a played file, that no cue is in it twice, and that each mark is as long as it can be.
 - That a deleted alternative's words go with it, which frees its helper's quota, and no other's do.
 - The two small tables in src/forms.stet that name each track's and alternative's form.
 - That a thread's pages have every post, each post's `author`, `reply_to` and `waiting_on`, each
