@@ -59,7 +59,7 @@ pub fn with_pauses(length: Length, cues: [Stretch]) -> List<Stretch> {
     }
   }
 
-  // A cue never stands in for what another says, so withdrawing that one always leaves a hole.
+  // A pause has none of the cues in it, so it never hides the loss of one that is withdrawn.
   claim every i, covers in result {
     every instant in covers.start_ms..covers.end_ms {
       if includes(cues, instant) { cues[i].start_ms <= instant < cues[i].end_ms }
