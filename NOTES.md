@@ -1,9 +1,7 @@
 # Notes
 
 ## Open questions about the spec
-- **Should an alternative that says only `[missing]` be refused when it's added by itself?** It's
-  taken, as it always was, and covers its stretch. In a played file only its id tells it from a mark,
-  and a player doesn't show ids. If that file is sent back, the cue is skipped like a mark.
+None.
 
 ## What must always hold
 1. I'm told that a post is available only when all of every essential part reaches me in a form that
@@ -19,13 +17,15 @@
 7. Only I can replace a part of my post.
 8. A range gives me exactly those bytes of the file. I have to send `If-Range` to get one.
 9. My alternative goes only when I, the post's author or the admin withdraw it, or when it's stale and
-   the author's replacement pushes it past the 2,000 stale ones.
+   the author's replacement pushes it past the 2,000 stale ones. If I correct it, it stays under a new id.
 10. What was written for a replaced clip never uses up the room that a post has for new captions.
 11. A subtitle file that I send is saved whole or not at all.
 12. A pause that has no words counts as covered only while it belongs to a current cue of a file that
     its helper called complete.
 13. The file that I play has exactly the current alternatives in that form, and marks exactly what they
     don't cover. Nobody's words can add or hide a cue.
+14. Correcting my words never opens a gap, even for a moment.
+15. Nobody else can change the words that carry my name.
 
 ## Other rules
 - Every member is a reader of every thread, so a gap is queued before anyone has run into it.
@@ -34,7 +34,12 @@
 - An optional part is marked as missing, but holds up nobody and isn't queued.
 - A post needs an essential part, or it would be available with nothing in it to use.
 - A title, a text or an alternative needs a character that isn't a space, a control character or
-  invisible. An alternative that was saved without one counts until it's withdrawn.
+  invisible. An alternative's words also can't be just `[missing]`, with or without Unicode's white
+  space around it. One that was saved before either rule counts until it's withdrawn or corrected.
+- A correction's words are checked first, so bad ones get 400 whoever sends them, and even if they're
+  the words that the alternative has. Words are the same only if they're the same bytes.
+- A corrected alternative goes by its new id wherever ids set the order: in the source, among those
+  that start together, and when stale ones are deleted.
 - Silence needs a caption, such as "[silence]", since the service can't tell it from a skipped line.
   The one exception is the pauses of a subtitle file that's called complete.
 - A clip's duration and tracks go by its author's word, and only they can correct them.
@@ -48,7 +53,8 @@
 - A reader is given each current alternative in a form that they accept, even beside the original.
 - Any new content makes a part's alternatives stale, even a corrected duration. Changing only whether
   it's essential doesn't, and sending the part as it is changes nothing.
-- A stale alternative never counts again. A helper can copy its words into a new one.
+- A stale alternative never counts again. Its helper can correct it like any other, and it stays stale
+  under its new id. A helper can copy its words into a new one.
 - A post keeps up to 2,000 stale alternatives. When new content would leave it more, the replaced
   part's are deleted, lowest id first, until it has 2,000. Other parts keep theirs, and the replacement
   is never refused for this. One that's deleted is gone as if withdrawn, and frees its helper's quota.
@@ -71,7 +77,7 @@
   A mark from before marks had `shown_in` counts as shown in every form.
 - A mark for an older version doesn't replace a newer one that still counts.
 - A read post is unread again once its author edits it, or once what the reader was shown is no longer
-  enough, because an alternative was withdrawn or they changed their forms.
+  enough, because an alternative was withdrawn or corrected, or they changed their forms.
 - A part's file has to be its author's own upload, with a Content-Type that suits its kind, and can be
   in only one part. A replaced file is deleted.
 - A request for several ranges, or with no `If-Range` that names the file, gets 200 and the whole file.
