@@ -211,6 +211,22 @@ test "a description with nothing in it to read doesn't close a gap" with scenari
   })
 }
 
+test "an alternative can't say only [missing], though a post can" with scenarios {
+  with_server(() => {
+    (ann, dee) = (sign_up("ann"), sign_up("dee"))
+    post = "{start_thread(ann, [scenes.video(ann, 10_000), text("[missing]")])}/posts/1"
+    blank = help(dee, post, "caption", "  ")
+    for mark in [" [missing]\n", "[missing]", "\u{a0}[missing]\u{3000}"] {
+      refused = help(dee, post, "caption", mark)
+      expect refused.status() == 400 and refused.text_at("error") == blank.text_at("error")
+    }
+
+    expect dee.get("{post}/source").int_at("version") == 1
+    added = help(dee, post, "caption", "[missing] texture on the door")
+    expect added.status() == 201 and added.body == `{"id":2}`
+  })
+}
+
 test "a stale alternative keeps the stretch that it was written for, or has none" with scenarios {
   with_server(() => {
     ann = sign_up("ann")

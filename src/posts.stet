@@ -4,7 +4,7 @@ import format
 import json { Json }
 import server/store
 import ./forms { AlternativeForm, Form, Forms }
-import ./legible { is_legible }
+import ./legible { is_legible, is_missing_mark }
 import ./parts { Alternative, Content, Part, Version, Words }
 import ./stretches { Length, Stretch }
 
@@ -15,8 +15,10 @@ pub data NewPart is Json { content: format.Flat<Content>, essential: Bool = true
 
 pub type NewParts = List<NewPart> where 1 <= it.size <= 20, "must have 1 to 20 parts"
 
-// A blank description would close a gap and tell the reader nothing.
-pub type NewWords = Words where is_legible(it), "has nothing in it to read"
+// A blank description would close a gap and tell the reader nothing, and so would a gap's own mark.
+pub type NewWords = Words
+  where is_legible(it), "has nothing in it to read",
+    not is_missing_mark(it), "can't say only [missing]"
 
 // An alternative as a helper sends it. `version` is that of the post as they looked at it. With no
 // stretch, it's for the whole part.

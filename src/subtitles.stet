@@ -4,6 +4,7 @@ import json { Json }
 import server/http { Created, Reply, Request, Response, SignedIn }
 import server/verbs { Verbs }
 import ./forms { AlternativeForm }
+import ./legible { missing_mark }
 import ./parts { Alternative, Part, Version }
 import ./posts { NewBatch, Number }
 import ./state { database, State }
@@ -107,7 +108,7 @@ fn cues_to_play(
   })
 
   marks = part.missing(track, [form.form], post.version)
-    .map(stretch => Cue { id: none, stretch, words: webvtt.missing_mark })
+    .map(stretch => Cue { id: none, stretch, words: missing_mark })
   (written + marks).sorted_by(cue => (cue.stretch.start_ms, cue.id else 0))
 }
 

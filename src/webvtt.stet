@@ -1,12 +1,9 @@
 // The WebVTT format of subtitle files.
 import error { Sentence }
-import unicode
+import ./legible { is_missing_mark }
 import ./parts { Version }
 import ./posts { NewCue, NewWords }
 import ./stretches { Length, Position, Stretch }
-
-// What a cue says where nobody has written any words yet.
-pub const missing_mark = "[missing]"
 
 const spaces = ascii_set(" \t")
 
@@ -67,7 +64,7 @@ fn Block.cue(self, length: Length, is_complete: Bool) -> NewCue? {
   }
 
   words = @lines[at + 1..].map(line => @words_in(line)).join("\n")
-  if unicode.trim(words) == missing_mark {
+  if is_missing_mark(words) {
     if is_complete {
       fail bad_block(@line, "is marked as missing, so the file isn't complete")
     }
