@@ -4,7 +4,7 @@ import json { Json }
 import server/http { Created, Reply, Request, Response, SignedIn }
 import server/verbs { Verbs }
 import ./parts { Content, Part, Version }
-import ./posts { NewAlternative, Number }
+import ./posts { NewAlternative, NewWords, Number }
 import ./reader_view { AlternativeView, Lookup }
 import ./state { database }
 
@@ -15,6 +15,7 @@ pub fn add_routes(edit router: http.Router<Text>) {
   })
 
   router.write("POST /threads/:thread/posts/:post/parts/:part/alternatives", add)
+  router.write("PUT /threads/:thread/posts/:post/alternatives/:id", correct)
   router.write("DELETE /threads/:thread/posts/:post/alternatives/:id", withdraw)
 }
 
@@ -70,6 +71,23 @@ fn add(
 ) -> Response {
   database.write(request, caller, (state, tx) => {
     Created(Added { id: state.add_alternative(tx, thread, post, part, new) }).respond()
+  })
+}
+
+data Correction is Json { text: NewWords }
+
+fn correct(
+  caller: SignedIn<Text>,
+  request: Request,
+  thread: Str,
+  post: Number,
+  id: Int,
+  correction: Correction,
+) -> Response {
+  database.write(request, caller, (state, tx) => {
+    http.json_of(200, Added {
+      id: state.correct_alternative(tx, thread, post, id, correction.text),
+    })
   })
 }
 

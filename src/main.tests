@@ -19,6 +19,7 @@ fn set_up_member(name: Str) -> Customer {
   _ = scenes.mark_read(member, "{thread}/posts/1", 3)
   file = scenes.one_cue("{name} subtitles it")
   _ = scenes.send_subtitles(member, "{thread}/posts/1/parts/1", "version=1&form=caption", file)
+  _ = scenes.correct(member, "{thread}/posts/1", 4, "{name} corrects a cue")
 
   Customer {
     people: [member],

@@ -9,7 +9,7 @@ import ./stretches { Length, Stretch }
 pub type Words = Text
   where it.size <= 10_000 and not unicode.trim(it).is_empty(), "must have 1 to 10,000 bytes of text"
 
-// A post's version goes up each time that a part or an alternative is put in it.
+// A post's version goes up each time that a part, an alternative or a correction is put in it.
 pub type Version = Int where it >= 1
 
 pub data Writing { text: Words }
@@ -99,8 +99,9 @@ pub data Alternative {
   form: AlternativeForm,
   stretch: Stretch?,
   author: Text,
-  batch: Version? = none,   // For a cue of a subtitle file, it's the id of the file's first cue.
-  covers: Stretch? = none,  // If that file was called complete, it's the stretch with its pauses.
+  batch: Version? = none,     // For a cue of a subtitle file, it's the id of the file's first cue.
+  covers: Stretch? = none,    // If that file was called complete, it's the stretch with its pauses.
+  stays_stale: Bool = false,  // It was corrected while stale, so its id is newer than the content.
 }
 
 const only_instant = Stretch { start_ms: 0, end_ms: 1 }
@@ -117,7 +118,9 @@ pub data Part {
 }
 
 // A stale alternative was written for content that has since been replaced.
-pub fn Part.is_stale(self, alternative: Alternative) -> Bool { alternative.added_in <= @set_in }
+pub fn Part.is_stale(self, alternative: Alternative) -> Bool {
+  alternative.added_in <= @set_in or alternative.stays_stale
+}
 
 pub fn Part.stale_count(self) -> Size { @alternatives.count(each => @is_stale(each)) }
 pub fn Part.current_count(self) -> Size { @alternatives.count(each => not @is_stale(each)) }
@@ -132,7 +135,7 @@ pub fn Part.offered(self, accepted: [Form]) -> List<Alternative> {
   claim every alternative: Alternative {
     result.has(alternative)
       == (@alternatives.has(alternative)
-        and alternative.added_in > @set_in
+        and is_current(alternative, self)
         and accepted.has(alternative.form.form))
   }
 
@@ -233,9 +236,14 @@ pub spec fn conveys(form: AlternativeForm, content: Content, track: Track) -> Bo
   if form is :description { track is not :audio or content is :audio(_) } else { track is :audio }
 }
 
+pub spec fn is_current(alternative: Alternative, part: Part) -> Bool {
+  alternative.added_in > part.set_in and not alternative.stays_stale
+}
+
 pub spec fn reaches(part: Part, track: Track, instant: Int, accepted: [Form], as_of: Int) -> Bool {
   accepted.has(track.form) or any alternative in part.alternatives {
-    part.set_in < alternative.added_in <= as_of
+    is_current(alternative, part)
+      and alternative.added_in <= as_of
       and accepted.has(alternative.form.form)
       and conveys(alternative.form, part.content, track)
       and spans(alternative.covers else alternative.stretch, instant)

@@ -253,7 +253,8 @@ pub fn Post.add_alternative(edit self, helper: Str, part: Number, new: NewAltern
   claim if succeeds {
     @parts[part - 1].alternatives.last() is some(added)
       and added.added_in == result
-      and @parts[part - 1].set_in < result <= @version
+      and parts.is_current(added, @parts[part - 1])
+      and result <= @version
       and added.form == new.form
       and added.batch is none
       and added.covers is none
@@ -341,6 +342,7 @@ pub fn Post.add_batch(edit self, helper: Str, part: Number, new: NewBatch) -> Ve
       and every i, cue in new.cues {
         added = @parts[part - 1].alternatives[had + i]
         (added.added_in, added.form, added.author) == (result + i, new.form, helper)
+          and parts.is_current(added, @parts[part - 1])
           and added.batch == result
           and added.stretch == cue.stretch
       }
@@ -383,6 +385,24 @@ pub fn Post.add_batch(edit self, helper: Str, part: Number, new: NewBatch) -> Ve
   @version += added.size
   @parts[part - 1].alternatives.append(added)
   batch
+}
+
+// Gives an alternative the id under which its new words are saved, and returns that. It needs no
+// room, and read marks for earlier versions no longer count it.
+pub fn Post.correct_alternative(edit self, member: Str, id: Int) -> Version {
+  for edit part in @parts {
+    at = part.alternatives.find_where(alternative => alternative.added_in == id) else continue
+    was = part.alternatives[at]
+    if member != was.author { fail error.forbidden("Only its helper can correct it.") }
+
+    @version += 1
+    corrected = Alternative { ..was, added_in: @version, stays_stale: part.is_stale(was) }
+    part.alternatives.remove(at)
+    part.alternatives.push(corrected)
+    return @version
+  }
+
+  fail error.not_found()
 }
 
 // The post's author and the admin may do this too, so that a wrong description doesn't outlast its
@@ -491,13 +511,13 @@ fn check_withdrawer(member: Str, alternative: Alternative, post_author: Str, is_
 // These restate the rules above on purpose, and call none of them.
 
 spec fn current_of(part: Part) -> Int {
-  part.alternatives.count(each => each.added_in > part.set_in)
+  part.alternatives.count(each => parts.is_current(each, part))
 }
 
 spec fn current_in(listed: [Part]) -> Int { listed.sum(part => current_of(part)) }
 
 spec fn stale_of(part: Part) -> Int {
-  part.alternatives.count(each => each.added_in <= part.set_in)
+  part.alternatives.count(each => not parts.is_current(each, part))
 }
 
 spec fn stale_in(listed: [Part]) -> Int { listed.sum(part => stale_of(part)) }

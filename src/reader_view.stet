@@ -204,8 +204,7 @@ spec fn gives_original(original: Original?, content: Content, accepted: [Form]) 
     }
 }
 
-// Each alternative that's newer than the content and in a form that the reader accepts, and no
-// other.
+// Each alternative that's current and in a form that the reader accepts, and no other.
 spec fn gives_alternatives(
   given: [AlternativeView],
   part: Part,
@@ -225,7 +224,7 @@ spec fn gives_alternatives(
 }
 
 spec fn is_due(alternative: Alternative, part: Part, accepted: [Form]) -> Bool {
-  alternative.added_in > part.set_in and accepted.has(alternative.form.form)
+  parts.is_current(alternative, part) and accepted.has(alternative.form.form)
 }
 
 spec fn shows_alternative(view: AlternativeView, alternative: Alternative, lookup: Lookup) -> Bool {

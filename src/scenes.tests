@@ -91,6 +91,10 @@ pub fn help(
   helper.post("{post}/parts/1/alternatives", alternative(version, form, words, stretch))
 }
 
+pub fn correct(helper: TestClient, post: Str, id: Int, words: Str) -> Reply {
+  helper.put("{post}/alternatives/{id}", json.object().put("text", words).finish())
+}
+
 // Sends a subtitle file to the part whose path is given.
 pub fn send_subtitles(helper: TestClient, part: Str, query: Str, file: Str) -> Reply {
   helper.with_header("content-type", "text/vtt")

@@ -9,7 +9,7 @@ import ./gaps { Group }
 import ./legible { is_legible }
 import ./parts { Content, Version, Words }
 import ./post_changes
-import ./posts { NewAlternative, NewBatch, NewCue, NewPart, Number, Post, ReadMark }
+import ./posts { NewAlternative, NewBatch, NewCue, NewPart, NewWords, Number, Post, ReadMark }
 
 pub type Title = Text
   where it.char_count() <= 200 and not it.is_blank(), "must have 1 to 200 characters"
@@ -376,6 +376,25 @@ fn State.add_words(
   for i, cue in cues {
     @words.insert((thread, number, batch + i), Written { helper, text: cue.text })
   }
+}
+
+// Returns the alternative's id, which is new unless it already had these words.
+pub fn State.correct_alternative(
+  edit self,
+  tx: Tx,
+  thread: Str,
+  number: Number,
+  id: Int,
+  text: NewWords,
+) -> Version {
+  var post = @post(thread, number)
+  new_id = post.correct_alternative(tx.user_id, id)
+  if @words_of(thread, number, id) == text { return id }
+
+  @posts.put((thread, number), post)
+  @words.remove((thread, number, id))
+  @words.insert((thread, number, new_id), Written { helper: tx.user_id, text })
+  new_id
 }
 
 pub fn State.withdraw_alternative(edit self, tx: Tx, thread: Str, number: Number, id: Int) {

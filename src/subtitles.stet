@@ -115,7 +115,7 @@ fn cues_to_play(
 // ## What the claims ask of a played file
 
 spec fn is_current_in(alternative: Alternative, part: Part, form: AlternativeForm) -> Bool {
-  alternative.added_in > part.set_in and alternative.form == form
+  parts.is_current(alternative, part) and alternative.form == form
 }
 
 spec fn is_cue_of(cue: Cue, alternative: Alternative) -> Bool {

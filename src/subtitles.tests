@@ -94,6 +94,10 @@ fn Studio.send(self, file: Str, query: Str = plain) -> scenarios.Reply {
   scenes.send_subtitles(@dee, "{@post()}/parts/1", query, file)
 }
 
+fn Studio.correct(self, id: Int, words: Str) -> scenarios.Reply {
+  scenes.correct(@dee, @post(), id, words)
+}
+
 fn Studio.play(self, form: Str = "caption") -> scenarios.Reply {
   @bo.get("{@post()}/parts/1/subtitles?form={form}")
 }
@@ -313,12 +317,15 @@ fn clock(ms: Int) -> Text {
   "{seconds / 3600}:{(seconds / 60 % 60).zero_pad(2)}:{(seconds % 60).zero_pad(2)}.{(ms % 1000).zero_pad(3)}"
 }
 
+fn two_hour_file(size: Size) -> Text {
+  cues = List.filled_by(size, k => "\n{clock(3600 * k + 500)} --> {clock(3600 * k + 3000)}\n{k}\n")
+  "WEBVTT\n{cues.join("")}"
+}
+
 test "a two-hour file outlasts a restart, and the next needs room for all its cues" with scenarios {
   with_server(() => {
     studio = Studio(7_200_000)
-    cues =
-      List.filled_by(1998, k => "\n{clock(3600 * k + 500)} --> {clock(3600 * k + 3000)}\n{k}\n")
-    expect studio.send("WEBVTT\n{cues.join("")}", complete).body
+    expect studio.send(two_hour_file(1998), complete).body
       == `{"batch":2,"cues":1998,"version":1999}`
     expect studio.shown("available") == "true"
 
@@ -363,6 +370,68 @@ test "of three who withdraw one file at once, just one does" with scenarios {
     }))
 
     expect statuses.sorted() == [204, 404, 404] and studio.given().is_empty()
+  })
+}
+
+// ## Correcting
+
+test "a corrected cue keeps its place, its pauses and its file, under a new id" with scenarios {
+  with_server(() => {
+    studio = Studio()
+    (post, cy, dee) = (studio.post(), studio.cy, studio.dee)
+    _ = studio.send(file_a, complete)
+    expect scenes.mark_read(cy, post, 4).status() == 204
+    played = studio.play().body
+    corrected = studio.correct(3, "[door slams]")
+    expect corrected.status() == 200 and corrected.body == `{"id":5}`
+
+    for is_restarted in [false, true] {
+      if is_restarted {
+        kill()
+        start([])
+      }
+
+      given = json.decode<List<Given>>(studio.shown("parts.0.alternatives"))
+      expect given.map(each => each.id) == [2, 5, 4]
+      expect given[1].text == "[door slams]" and given[1].batch == 2
+      expect pair(given[1].stretch) == (4000, 6000) and pair(given[1].covers) == (4000, 8000)
+      expect studio.shown("parts.0.alternatives.1.author") == `"dee"`
+      expect studio.shown("version") == "5" and studio.missing().is_empty()
+      expect studio.shown("available") == "true" and studio.shown("is_read") == "false"
+      expect studio.play().body == played.replace("\n3\n", "\n5\n").replace("creaks", "slams")
+      expect not studio.play().contains("[missing]")
+    }
+
+    expect is_refused(scenes.mark_read(cy, post, 4), 409, "changed")
+    expect scenes.mark_read(cy, post, 5).status() == 204
+
+    expect studio.correct(3, "[door slams]").status() == 404
+    expect dee.delete("{post}/alternatives/3").status() == 404
+    same = studio.correct(5, "[door slams]")
+    expect same.status() == 200 and same.body == `{"id":5}`
+    expect studio.shown("version") == "5" and studio.shown("is_read") == "true"
+
+    // The file goes on being known by the id that its first cue had.
+    expect studio.correct(2, "Ann: It's <jammed>.").body == `{"id":6}`
+    first = studio.given()[2]
+    expect first.id == 6 and first.text == "Ann: It's <jammed>." and first.batch == 2
+    expect pair(first.covers) == (0, 4000)
+    expect dee.delete("{post}/subtitles/2").status() == 204
+    expect dee.get("{post}/source").json_at("parts.0.alternatives") == "[]"
+  })
+}
+
+test "a cue can be corrected in a post that has no room left" with scenarios {
+  with_server(() => {
+    studio = Studio(7_200_000)
+    expect studio.send(two_hour_file(2000), complete).int_at("version") == 2001
+    expect studio.correct(2001, "The end.").body == `{"id":2002}`
+    last = studio.given()[1999]
+    expect last.id == 2002 and pair(last.covers) == (7_196_900, 7_200_000)
+    expect studio.shown("available") == "true"
+
+    one_more = scenes.help(studio.dee, studio.post(), "caption", "one more")
+    expect is_refused(one_more, 409, "too_many_alternatives")
   })
 }
 
