@@ -44,6 +44,8 @@ test "someone who has left or been removed is refused by every route, even on th
 
     login = "name=ann&password=ann+password"
     expect anonymous().post("/login", login, :form).status() == 401
-    expect sign_up("ann").put("{thread}/posts/1/parts/1", scenes.text("mine")).status() == 403
+    namesake = sign_up("ann")
+    expect namesake.put("{thread}/posts/1/parts/1", scenes.text("mine")).status() == 403
+    expect scenes.correct(namesake, "{thread}/posts/1", 2, "mine").status() == 403
   })
 }

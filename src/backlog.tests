@@ -35,6 +35,7 @@ fn write_everything(ann: TestClient, thread: Str) -> Costs {
 
   _ = costs.send(() => ann.delete("{post}/alternatives/3"))
   _ = costs.send(() => ann.put("{post}/read", "\{\"version\":4,\"shown_in\":{blind}}"))
+  _ = costs.send(() => scenes.correct(ann, post, 4, "a red door"))
   costs
 }
 

@@ -158,21 +158,59 @@ fn subtitled() -> State {
 const cue = posts.NewCue { stretch: Stretch { start_ms: 1, end_ms: 2 }, text: "a creak" }
 const two_cues = NewBatch { version: 1, form: :caption, is_complete: true, cues: [cue, cue] }
 
-test "all of a file's cues have to fit in its helper's quota" {
-  var before = subtitled()
-  expect before.bytes_written_by("bo") == 2 * 1_007
+// The same, where Bo's quota has room for just one more cue, or 1,007 bytes.
+fn nearly_at_quota() -> State {
+  var state = subtitled()
+  expect state.bytes_written_by("bo") == 2 * 1_007
 
-  // This leaves room for one more cue.
   for id in 1..=9_999 {
-    before.words.put(("u", 1, id), Written { helper: "bo", text: "a".repeat(9_000) })
+    state.words.put(("u", 1, id), Written { helper: "bo", text: "a".repeat(9_000) })
   }
 
-  before.words.put(("v", 1, 2), Written { helper: "bo", text: "a".repeat(5_979) })
+  state.words.put(("v", 1, 2), Written { helper: "bo", text: "a".repeat(5_979) })
+  state
+}
+
+test "all of a file's cues have to fit in its helper's quota" {
+  before = nearly_at_quota()
   bo = saved_state.fake_tx("bo", Moment.epoch())
   one_cue = NewBatch { ..two_cues, cues: [cue] }
   expect is_allowed(before, "bo", state => { _ = state.add_batch(bo, "t", 1, 1, one_cue) })
   expect broken_by(before, "bo", state => { _ = state.add_batch(bo, "t", 1, 1, two_cues) })
     == "You have written as much as one member may."
+}
+
+test "a correction takes the old words' place in its helper's quota" {
+  (before, bo) = (nearly_at_quota(), saved_state.fake_tx("bo", Moment.epoch()))
+  longest = "a".repeat(cue.text.size + 1_007)
+  expect is_allowed(before, "bo", state => {
+    _ = state.correct_alternative(bo, "t", 1, 2, longest)
+  })
+
+  expect broken_by(before, "bo", state => {
+    _ = state.correct_alternative(bo, "t", 1, 2, longest + "a")
+  }) == "You have written as much as one member may."
+}
+
+test "nobody else can save a correction under its helper's name" {
+  was = described("ann", [picture("f")], ["bo"])
+  var corrected = copy was
+  _ = corrected.correct_alternative("bo", 2)
+  expect broken_by_saving("bo", was, corrected) is none
+  for other in ["ann", "cy", "admin"] {
+    expect broken_by_saving(other, was, corrected) == "an alternative is only added or withdrawn"
+  }
+}
+
+test "words that were saved before they'd be refused count, and can be corrected" {
+  var state = subtitled()
+  saved: Words = each("[missing]", "\u{200b}")
+  state.words.put(("t", 1, 2), Written { helper: "bo", text: saved })
+  state.withdraw_alternative(saved_state.fake_tx("bo", Moment.epoch()), "t", 1, 3)
+  expect state.post("t", 1).is_available([:caption]) and state.words_of("t", 1, 2) == saved
+
+  id = state.correct_alternative(saved_state.fake_tx("bo", Moment.epoch()), "t", 1, 2, "a creak")
+  expect state.post("t", 1).is_available([:caption]) and state.words_of("t", 1, id) == "a creak"
 }
 
 test "a file that's withdrawn no longer counts toward its helper's quota, and others still do" {

@@ -435,6 +435,78 @@ test "a cue can be corrected in a post that has no room left" with scenarios {
   })
 }
 
+test "a reader finds no gap while cues are corrected, and just one of two rivals wins"
+    with scenarios {
+  with_server(() => {
+    studio = Studio()
+    _ = studio.send(file_a, complete)
+    (statuses, _) = simulate(
+      only: [],
+      () => tasks.all(
+        () => tasks.map_index(3, i => studio.correct([2, 3, 3][i], "take {i}").status()),
+        () => {
+          for _ in 0..4 { expect studio.missing().is_empty() }
+        },
+      ),
+    )
+
+    expect statuses[0] == 200 and statuses[1..].sorted() == [200, 404]
+    winner = if statuses[1] == 200 { "take 1" } else { "take 2" }
+    expect studio.given().map(each => each.text).sorted() == ["R&D knows.", "take 0", winner]
+    expect studio.shown("version") == "6"
+  })
+}
+
+test "a correction that races with a replacement never covers the new clip" with scenarios {
+  with_server(() => {
+    studio = Studio()
+    _ = studio.send(file_a, complete)
+    new_clip = video(studio.ann, 10_000)
+    (replaced, corrected) = simulate(
+      only: [],
+      () => tasks.all(
+        () => studio.ann.put("{studio.post()}/parts/1", new_clip),
+        () => studio.correct(3, "[door slams]"),
+      ),
+    )
+
+    expect replaced.status() == 204 and corrected.status() == 200
+    expect studio.given().is_empty() and studio.missing() == [(0, 10_000)]
+  })
+}
+
+test "a correction that races with its file's withdrawal leaves no cue behind" with scenarios {
+  with_server(() => {
+    studio = Studio()
+    _ = studio.send(file_a, complete)
+    (withdrawn, _) = simulate(
+      only: [],
+      () => tasks.all(
+        () => studio.ann.delete("{studio.post()}/subtitles/2"),
+        () => studio.correct(2, "It's jammed."),
+      ),
+    )
+
+    expect withdrawn.status() == 204 and studio.given().is_empty()
+  })
+}
+
+test "a cue has its old words or its new ones, whatever fails" with scenarios {
+  with_server(() => {
+    studio = Studio()
+    _ = studio.send(file_a, complete)
+    corrected = simulate(() => studio.correct(4, "QA knows."))
+    kill()
+    start([])
+
+    given = studio.given()
+    expect given.size == 3 and studio.missing().is_empty()
+    is_corrected = given[2].id == 5 and given[2].text == "QA knows."
+    is_as_it_was = given[2].id == 4 and given[2].text == "R&D knows."
+    expect is_corrected or (is_as_it_was and corrected.end is not :status(200))
+  })
+}
+
 // ## Playing
 
 test "any member can play a part's captions, with what's missing marked" with scenarios {
