@@ -20,6 +20,8 @@ data Spot { post: Small, part: Small }
 // Each is one of `cue_spans`.
 type Cues = List<Small> where it.size <= 3
 
+type Wording = new | same | mark
+
 // The first Small is who acts, where that isn't the post's author.
 type Action =
   | start(Small, Plans)
@@ -27,6 +29,7 @@ type Action =
   | help(Small, Spot, Aid, Small)  // over which of `spans`
   | help_late(Small, Spot, Aid)  // on the part as it is on their screen
   | withdraw(Small?, Spot, Small)  // which alternative, current or stale. None is the admin.
+  | correct(Small?, Spot, Small, Wording)  // which alternative. None is its own helper.
   | send_file(Small, Spot, Aid, Cues, Bool)  // and whether it's called complete
   | withdraw_file(Small?, Spot, Small)  // the file of which alternative
   | replace(Spot, Plan)
@@ -294,6 +297,8 @@ fn World.act(edit self, action: Action) {
     }
     :help_late(who, spot, aid) => @help(who % members, spot, aid, none)
     :withdraw(who, spot, pick) => @withdraw(who.map(each => each % members), spot, pick)
+    :correct(who, spot, pick, wording) =>
+      @correct(who.map(each => each % members), spot, pick, wording)
     :send_file(who, spot, aid, cues, is_complete) =>
       @send_file(who % members, spot, aid, cues.map(cue => cue_spans[cue]), is_complete)
     :withdraw_file(who, spot, pick) => @withdraw_file(who.map(each => each % members), spot, pick)
@@ -353,7 +358,8 @@ fn World.reply(edit self, author: Int, to: Int, plans: [Plan], stands_alone: Boo
 fn World.replace(edit self, who: Int, spot: Spot, plan: Plan) {
   (index, at) = spot.among(@posts)
   was = @posts[index].parts[at]
-  @put_part(who, spot, ModelPart { ..@new_part(who, plan), stale: was.stale + was.notes })
+  stale = (was.stale + was.notes).sorted_by(note => note.id)
+  @put_part(who, spot, ModelPart { ..@new_part(who, plan), stale })
 }
 
 fn World.put_part(edit self, who: Int, spot: Spot, part: ModelPart) {
@@ -423,6 +429,35 @@ fn World.withdraw(edit self, who: Int?, spot: Spot, pick: Small) {
     edit part = @posts[index].parts[at]
     part.notes.retain(each => each != note)
     part.stale.retain(each => each != note)
+  }
+}
+
+fn World.correct(edit self, who: Int?, spot: Spot, pick: Small, wording: Wording) {
+  (index, at) = spot.among(@posts)
+  notes = @posts[index].parts[at].notes + @posts[index].parts[at].stale
+  if notes.is_empty() { return }
+
+  note = notes[pick % notes.size]
+  member = who else note.helper
+  words = match wording {
+    :new => "correction of step {@steps}"
+    :same => note.words
+    :mark => "[missing]"
+  }
+
+  (client, source) = (@readers[member].client, "{@path(index)}/source")
+  version = client.get(source).int_at("version")
+  reply = scenes.correct(client, @path(index), note.id, words)
+  expected = if wording is :mark { 400 } else if member != note.helper { 403 } else { 200 }
+  is_changed = expected == 200 and wording is :new
+  id = if is_changed { version + 1 } else { note.id }
+  expect reply.status() == expected and (expected != 200 or reply.int_at("id") == id)
+  expect client.get(source).int_at("version") == if is_changed { id } else { version }
+  if is_changed {
+    edit part = @posts[index].parts[at]
+    edit listed = if part.stale.has(note) { part.stale } else { part.notes }
+    listed.retain(each => each != note)
+    listed.push(Note { ..note, id, words })
   }
 }
 
@@ -774,7 +809,7 @@ fn draw_plans(edit rng: random.Rng) -> Plans {
 fn draw(edit rng: random.Rng) -> Action {
   (who, pick, aid) = (rng.below(6), rng.below(6), Aid.all[rng.below(Aid.all.size)])
   spot = Spot { post: rng.below(6), part: rng.below(6) }
-  match rng.below(60) {
+  match rng.below(68) {
     0 => :start(who, draw_plans(edit rng))
     1..=3 => :reply(who, pick, draw_plans(edit rng), rng.chance(0.2))
     4..=18 => :help(who, spot, aid, pick)
@@ -796,6 +831,8 @@ fn draw(edit rng: random.Rng) -> Action {
     )
     56..=57 => :withdraw_file(who, spot, pick)
     58 => :withdraw_file(none, spot, pick)
+    59..=64 => :correct(none, spot, pick, :new)
+    65..=66 => :correct(who, spot, pick, Wording.all[rng.below(Wording.all.size)])
     else => :crash
   }
 }
@@ -823,9 +860,12 @@ test "the server agrees with a plain model at a post's limits" with scenarios {
     world.follow([help_first, :withdraw(none, second, 5), help_first, help_first])
     world.follow([:replace(first, clip), help_first, help_first, help_first, help_first])
 
+    // Neither a current one nor a stale one needs room to be corrected.
+    world.follow([:correct(none, second, 0, :new), :correct(none, first, 3, :new)])
+
     // The first leaves exactly 2,000 stale ones, and each of the others would leave more.
     world.follow([:replace(second, clip)])
-    world.follow([:replace(first, clip)])
+    world.follow([:correct(none, first, 3, :new), :replace(first, clip)])
     world.follow([:help(2, second, :caption, 0), :replace(second, clip), :crash])
 
     // The replacement deletes a file's first cue, and the rest are withdrawn.
