@@ -103,6 +103,11 @@ def largest_clip(author, reader, pool):
 
     second = start_again(first[-1])
     third = start_again(second[-1])  # This deletes all of the first.
+    for ids in [second, third]:  # The post is full of both stale and current ones.
+        for text in ["a", WIDEST_TEXT]:
+            corrected = timed(author, "PUT", f"{post}/alternatives/{ids[0]}", {"text": text})
+            ids[0] = corrected["id"]
+        ids.sort()
     part = timed(author, "GET", f"{post}/source")["parts"][0]
     for listed, ids in [(part["stale"], second), (part["alternatives"], third)]:
         assert [(each["id"], each["text"]) for each in listed] == [(id, WIDEST_TEXT) for id in ids]
