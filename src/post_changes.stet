@@ -29,11 +29,25 @@ pub fn only_moves_on(was: Post, now: Post) -> Bool {
 // An alternative is never edited or moved, and a new one is the member's own and has a new id.
 // Only its helper, the post's author or the admin takes one away.
 pub fn keeps_alternatives(was: Post, now: Post, member: Str, is_admin: Bool) -> Bool {
+  claim if changes_only_own(was, now, member) { result }
+
   now.parts.size == was.parts.size and every i in 0..was.parts.size {
     only_in(now.parts[i], was.parts[i])
         .all(added => added.author == member and added.added_in > was.version)
       and only_in(was.parts[i], now.parts[i])
         .all(gone => gone.author == member or was.author == member or is_admin)
+  }
+}
+
+// Every alternative that has come or gone is the member's own, and one that has come has a new id.
+pub spec fn changes_only_own(was: Post, now: Post, member: Str) -> Bool {
+  now.parts.size == was.parts.size and every i, part in was.parts {
+    (every each in now.parts[i].alternatives {
+      part.alternatives.has(each) or (each.author == member and each.added_in > was.version)
+    })
+      and every each in part.alternatives {
+        now.parts[i].alternatives.has(each) or each.author == member
+      }
   }
 }
 

@@ -3,9 +3,10 @@ import error
 import format
 import json { Json }
 import server/store
-import ./forms { AlternativeForm, Form, Forms }
+import ./forms { AlternativeForm, Form, Forms, Track }
 import ./legible { is_legible, is_missing_mark }
 import ./parts { Alternative, Content, Part, Version, Words }
+import ./post_changes
 import ./stretches { Length, Stretch }
 
 // A part as its author sends it.
@@ -390,6 +391,47 @@ pub fn Post.add_batch(edit self, helper: Str, part: Number, new: NewBatch) -> Ve
 // Gives an alternative the id under which its new words are saved, and returns that. It needs no
 // room, and read marks for earlier versions no longer count it.
 pub fn Post.correct_alternative(edit self, member: Str, id: Int) -> Version {
+  // Its helper always can, however full the post is.
+  claim if (any part in old @parts {
+    any each in part.alternatives { each.added_in == id }
+  })
+      and every part in old @parts {
+        every each in part.alternatives {
+          if each.added_in == id { each.author == member }
+        }
+      } {
+    succeeds
+  }
+
+  claim if fails { identical(self, old self) }
+
+  // Nobody else can. It gets the next id, and nothing else in the post changes.
+  claim if succeeds {
+    result == (old @version) + 1
+      and @version == result
+      and @edited_in == (old @edited_in)
+      and @parts.size == (old @parts).size
+      and any i, was in old @parts {
+        (every j, other in old @parts { j == i or @parts[j] == other })
+          and any at, each in was.alternatives {
+            each.added_in == id and each.author == member and renumbers(was, @parts[i], at, result)
+          }
+      }
+  }
+
+  // Whatever comes or goes is the member's own.
+  claim if succeeds { post_changes.changes_only_own(old self, self, member) }
+
+  // No gap opens, and none closes, as it would if a replaced clip's caption came back.
+  claim if succeeds {
+    every i, was in old @parts {
+      every track: Track, instant: Int, accepted: List<Form> {
+        parts.reaches(@parts[i], track, instant, accepted, @version)
+          == parts.reaches(was, track, instant, accepted, old @version)
+      }
+    }
+  }
+
   for edit part in @parts {
     at = part.alternatives.find_where(alternative => alternative.added_in == id) else continue
     was = part.alternatives[at]
@@ -403,6 +445,21 @@ pub fn Post.correct_alternative(edit self, member: Str, id: Int) -> Version {
   }
 
   fail error.not_found()
+}
+
+// The alternative at `at` has made way for one with this id, which is otherwise like it.
+spec fn renumbers(was: Part, now: Part, at: Int, id: Int) -> Bool {
+  0 <= at < was.alternatives.size
+    and now == Part { ..was, alternatives: now.alternatives }
+    and now.alternatives.last() is some(new)
+    and now.alternatives == was.alternatives[..at] + was.alternatives[at + 1..] + [new]
+    and new.added_in == id
+    and new == Alternative {
+      ..was.alternatives[at],
+      added_in: new.added_in,
+      stays_stale: new.stays_stale,
+    }
+    and parts.is_current(new, now) == parts.is_current(was.alternatives[at], was)
 }
 
 // The post's author and the admin may do this too, so that a wrong description doesn't outlast its

@@ -387,6 +387,34 @@ pub fn State.correct_alternative(
   id: Int,
   text: NewWords,
 ) -> Version {
+  claim if succeeds { @has_words(thread, number, result, text) }
+  claim if succeeds {
+    if (old self).has_words(thread, number, id, text) {
+      result == id and identical(self, old self)
+    } else {
+      result != id and @words.row((thread, number, id)) is none
+    }
+  }
+
+  // The saved post has the id that's returned, and nobody else's alternative has come or gone.
+  claim if succeeds {
+    @posts.differs_only_at(old @posts, (thread, number))
+      and (old @posts).row((thread, number)) is some(was)
+      and @posts.row((thread, number)) is some(now)
+      and post_changes.changes_only_own(was, now, tx.user_id)
+      and any part in now.parts {
+        any each in part.alternatives { each.added_in == result and each.author == tx.user_id }
+      }
+  }
+
+  // No other alternative's words change.
+  claim if succeeds {
+    every key: (Text, Int, Int) {
+      (key.0 == thread and key.1 == number and (key.2 == id or key.2 == result))
+        or identical(@words.row(key), (old self).words.row(key))
+    }
+  }
+
   var post = @post(thread, number)
   new_id = post.correct_alternative(tx.user_id, id)
   if @words_of(thread, number, id) == text { return id }
