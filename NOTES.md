@@ -17,7 +17,8 @@ None.
 7. Only I can replace a part of my post.
 8. A range gives me exactly those bytes of the file. I have to send `If-Range` to get one.
 9. My alternative goes only when I, the post's author or the admin withdraw it, or when it's stale and
-   the author's replacement pushes it past the 2,000 stale ones. If I correct it, it stays under a new id.
+   the author's replacement pushes it past the 2,000 stale ones. If I correct it, it's kept under a
+   new id.
 10. What was written for a replaced clip never uses up the room that a post has for new captions.
 11. A subtitle file that I send is saved whole or not at all.
 12. A pause that has no words counts as covered only while it belongs to a current cue of a file that

@@ -62,6 +62,20 @@ The file that you play has the part's current alternatives in that form, however
 start and then id. Each stretch that they don't cover is a cue with no id that says `[missing]`. Those
 are skipped if you send the file back, or refused if you call it complete.
 
+## Correcting your words
+
+Only its helper can correct an alternative. The post's version goes up by one, which is the
+alternative's new id, and the old id and words are gone.
+
+    api $ann $post/alternatives/3 -X PUT --json '{"text":"[door slams]"}'   # {"id":5}
+
+It keeps its part, form, `stretch`, `covers` and `batch`, so no gap opens, and a stale one stays stale.
+A reader who relied on the old words finds the post unread. Sending the words that it already has
+changes nothing, and gives the same id.
+
+The words are checked as a new alternative's are: they get 400 if they're blank, or say only
+`[missing]`. They take the old words' place in your quota, and need no spare room in the post.
+
 ## Fetching part of a file
 
 Send the file's ETag as `If-Range`, along with one `Range`. A file never changes, so one HEAD request
@@ -86,9 +100,9 @@ reach them, as it is or through alternatives that cover all of it.
 
 A part is essential unless it has `"essential":false`. A stretch is `{"start_ms":0,"end_ms":900}`,
 and doesn't include its end. A post's `version` goes up when a part is changed or an alternative is
-added, but not when one is withdrawn. Send back the version that you were looking at when you add an
-alternative or mark the post read. A mark also sends back that post's `shown_in`, which is the forms
-that you accepted when you fetched it.
+added or corrected, but not when one is withdrawn. Send back the version that you were looking at when
+you add an alternative or mark the post read. A mark also sends back that post's `shown_in`, which is
+the forms that you accepted when you fetched it.
 
 A post has room for 2,000 current alternatives. Replacing a part makes its alternatives stale, and the
 post keeps up to 2,000 of those as well, for helpers to copy from.
@@ -115,6 +129,7 @@ An error is `{"error":CODE,"message":TEXT}`.
 | `GET /queue` | `?skip=&limit=` | Lists the gaps, each with the forms and stretches that would close it |
 | `GET …/source` | | Shows a helper the post's files and all its alternatives, with the stale ones apart |
 | `POST …/parts/:part/alternatives` | `version`, `form`, `text`, and `stretch` if it's not for the whole part | Adds an alternative |
+| `PUT …/alternatives/:id` | `text` | Corrects one, for its helper, and returns its new `id` |
 | `DELETE …/alternatives/:id` | | Withdraws one, for its helper, the post's author or the admin |
 | `POST …/parts/:part/subtitles` | `?version=&form=&complete=`, and a `text/vtt` file | Adds all of its cues, or none |
 | `GET …/parts/:part/subtitles` | `?form=` | Returns a `text/vtt` file to play |
@@ -125,10 +140,11 @@ An error is `{"error":CODE,"message":TEXT}`.
 Proved of every route, including any that's added later, by the rules in src/state.stet:
 - No route removes a thread or a post, changes a post's author, or lets anyone else change its parts.
 - New content leaves all of a part's earlier alternatives stale, and no later change gets one of them
-  offered again.
-- No route overwrites a posted file, or an alternative or its words. Only its helper, the post's
-  author or the admin can take an alternative out of a post. Who counts as the admin is only tested,
-  and so is that a file stays for as long as a part has it.
+  offered again under its id.
+- No route overwrites a posted file, or changes an alternative or its words without a new id. Nobody
+  else can add one under a member's name. Only its helper, the post's author or the admin can take one
+  out of a post. Who counts as the admin is only tested, and so is that a file stays for as long as a
+  part has it.
 - No route leaves a post with more than 2,000 current alternatives, or more than 2,000 stale ones.
 - No route saves a read mark unless the reader could use that version of the post, in forms that it
   was shown in and that they still accept.
@@ -161,6 +177,11 @@ Proved of the functions that make a change:
   Whether its file is allowed is only tested.
 - A replacement deletes alternatives only if it has new content. They're that part's, lowest id first,
   and just enough to leave the post 2,000 stale ones.
+- A post takes a correction from the alternative's helper, however full it is, and from nobody else.
+  The alternative gets the next id, and is otherwise as it was, current or stale. So every reader is
+  missing exactly what they were before.
+- A correction saves the words that it was given, deletes the old ones, and touches no others. If
+  they're the same words, nothing changes.
 - A withdrawal takes away no alternative but the one that it names. The admin's or the author's is
   taken whenever the post has that one.
 - A file's cues are taken exactly when their form suits the clip as it now is, and there's room for
@@ -177,8 +198,9 @@ request that panics.
 Only tested, mostly against a plain model of the service:
 - That each route passes those functions what was sent, saves their changes and writes their answers
   as JSON.
-- That text with nothing to read is refused, that a helper can withdraw their own alternative or file,
-  and that a withdrawn alternative is gone.
+- That text with nothing to read is refused, and so is an alternative that says only `[missing]`.
+- That a helper can withdraw their own alternative or file, and that a withdrawn alternative is gone.
+- Whose post is unread after a correction, and that no race, crash or bad disk shows half of one.
 - Reading a subtitle file, and that it's saved whole or not at all through a crash or a bad disk.
 - The text of a played file, that no cue is in it twice, and that each mark is as long as it can be.
 - That a deleted alternative's words go with it, which frees its helper's quota, and no other's do.
