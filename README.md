@@ -139,19 +139,20 @@ An error is `{"error":CODE,"message":TEXT}`.
 
 Proved of every route, including any that's added later, by the rules in src/state.stet:
 - No route removes a thread or a post, changes a post's author, or lets anyone else change its parts.
-- New content leaves all of a part's earlier alternatives stale, and no later change gets one of them
-  offered again under its id.
-- No route overwrites a posted file, or changes an alternative or its words without a new id. Nobody
-  else can add one under a member's name. Only its helper, the post's author or the admin can take one
-  out of a post. Who counts as the admin is only tested, and so is that a file stays for as long as a
-  part has it.
+- New content leaves all of a part's earlier alternatives stale, and no reader is given one of them
+  again under the same id.
+- No route overwrites a posted file. That the file stays for as long as a part has it is only tested.
+- No route changes an alternative or its words without a new id, or adds one to an existing post under
+  someone else's name.
+- Only an alternative's helper, the post's author or the admin can take it out of a post. Who counts as
+  the admin is only tested.
 - No route leaves a post with more than 2,000 current alternatives, or more than 2,000 stale ones.
 - No route saves a read mark unless the reader could use that version of the post, in forms that it
   was shown in and that they still accept.
 - No route changes another member's forms or read marks.
 
 Proved of the functions that work out a page of a thread or of the queue, or a file to play, for any
-saved data. An alternative that has `covers` counts for all of that:
+saved data. Here a cue of a complete file counts for its stretch and its pauses, as `covers` shows:
 - Each post in a page goes by the caller's own forms and mark. It's called available exactly when
   every millisecond of every track of its essential parts reaches them in a form that they accept,
   and all of that is then in the page. It's never shown as read while it's unavailable.
@@ -162,19 +163,22 @@ saved data. An alternative that has `covers` counts for all of that:
 - The queue has every track of an essential part that a member lacks some of, if they accept a form
   that could close it, and has nothing else. It's sorted by score, and a page skips and keeps just
   the gaps that it was asked to.
-- A gap's `readers` is exactly the number of those members. Its `dependent_replies` is exactly the
-  number of replies that depend on its post, directly or through others. Its `version` is the post's.
+- A gap's `readers` is exactly the number of those members. Someone who leaves is counted until their
+  forms are deleted, and it's only tested that this follows soon after.
+- A gap's `dependent_replies` is exactly the number of replies that depend on its post, directly or
+  through others. Its `version` is the post's.
 - The cues to play are the part's current alternatives in that form, with their words and stretches,
   and marks on exactly the milliseconds that those don't cover. They go by start, then id.
 - A cue's words are written with no empty line, CR, `<` or `>`, so they can't end it or start another.
 
-Proved of the functions that make a change:
-- A new post has the parts that it was given, and a new alternative has the form, the stretch and the
-  words that it was given. One that was written for a replaced clip is refused.
-- A post takes an alternative that suits its part as it now is exactly when it has fewer than 2,000
-  current ones, however many are stale. New content frees all the room that the part's took.
+Proved of the functions that make a change. Where one of these says that a change is taken, its route
+can still refuse it for its words, its file or the member's quota:
+- A new post has the parts that it was given, and no alternatives.
+- A new alternative has the form, the stretch and the words that it was given. One that was written for
+  a replaced clip is refused.
+- An alternative that suits its part is taken exactly when the post has fewer than 2,000 current ones,
+  however many are stale. New content frees all the room that the part's alternatives took.
 - An author's replacement is taken whenever it leaves an essential part, and changes no other part.
-  Whether its file is allowed is only tested.
 - A replacement deletes alternatives only if it has new content. They're that part's, lowest id first,
   and just enough to leave the post 2,000 stale ones.
 - A post takes a correction from the alternative's helper, however full it is, and from nobody else.
@@ -182,31 +186,38 @@ Proved of the functions that make a change:
   missing exactly what they were before.
 - A correction saves the words that it was given, deletes the old ones, and touches no others. If
   they're the same words, nothing changes.
-- A withdrawal takes away no alternative but the one that it names. The admin's or the author's is
-  taken whenever the post has that one.
-- A file's cues are taken exactly when their form suits the clip as it now is, and there's room for
-  them all. They get the next ids in order, with their own stretches. Otherwise the post is unchanged.
+- A withdrawal takes away no alternative but the one that it names. The admin or the post's author can
+  withdraw any that the post has.
+- A subtitle file's cues are taken exactly when the clip hasn't been replaced, their form suits it, and
+  there's room for them all. They get the next ids in order, with their own stretches. If they're
+  refused, the post is unchanged.
 - Only a complete file's cues get `covers`. Each has exactly its stretch and the pauses that go to it,
-  so together they cover the clip, and none stands in for what another cue of the file says.
-- Withdrawing a file takes all of its cues, and nothing else. The admin's or the author's is taken
-  whenever some are left.
-- A read mark is taken whenever the rule above allows it, and the post is then read.
+  so together they cover the clip, and no pause overlaps a cue of that file. Cues can overlap each
+  other, though, and withdrawing one opens no gap where another still covers it.
+- Withdrawing a subtitle file takes all of its cues, and nothing else. The admin or the post's author
+  can always do it, if any are left.
+- A read mark is taken if the post hasn't been edited since the reader was shown it, and they could use
+  it without any alternative that has since been added, corrected or withdrawn. The post is then read.
 
-The proofs rely on the library's store and sign-in working as documented, and say nothing of a
-request that panics.
+The proofs rely on the library's store and sign-in working as documented. They say nothing of a
+request that panics, or of a read that gets an error in place of its page or file.
 
 Only tested, mostly against a plain model of the service:
 - That each route passes those functions what was sent, saves their changes and writes their answers
   as JSON.
 - That text with nothing to read is refused, and so is an alternative that says only `[missing]`.
+- Which files a part may have.
+- That adding an alternative leaves the post's other alternatives alone.
 - That a helper can withdraw their own alternative or file, and that a withdrawn alternative is gone.
 - Whose post is unread after a correction, and that no race, crash or bad disk shows half of one.
 - Reading a subtitle file, and that it's saved whole or not at all through a crash or a bad disk.
+  REVIEWS.md has two known faults in reading one.
 - The text of a played file, that no cue is in it twice, and that each mark is as long as it can be.
 - That a deleted alternative's words go with it, which frees its helper's quota, and no other's do.
 - The two small tables in src/forms.stet that name each track's and alternative's form.
 - That a thread's pages have every post, each post's `author`, `reply_to` and `waiting_on`, each
-  part's `kind` and `duration_ms`, the list of threads and its counts, and a post's source.
+  part's `kind` and `duration_ms`, each alternative's `author`, the list of threads and its counts, and
+  a post's source.
 - That no gap is listed twice, the order of ties, and a gap's remedies.
 - That strangers and leavers are kept out, and that no other reply or refusal depends on another
   member's forms or read marks, apart from the queue's counts.
