@@ -72,3 +72,61 @@ Nothing else went wrong.
   took a second.
 
 Not tried: an upload's expiry after a day, the 20 GiB quota, and disk faults.
+
+## 2027-01-09, a second look, of 14912e6
+
+No new bug. The code hasn't changed since the review above, so its two bugs are still open. The people,
+the clip and the query are as they are there.
+
+### For the owner to decide
+
+Each of these was seen. None breaks a written rule outright, but each could hurt someone.
+
+- **How is a password changed, or an admin replaced?** No route changes one. After a restart with a new
+  `ADMIN_PASSWORD`, the old one still logs in and the new one gets 401. An admin added under a new
+  `ADMIN_NAME` gets 403 `outranked` for removing the first, who goes on reading and removing members.
+  The way out is to log in as the first and send `DELETE /me`. That name never becomes an admin again,
+  and anyone with the join code can then take it. README.md says none of this.
+- **Should a correction to an optional part make the post unread?** Ann posts a text and an optional
+  image. Dee describes it as `A red door.`, Bo marks the post read, and Dee corrects it to
+  `A green door.` Bo's post stays read, as it would after a withdrawal, though README.md says that a
+  reader who relied on the old words finds it unread.
+- **Should a complete file be taken when a slip costs it words?** Each of these is valid WebVTT and gets
+  201, and the post is then available to Cy:
+  - `00:01.000 --> 00:03.000 Do not`, with `open it.` on the next line, is saved as `open it.`
+  - A line of words that has an empty line before it and the next cue's times straight after it is taken
+    for that cue's identifier, and dropped.
+  - A cue timed with `->`, straight under another, becomes more of that one's words.
+  - A file that was cut off in its first cue, after the `Do` of `Do not open it.`, gives the whole clip
+    the caption `Do`.
+- **Should captions read as they would in a player?** `It&#39;s` and `&rlm;שלום` are given to a reader
+  just like that, and are played as `It&amp;#39;s` and `&amp;rlm;שלום`, so a player shows the escapes too.
+  Dropping tags also runs words together: `<v Ann>Not now</v><v Bo>Go</v>` is saved as
+  `Ann: Not nowBo: Go`, and `Turn<br>left` as `Turnleft`.
+- **Should anyone be able to take down a leaver's file?** Once Ann has left, every member can still fetch
+  a screenshot that she posted by mistake, and the admin gets 403 for replacing it. Her files count
+  toward nobody's quota, so if she joins again she can upload even though she had used her 20 GiB.
+
+### What was tried
+
+Nothing else went wrong. The first two were scenes, and the rest ran on the built server.
+
+- An upload's expiry: posted two seconds before it, and left unposted through three days' downtime, a
+  full disk and a clock set back. Expired and replaced files left the disk, and posted ones stayed.
+- Ten kinds of write on a full disk and on a failing one, each followed by a power cut.
+- The 20 GiB quota at its last byte, across a restart and freed by a replacement, and 512 MiB plus a byte.
+- Stored files and the journal cut short, altered or missing, a stored file behind a link, and two
+  servers on one folder. Damage was refused, or the download broken off. With the whole journal gone,
+  the server starts empty, and logs a warning.
+- Data and sessions from the four builds that ended the tickets between the first build and this one,
+  upgraded directly and through each in turn. Every reader's replies stayed the same.
+- Removing 40 members in the middle of their own writes, and one during an upload, which left no file
+  and no reader in the queue. Removing members with 24 odd names.
+- 2,700 captions of awkward text, played and sent to another clip, which got the same lines and gaps.
+- Idempotency keys reused with another query, body or member, stray fields in a part, and encoded or
+  partial uploads.
+- Pages cut short by their size while replies arrived, a cursor across a restart, a thread of 60,000
+  posts, and one of 200 clips with 2,000 cues each. With 64 callers at once, the largest page of the
+  queue took up to 16 s and some got 429, but a write wasn't held up. Alone it took under a second.
+
+Not tried: the limit of 100,000 files, and a server that's short of memory.
