@@ -129,6 +129,14 @@ fn is_refused(reply: scenarios.Reply, status: Int, code: Str) -> Bool {
   reply.status() == status and reply.text_at("error") == code
 }
 
+// Whether the file is refused for the block that starts at this line, and nothing is saved.
+fn Studio.refuses(self, file: Str, line: Int, query: Str = complete) -> Bool {
+  reply = @send(file, query)
+  is_refused(reply, 400, "bad_subtitles")
+    and reply.text_at("message").contains("line {line} ")
+    and @is_untouched()
+}
+
 // ## Sending
 
 test "each cue of a file becomes an alternative, and its pauses are missing" with scenarios {
@@ -164,6 +172,25 @@ test "a bad file is refused with its first bad block's line, and saves nothing" 
       expect is_refused(reply, 400, "bad_subtitles") and reply.text_at("message").contains(message)
       expect to.is_untouched()
     }
+  })
+}
+
+test "a mistyped cue isn't lost in the header or a note" with scenarios {
+  with_server(() => {
+    studio = Studio()
+    last_cue = "\n\n00:04.000 --> 00:06.000\n[door creaks]\n"
+    for (start_of_file, line) in [
+      ("WEBVTT\n00:01,000 --> 00:03,000", 1),
+      ("WEBVTT\n0:01.000 --> 0:03.000", 1),
+      ("WEBVTT\n\nNOTE check\n00:01,000 --> 00:03,000", 3),
+      ("WEBVTT\n\nSTYLE\n00:01,000 --> 00:03,000", 3),
+    ] {
+      file = "{start_of_file}\nDo not open it.{last_cue}"
+      expect studio.refuses(file, line) and studio.refuses(file, line, plain)
+    }
+
+    sent = studio.send("WEBVTT\nKind: captions{last_cue}", complete)
+    expect sent.status() == 201 and sent.body == `{"batch":2,"cues":1,"version":2}`
   })
 }
 
