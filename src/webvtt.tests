@@ -1,3 +1,5 @@
+import random
+
 // Each cue that's read for a clip of ten seconds.
 fn cues_in(file: [u8], is_complete: Bool = false) -> List<(Int, Int, Text)> {
   read(file, 10_000, is_complete).map(cue => (cue.stretch.start_ms, cue.stretch.end_ms, cue.text))
@@ -144,6 +146,46 @@ test "any file is read or refused" (picks: List<u8>, noise: List<u8>) {
     expect e.client_code() == "bad_subtitles"
     return
   }
+}
+
+// What a line may start with, and what may follow it there.
+const openings: List<Text> = [
+  "",
+  "",
+  "",
+  "NOTE",
+  "STYLE",
+  "REGION",
+  "words",
+  "00:01.000 --> 00:02.000",
+]
+
+const endings: List<Text> = [
+  "",
+  "",
+  "",
+  " a",
+  " -->",
+  "00:03,000 --> 00:04,000",
+  " 00:03.000 --> 00:04.000",
+]
+
+test "a file that's taken has a cue for each of its arrows" {
+  var rng = random.new(1), taken = 0
+  for _ in 0..20_000 {
+    var file = "WEBVTT"
+    for line in 0..=rng.below(5) {
+      if line > 0 { file.add("\n{openings[rng.below(openings.size)]}") }
+      file.add(endings[rng.below(endings.size)])
+    }
+
+    file.add("\n\n00:05.000 --> 00:06.000\nthe end")
+    cues = cues_in(file, is_complete: rng.chance(0.5)) catch _ { continue }
+    if cues.size != file.count("-->") { panic("an arrow was passed over in {file}") }
+    taken += 1
+  }
+
+  expect taken > 1_000
 }
 
 test "a cue is written with its hours" {
