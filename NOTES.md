@@ -27,6 +27,7 @@ None.
     don't cover. Nobody's words can add or hide a cue.
 14. Correcting my words never opens a gap, even for a moment.
 15. Nobody else can change the words that carry my name.
+16. If my file is taken, every line with `-->` in it was read as a cue's times.
 
 ## Other rules
 - Every member is a reader of every thread, so a gap is queued before anyone has run into it.
@@ -66,9 +67,8 @@ None.
 - A subtitle file that isn't sent as `text/vtt` gets 415. Its version and form are checked before it's
   read, and room and quota after.
 - Only an empty line ends a block of a subtitle file. A cue with no empty line before it is refused, so
-  that it's never lost in the header, a note or another cue. So is a cue with `-->` in its words, or
-  with words that aren't UTF-8. A block whose second line is a cue's times is a cue, even if its first
-  line is `NOTE`.
+  that it's never lost in the header, a note or another cue. So is one with words that aren't UTF-8. A
+  block whose second line is a cue's times is a cue, even if its first line is `NOTE`.
 - A tag has to close on its own line, before the next `<`. An `&` that starts none of the four escapes
   is kept as it is. A cue's words aren't trimmed.
 - A cue says only `[missing]` if that's all that's left without its tags and the space around it. It's

@@ -53,6 +53,9 @@ Only a cue's times and words are kept. `<v Ann>` becomes `Ann: `, other tags are
 gets 400 `bad_subtitles`, with the line where its first bad block starts. A part that isn't a clip, or
 doesn't suit the form, gets 400 `unsuited_form`.
 
+A file may have `-->` only between a cue's readable times, and not in its header, a note, or a cue's
+identifier, settings or words.
+
 `complete=true` says that nothing outside the cues needs words. Each cue then also shows `covers`: its
 stretch with the pause after it, and for the earliest, the pause that opens the clip. If two cues could
 have a pause, the first in the file does. Availability, what's missing, read marks and the queue go by

@@ -50,7 +50,7 @@ fn Block.cue(self, length: Length, is_complete: Bool) -> NewCue? {
   if @lines.all(line => line.trim().is_empty()) { return none }
 
   // A cue's times come first, or else after its identifier.
-  at = @lines.find_where(line => times_in(line) is not none) else {
+  at = @lines.find_where(line => line.contains("-->")) else {
     if @line == 1 or ["NOTE", "STYLE", "REGION"].any(word => starts_with_word(@lines[0], word)) {
       return none
     }
@@ -63,6 +63,7 @@ fn Block.cue(self, length: Length, is_complete: Bool) -> NewCue? {
     fail bad_block(@line, "has a stray -->, or a cue with no empty line before it")
   }
 
+  (start_ms, end_ms) = times_in(@lines[at]) else fail bad_block(@line, "has no readable times")
   words = @lines[at + 1..].map(line => @words_in(line)).join("\n")
   if is_missing_mark(words) {
     if is_complete {
@@ -73,7 +74,6 @@ fn Block.cue(self, length: Length, is_complete: Bool) -> NewCue? {
   }
 
   text = NewWords.of(words) else fail bad_block(@line, "needs words to read, of up to 10,000 bytes")
-  (start_ms, end_ms) = times_in(@lines[at]) else panic("it was found by its times")
   if start_ms >= length { fail bad_block(@line, "starts after the clip has ended") }
   if start_ms >= end_ms { fail bad_block(@line, "has to end after it starts") }
   NewCue { stretch: Stretch { start_ms, end_ms: min(end_ms, length) }, text }
@@ -81,8 +81,9 @@ fn Block.cue(self, length: Length, is_complete: Bool) -> NewCue? {
 
 // Reads a line such as "00:01.000 --> 00:03.000 align:start".
 fn times_in(line: [u8]) -> (Size, Size)? {
-  (before, after) = line.cut_bytes("-->")
-  (try time_in(before.trim()), try time_in(try (try after).words().first()))
+  (before, some(after)) = line.cut_bytes("-->") else return none
+  if after.contains("-->") { return none }
+  (try time_in(before.trim()), try time_in(try after.words().first()))
 }
 
 // A cue may run any distance past its clip's end, and no clip is this long.

@@ -26,7 +26,7 @@ test "a file may have a byte order mark, and any line ends" {
 
 test "all but a cue's times and words is ignored" {
   file = """
-    WEBVTT - take 2 --> 3
+    WEBVTT - take 2 -> 3
     Kind: captions
 
     STYLE
@@ -36,7 +36,7 @@ test "all but a cue's times and words is ignored" {
     id:top
 
     NOTE a < b,
-    and b --> c
+    and b -> c
 
     NOTES 1
     00:01.000 --> 00:02.000 align:start region:top
@@ -98,6 +98,13 @@ test "a cue is never lost in the block before it" {
   for before in ["NOTE\nabout it", "00:01.000 --> 00:02.000\na", "00:01.000 --> 00:02"] {
     expect is_bad_at(3, "WEBVTT\n\n{before}\n{cue}")
   }
+}
+
+test "an arrow may stand only between a cue's times" {
+  expect is_bad_at(1, saying("a").replace("WEBVTT", "WEBVTT - take 2 --> 3"))
+  expect is_bad_at(6, saying("a\n\nNOTE a < b,\nand b --> c"))
+  expect is_bad_at(3, timed("00:01.000 --> 00:02.000 00:03.000 --> 00:04.000"))
+  expect is_bad_at(3, timed("a --> b\n00:01.000 --> 00:02.000")) and is_bad_at(3, saying("a --> b"))
 }
 
 test "a file needs a header and a cue" {
