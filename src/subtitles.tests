@@ -70,6 +70,9 @@ const overlapping = "\u{feff}"
 
     """.replace("\n", "\r\n")
 
+// A file with one cue, for all of a clip of ten seconds.
+fn cue_of(words: Str) -> Text { "WEBVTT\n\n00:00.000 --> 00:10.000\n{words}" }
+
 // The ticket's four members, and a thread of Ann's.
 data Studio { ann: TestClient, bo: TestClient, cy: TestClient, dee: TestClient, thread: Text }
 
@@ -191,6 +194,32 @@ test "a mistyped cue isn't lost in the header or a note" with scenarios {
 
     sent = studio.send("WEBVTT\nKind: captions{last_cue}", complete)
     expect sent.status() == 201 and sent.body == `{"batch":2,"cues":1,"version":2}`
+  })
+}
+
+test "a cue that says nothing but its speaker's name doesn't close a gap" with scenarios {
+  with_server(() => {
+    studio = Studio()
+    for words in ["<v Ann>[missing]", "<v Ann></v>", "[missing]\u{200b}"] {
+      expect studio.refuses(cue_of(words), 3)
+    }
+
+    expect studio.send(cue_of("<v Ann>[missing] texture"), complete).status() == 201
+    expect studio.given()[0].text == "Ann: [missing] texture"
+  })
+}
+
+test "a speaker's [missing] is skipped, and one with an invisible character can't be added"
+    with scenarios {
+  with_server(() => {
+    studio = Studio()
+    file = "WEBVTT\n\n00:00.000 --> 00:04.000\n<v Ann>[missing]\n\n00:04.000 --> 00:10.000\nGo."
+    expect studio.send(file).body == `{"batch":2,"cues":1,"version":2}`
+    expect studio.missing() == [(0, 4000)]
+
+    expect scenes.help(studio.dee, studio.post(), "caption", "[missing]\u{200b}").status() == 400
+    expect studio.correct(2, "[missing]\u{200b}").status() == 400
+    expect studio.shown("version") == "2"
   })
 }
 
