@@ -48,3 +48,35 @@ test "one character to read is enough" (before: Picks, after: Picks) with scenar
     expect statuses_for(text_of(before) + seen + text_of(after)) == [201, 201, 201, 204, 201]
   })
 }
+
+const markup: List<Text> = ["", "<v Ann>", "<v.loud [missing]>", "</v>", "<i>", "<00:00.000>"]
+
+// Markup and unseen characters, with no empty line among them.
+fn padding(picks: Picks) -> Text {
+  unseen = text_of(picks).replace("\r", "\n").replace("\n", " \n ")
+  sim.one_of(markup) + unseen + sim.one_of(markup)
+}
+
+test "nothing that's put around it makes a gap's mark, or no words, close a gap" (
+  before: Picks,
+  after: Picks,
+  is_marked: Bool,
+) with scenarios {
+  said = if is_marked { "[missing]" } else { "" }
+  (words, cue) = (text_of(before) + said + text_of(after), padding(before) + said + padding(after))
+  with_server(() => {
+    ann = scenes.reader("ann", scenes.deaf)
+    thread = start_thread(ann, [scenes.sound(ann, 2)])
+    post = "{thread}/posts/1"
+    file = scenes.one_cue(cue) + "\n\n00:00.001 --> 00:00.002\nGo."
+    sent = [true, false].map(is_complete => {
+      query = "version=1&form=caption&complete={is_complete}"
+      scenes.send_subtitles(ann, "{post}/parts/1", query, file).status()
+    })
+
+    expect sent == [400, if is_marked { 201 } else { 400 }]
+    expect scenes.help(ann, post, "caption", words).status() == 400
+    expect scenes.correct(ann, post, 2, words).status() == 400
+    expect ann.get(thread).json_at("posts.0.available") == "false"
+  })
+}
