@@ -36,8 +36,8 @@ None.
 - An optional part is marked as missing, but holds up nobody and isn't queued.
 - A post needs an essential part, or it would be available with nothing in it to use.
 - A title, a text or an alternative needs a character that isn't a space, a control character or
-  invisible. An alternative's words also can't be just `[missing]`, with or without Unicode's white
-  space around it. One that was saved before either rule counts until it's withdrawn or corrected.
+  invisible. An alternative's words also can't be just `[missing]`, with or without such characters
+  around it. One that was saved before these rules counts until it's withdrawn or corrected.
 - A correction's words are checked first, so bad ones get 400 whoever sends them, and even if they're
   the words that the alternative has. Words are the same only if they're the same bytes.
 - A corrected alternative goes by its new id wherever ids set the order: in the source, among those
@@ -71,8 +71,8 @@ None.
   block whose second line is a cue's times is a cue, even if its first line is `NOTE`.
 - A tag has to close on its own line, before the next `<`. An `&` that starts none of the four escapes
   is kept as it is. A cue's words aren't trimmed.
-- A cue says only `[missing]` if that's all that's left without its tags and the space around it. It's
-  skipped even if it lies outside the clip.
+- A cue that says only `[missing]` is skipped even if it lies outside the clip. Speakers' names count
+  toward a cue's 10,000 bytes.
 - Fetching a thread, or playing its subtitles, marks nothing read.
 - A form counts toward a read mark only if the post was shown in it and the reader still accepts it.
   A mark from before marks had `shown_in` counts as shown in every form.

@@ -54,7 +54,9 @@ gets 400 `bad_subtitles`, with the line where its first bad block starts. A part
 doesn't suit the form, gets 400 `unsuited_form`.
 
 A file may have `-->` only between a cue's readable times, and not in its header, a note, or a cue's
-identifier, settings or words.
+identifier, settings or words. A cue is judged without the names from its speakers' tags. If it then
+has nothing to read, the file is refused. If it says only `[missing]`, it's skipped, or a complete file
+is refused.
 
 `complete=true` says that nothing outside the cues needs words. Each cue then also shows `covers`: its
 stretch with the pause after it, and for the earliest, the pause that opens the clip. If two cues could

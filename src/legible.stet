@@ -12,7 +12,7 @@ pub fn is_legible(text: Str) -> Bool { not unicode.trim_where(text, is_invisible
 // What a played file says where nobody has written any words yet.
 pub const missing_mark = "[missing]"
 
-pub fn is_missing_mark(text: Str) -> Bool { unicode.trim(text) == missing_mark }
+pub fn is_missing_mark(text: Str) -> Bool { unicode.trim_where(text, is_invisible) == missing_mark }
 
 fn is_invisible(char: Char) -> Bool {
   char.is_space()

@@ -1,6 +1,6 @@
 // The WebVTT format of subtitle files.
 import error { Sentence }
-import ./legible { is_missing_mark }
+import ./legible { is_legible, is_missing_mark }
 import ./parts { Version }
 import ./posts { NewCue, NewWords }
 import ./stretches { Length, Position, Stretch }
@@ -64,8 +64,8 @@ fn Block.cue(self, length: Length, is_complete: Bool) -> NewCue? {
   }
 
   (start_ms, end_ms) = times_in(@lines[at]) else fail bad_block(@line, "has no readable times")
-  words = @lines[at + 1..].map(line => @words_in(line)).join("\n")
-  if is_missing_mark(words) {
+  Wording { named, said } = @wording_from(at + 1)
+  if is_missing_mark(said) {
     if is_complete {
       fail bad_block(@line, "is marked as missing, so the file isn't complete")
     }
@@ -73,7 +73,8 @@ fn Block.cue(self, length: Length, is_complete: Bool) -> NewCue? {
     return none
   }
 
-  text = NewWords.of(words) else fail bad_block(@line, "needs words to read, of up to 10,000 bytes")
+  if not is_legible(said) { fail bad_block(@line, "needs words to read") }
+  text = NewWords.of(named) else fail bad_block(@line, "has over 10,000 bytes of words")
   if start_ms >= length { fail bad_block(@line, "starts after the clip has ended") }
   if start_ms >= end_ms { fail bad_block(@line, "has to end after it starts") }
   NewCue { stretch: Stretch { start_ms, end_ms: min(end_ms, length) }, text }
@@ -107,17 +108,28 @@ fn number_in(text: [u8], digits: Int, limit: Int) -> Size? {
   if text.size == digits and number < limit { number } else { none }
 }
 
-// Returns a line of a cue without its markup.
-fn Block.words_in(self, line: [u8]) -> Text {
-  pieces = (line.utf8() else fail bad_block(@line, "isn't UTF-8")).split('<').list()
-  var words = unescaped(pieces[0])
-  for piece in pieces[1..] {
-    (tag, some(after)) = piece.cut('>') else fail bad_block(@line, "has a < that isn't closed")
-    if speaker_in(tag) is some(speaker) { words.add("{unescaped(speaker)}: ") }
-    words.add(unescaped(after))
+// A cue without its markup. It's saved with its speakers' names, but judged by what they said.
+data Wording { named: Text = "", said: Text = "" }
+
+fn Wording.add(edit self, words: Str) {
+  @named.add(words)
+  @said.add(words)
+}
+
+fn Block.wording_from(self, first: Size) -> Wording {
+  var wording = Wording {}
+  for i, line in @lines[first..] {
+    if i > 0 { wording.add("\n") }
+    pieces = (line.utf8() else fail bad_block(@line, "isn't UTF-8")).split('<').list()
+    wording.add(unescaped(pieces[0]))
+    for piece in pieces[1..] {
+      (tag, some(after)) = piece.cut('>') else fail bad_block(@line, "has a < that isn't closed")
+      if speaker_in(tag) is some(speaker) { wording.named.add("{unescaped(speaker)}: ") }
+      wording.add(unescaped(after))
+    }
   }
 
-  words
+  wording
 }
 
 // Reads a tag such as "v Ann", or "v.loud Ann" with a class.
