@@ -90,6 +90,7 @@ data ModelPost {
   parent: Int? = none,
   parts: List<ModelPart>,
   edits: Int = 0,
+  corrections: List<Aid> = [],  // of notes that were current, in the order that they were made
 }
 
 // A post as a reader was shown it, with what they accepted then, and what a mark has to send back.
@@ -194,14 +195,17 @@ fn ModelPost.is_available(self, accepts: [Text]) -> Bool {
   @parts.all(part => not part.is_essential or part.lacks(accepts).is_empty())
 }
 
-// Whether what the reader saw is still there, and was enough for them.
+// Whether what the reader saw is still there, was enough for them, and hasn't been corrected.
 fn Sight.is_enough(self, now: ModelPost, accepts: [Text]) -> Bool {
   var still_there = copy @post
   for i, part in now.parts {
     still_there.parts[i].notes.retain(note => part.notes.has(note))
   }
 
-  @post.edits == now.edits and still_there.is_available(accepts.filter(form => @accepted.has(form)))
+  counted = accepts.filter(form => @accepted.has(form))
+  @post.edits == now.edits
+    and still_there.is_available(counted)
+    and not now.corrections[@post.corrections.size..].any(aid => counted.has(aid.name))
 }
 
 fn Reader.has_read(self, index: Int, post: ModelPost) -> Bool {
@@ -454,6 +458,7 @@ fn World.correct(edit self, who: Int?, spot: Spot, pick: Small, wording: Wording
   expect reply.status() == expected and (expected != 200 or reply.int_at("id") == id)
   expect client.get(source).int_at("version") == if is_changed { id } else { version }
   if is_changed {
+    if @posts[index].parts[at].notes.has(note) { @posts[index].corrections.push(note.aid) }
     edit part = @posts[index].parts[at]
     edit listed = if part.stale.has(note) { part.stale } else { part.notes }
     listed.retain(each => each != note)
@@ -549,7 +554,12 @@ fn World.mark(edit self, who: Int, pick: Small) {
   is_enough = sight.is_enough(@posts[index], reader.accepts)
   reply = scenes.mark_read(reader.client, @path(index), sight.version, sight.shown_in)
   expect reply.status() == if is_enough { 204 } else { 409 }
-  if is_enough { @readers[who].marked[index] = sight }
+  if is_enough {
+    @readers[who].marked[index] = sight
+  } else {
+    is_available = @posts[index].is_available(reader.accepts)
+    expect reply.text_at("error") == if is_available { "changed" } else { "not_available" }
+  }
 }
 
 // ## Comparing them
@@ -842,6 +852,25 @@ test "the server agrees with a plain model through a long conversation" with sce
   set_time_limit(5m)
   var rng = random.new(each(0..12))
   compare(:video, List.filled_by(100, _ => draw(edit rng)))
+}
+
+// A busy post, whose alternatives overlap and are often corrected.
+test "the server agrees with a plain model through many corrections" with scenarios {
+  set_time_limit(5m)
+  var rng = random.new(each(0..6))
+  compare(:audio, List.filled_by(60, _ => {
+    (who, pick, aid) = (rng.below(6), rng.below(6), Aid.all[rng.below(Aid.all.size)])
+    spot = Spot { post: 0, part: 0 }
+    match rng.below(20) {
+      0..=3 => Action.help(who, spot, aid, pick)
+      4..=7 => :correct(none, spot, pick, :new)
+      8..=10 => :look(who)
+      11..=15 => :mark(who, 0)
+      16 => :withdraw(none, spot, pick)
+      17..=18 => :accept(who, pick)
+      else => draw(edit rng)
+    }
+  }))
 }
 
 // No drawn list is long enough to fill a post.

@@ -419,6 +419,23 @@ pub fn Post.correct_alternative(edit self, member: Str, id: Int) -> Version {
       }
   }
 
+  // The post is unread for whoever was shown the old words, while they accept that form.
+  claim if succeeds {
+    every part in old @parts {
+      every each in part.alternatives {
+        if each.added_in == id and parts.is_current(each, part) {
+          every mark: ReadMark, accepted: Forms {
+            if mark.version < result
+                and mark.shown_in.has(each.form.form)
+                and accepted.has(each.form.form) {
+              not @is_read(mark, accepted)
+            }
+          }
+        }
+      }
+    }
+  }
+
   // Whatever comes or goes is the member's own.
   claim if succeeds { post_changes.changes_only_own(old self, self, member) }
 
