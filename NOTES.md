@@ -1,7 +1,10 @@
 # Notes
 
 ## Open questions about the spec
-None.
+- Rule 17 goes by the forms in a reader's latest mark, since a fetch is never recorded. So if they mark
+  the post again without captions, from an older screen or while they've turned captions off, it's read
+  though a caption that they once saw has been corrected. Should a new mark also answer for the forms
+  of the one that it replaces?
 
 ## What must always hold
 1. I'm told that a post is available only when all of every essential part reaches me in a form that
@@ -28,6 +31,8 @@ None.
 14. Correcting my words never opens a gap, even for a moment.
 15. Nobody else can change the words that carry my name.
 16. If my file is taken, every line with `-->` in it was read as a cue's times.
+17. A post is never read for me while a correction has changed words that I was shown, in a form that I
+    still accept.
 
 ## Other rules
 - Every member is a reader of every thread, so a gap is queued before anyone has run into it.
@@ -78,7 +83,10 @@ None.
   A mark from before marks had `shown_in` counts as shown in every form.
 - A mark for an older version doesn't replace a newer one that still counts.
 - A read post is unread again once its author edits it, or once what the reader was shown is no longer
-  enough, because an alternative was withdrawn or corrected, or they changed their forms.
+  enough, because an alternative was withdrawn or they changed their forms.
+- A correction undoes an earlier mark in its form even if the alternative was added after that mark.
+  The mark counts again if the reader drops the form, and what else they were shown is enough.
+- A correction from before rule 17 undoes a mark only where withdrawing the alternative would have.
 - A part's file has to be its author's own upload, with a Content-Type that suits its kind, and can be
   in only one part. A replaced file is deleted.
 - A request for several ranges, or with no `If-Range` that names the file, gets 200 and the whole file.

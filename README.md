@@ -75,8 +75,12 @@ alternative's new id, and the old id and words are gone.
     api $ann $post/alternatives/3 -X PUT --json '{"text":"[door slams]"}'   # {"id":5}
 
 It keeps its part, form, `stretch`, `covers` and `batch`, so no gap opens, and a stale one stays stale.
-A reader who relied on the old words finds the post unread. Sending the words that it already has
-changes nothing, and gives the same id.
+Sending the words that it already has changes nothing, and gives the same id.
+
+Once a current alternative is corrected, a read mark for an earlier version doesn't count if the post
+was shown in that alternative's form and the reader still accepts it. That holds whatever else covers
+the part, and even if the alternative is later withdrawn. Sending such a mark gets 409 `changed`, or
+`not_available` if the post isn't available. Correcting a stale one makes nothing unread.
 
 The words are checked as a new alternative's are: they get 400 if they're blank, or say only
 `[missing]`. They take the old words' place in your quota, and need no spare room in the post.

@@ -64,10 +64,15 @@ pub type Post {
   pub readonly version: Version,
   pub readonly edited_in: Version,  // the version in which its author last changed it
   pub readonly parts: List<Part>,
+
+  // The version in which a current alternative of each form was last corrected. It's kept here
+  // because it has to outlast the alternative.
+  pub readonly corrected_in: Map<Form, Version> = Map(),
 }
   // Otherwise a bare screenshot that's marked optional would be "available" to everyone.
   claim @parts.any(part => part.is_essential)
   claim @edited_in <= @version
+  claim every _, corrected in @corrected_in { corrected <= @version }
   claim every part in @parts {
     part.set_in <= @edited_in
       and every alternative in part.alternatives { alternative.added_in <= @version }
@@ -132,11 +137,25 @@ pub fn Post.was_usable_in(self, shown: Version, accepted: [Form]) -> Bool {
     and @parts.all(part => not part.is_essential or part.is_covered(accepted, shown))
 }
 
+fn Post.is_corrected_since(self, shown: Version, form: Form) -> Bool {
+  @corrected_in.get(form) is some(corrected) and corrected > shown
+}
+
 // A form counts only if the reader was shown the post in it, and still accepts it.
 pub fn Post.is_read(self, mark: ReadMark?, accepted: [Form]) -> Bool {
   claim result
     == (mark is some(marked)
-      and @was_usable_in(marked.version, forms.in_both(marked.shown_in, accepted)))
+      and @was_usable_in(marked.version, forms.in_both(marked.shown_in, accepted))
+      and every form: Form {
+        if marked.shown_in.has(form) and accepted.has(form) {
+          (@corrected_in.get(form) else 0) <= marked.version
+        }
+      })
+
+  // No correction leaves a post unread for good.
+  claim if mark is some(marked) and marked.version == @version and marked.shown_in == accepted {
+    result == @is_available(accepted)
+  }
 
   // No post counts as read while it's unavailable, or has content that the reader hasn't seen, or
   // if they couldn't use what they were shown.
@@ -149,7 +168,9 @@ pub fn Post.is_read(self, mark: ReadMark?, accepted: [Form]) -> Bool {
   }
 
   shown = mark else return false
-  @was_usable_in(shown.version, forms.in_both(shown.shown_in, accepted))
+  counted = forms.in_both(shown.shown_in, accepted)
+  @was_usable_in(shown.version, counted)
+    and not counted.any(form => @is_corrected_since(shown.version, form))
 }
 
 pub fn Post.index_of(self, part: Number) -> Size {
@@ -389,7 +410,7 @@ pub fn Post.add_batch(edit self, helper: Str, part: Number, new: NewBatch) -> Ve
 }
 
 // Gives an alternative the id under which its new words are saved, and returns that. It needs no
-// room, and read marks for earlier versions no longer count it.
+// room.
 pub fn Post.correct_alternative(edit self, member: Str, id: Int) -> Version {
   // Its helper always can, however full the post is.
   claim if (any part in old @parts {
@@ -458,6 +479,7 @@ pub fn Post.correct_alternative(edit self, member: Str, id: Int) -> Version {
     corrected = Alternative { ..was, added_in: @version, stays_stale: part.is_stale(was) }
     part.alternatives.remove(at)
     part.alternatives.push(corrected)
+    if not corrected.stays_stale { @corrected_in[was.form.form] = @version }
     return @version
   }
 
