@@ -477,6 +477,33 @@ test "a corrected cue keeps its place, its pauses and its file, under a new id" 
   })
 }
 
+// The ids that Cy is given, in order. The played file has to agree.
+fn Studio.order(self) -> List<Int> {
+  ids = json.decode<List<Given>>(@shown("parts.0.alternatives")).map(each => each.id)
+  expect @play().body.lines().filter_map(line => line.to_int()) == ids
+  ids
+}
+
+test "a corrected cue keeps its place among those that start together" with scenarios {
+  with_server(() => {
+    studio = Studio()
+    times = "00:01.000 --> 00:03.000"
+    _ = studio.send("WEBVTT\n\n{times}\n- Is it stuk?\n\n{times}\n- Yes.", complete)
+    expect studio.correct(2, "- Is it stuck?").body == `{"id":4}`
+    expect studio.order() == [4, 3]
+
+    knock = scenes.help(studio.dee, studio.post(), "caption", "[knock]", (1000, 2000))
+    expect knock.body == `{"id":5}` and studio.correct(3, "- Yes!").body == `{"id":6}`
+    expect studio.correct(4, "- Is it jammed?").body == `{"id":7}` and studio.order() == [7, 6, 5]
+
+    kill()
+    start([])
+    expect studio.order() == [7, 6, 5]
+    source = studio.dee.get("{studio.post()}/source").json_at("parts.0.alternatives")
+    expect json.decode<List<Given>>(source).map(each => each.id) == [5, 6, 7]
+  })
+}
+
 test "a cue can be corrected in a post that has no room left" with scenarios {
   with_server(() => {
     studio = Studio(7_200_000)
