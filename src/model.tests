@@ -70,6 +70,7 @@ data Note {
 fn Note.is_for(self, ms: Int) -> Bool { instants_of(@covers else @stretch).has(ms) }
 
 // `content` is the part's text or its file's id, and is different for each content that it has had.
+// A note keeps its place in the list when it's corrected.
 data ModelPart {
   kind: Kind,
   content: Text,
@@ -155,7 +156,7 @@ fn ModelPart.can_be_subtitled(self, aid: Aid) -> Bool {
 }
 
 fn ModelPart.subtitles(self, aid: Aid) -> Text {
-  notes = @notes.filter(note => note.aid == aid).sorted_by(note => note.id)
+  notes = @notes.filter(note => note.aid == aid)
   holes = runs_of(instants_of(@whole()).filter(ms => not notes.any(note => note.is_for(ms))))
   var file = "WEBVTT\n"
   for ms in instants_of(@whole()) {
@@ -461,8 +462,9 @@ fn World.correct(edit self, who: Int?, spot: Spot, pick: Small, wording: Wording
     if @posts[index].parts[at].notes.has(note) { @posts[index].corrections.push(note.aid) }
     edit part = @posts[index].parts[at]
     edit listed = if part.stale.has(note) { part.stale } else { part.notes }
-    listed.retain(each => each != note)
-    listed.push(Note { ..note, id, words })
+    for edit each in listed {
+      if each == note { each = Note { ..note, id, words } }
+    }
   }
 }
 
@@ -647,8 +649,8 @@ fn World.check_source(self, index: Int) {
     expect shown.at("kind").text() == part.kind.name
     expect shown.at(if part.kind is :text { "text" } else { "file" }).text() == part.content
     expect shown.at("duration_ms").opt_int() == part.duration_ms
-    expect notes_in(shown.at("alternatives")) == part.notes
-    expect notes_in(shown.at("stale")) == part.stale
+    expect notes_in(shown.at("alternatives")) == part.notes.sorted_by(note => note.id)
+    expect notes_in(shown.at("stale")) == part.stale.sorted_by(note => note.id)
   }
 }
 
