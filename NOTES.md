@@ -33,6 +33,7 @@
 16. If my file is taken, every line with `-->` in it was read as a cue's times.
 17. A post is never read for me while a correction has changed words that I was shown, in a form that I
     still accept.
+18. Correcting my words never changes the order in which a reader gets them.
 
 ## Other rules
 - Every member is a reader of every thread, so a gap is queued before anyone has run into it.
@@ -45,8 +46,8 @@
   around it. One that was saved before these rules counts until it's withdrawn or corrected.
 - A correction's words are checked first, so bad ones get 400 whoever sends them, and even if they're
   the words that the alternative has. Words are the same only if they're the same bytes.
-- A corrected alternative goes by its new id wherever ids set the order: in the source, among those
-  that start together, and when stale ones are deleted.
+- A corrected alternative goes by its new id in the source, and when stale ones are deleted. One that
+  was corrected before rule 18 keeps the place that its id then gave it.
 - Silence needs a caption, such as "[silence]", since the service can't tell it from a skipped line.
   The one exception is the pauses of a subtitle file that's called complete.
 - A clip's duration and tracks go by its author's word, and only they can correct them.

@@ -64,8 +64,9 @@ have a pause, the first in the file does. Availability, what's missing, read mar
 `covers`, so withdrawing a cue opens its pauses too.
 
 The file that you play has the part's current alternatives in that form, however they were added, by
-start and then id. Each stretch that they don't cover is a cue with no id that says `[missing]`. Those
-are skipped if you send the file back, or refused if you call it complete.
+start and then in the order that they were added, as in a thread. Each stretch that they don't cover is
+a cue with no id that says `[missing]`. Those are skipped if you send the file back, or refused if you
+call it complete.
 
 ## Correcting your words
 
@@ -75,7 +76,8 @@ alternative's new id, and the old id and words are gone.
     api $ann $post/alternatives/3 -X PUT --json '{"text":"[door slams]"}'   # {"id":5}
 
 It keeps its part, form, `stretch`, `covers` and `batch`, so no gap opens, and a stale one stays stale.
-Sending the words that it already has changes nothing, and gives the same id.
+In threads and played files, it also keeps its place among those that start together. Sending the
+words that it already has changes nothing, and gives the same id.
 
 Once a current alternative is corrected, a read mark for an earlier version doesn't count if the post
 was shown in that alternative's form and the reader still accepts it. That holds whatever else covers

@@ -102,12 +102,16 @@ pub data Alternative {
   batch: Version? = none,     // For a cue of a subtitle file, it's the id of the file's first cue.
   covers: Stretch? = none,    // If that file was called complete, it's the stretch with its pauses.
   stays_stale: Bool = false,  // It was corrected while stale, so its id is newer than the content.
+  first_id: Version? = none,  // If it has been corrected, it keeps the place that this id gave it.
 }
 
 const only_instant = Stretch { start_ms: 0, end_ms: 1 }
 
 pub fn Alternative.played(self) -> Stretch { @stretch else only_instant }
 fn Alternative.covered(self) -> Stretch { @covers else @played() }
+
+// This orders the alternatives that start together.
+pub fn Alternative.place(self) -> Version { @first_id else @added_in }
 
 // `set_in` is the version in which the part got this content.
 pub data Part {
@@ -139,9 +143,11 @@ pub fn Part.offered(self, accepted: [Form]) -> List<Alternative> {
         and accepted.has(alternative.form.form))
   }
 
+  claim every i in 0..result.size, j in i..result.size { turn_of(result[i]) <= turn_of(result[j]) }
+
   @alternatives
     .filter(alternative => @offers(alternative, accepted))
-    .sorted_by(alternative => alternative.played().start_ms)
+    .sorted_by(alternative => (alternative.played().start_ms, alternative.place()))
 }
 
 // Returns the stretches of a track that don't reach the reader, going by the alternatives that had
@@ -238,6 +244,11 @@ pub spec fn conveys(form: AlternativeForm, content: Content, track: Track) -> Bo
 
 pub spec fn is_current(alternative: Alternative, part: Part) -> Bool {
   alternative.added_in > part.set_in and not alternative.stays_stale
+}
+
+// A reader gets alternatives in the order of these.
+pub spec fn turn_of(alternative: Alternative) -> (Int, Int) {
+  (alternative.stretch?.start_ms else 0, alternative.first_id else alternative.added_in)
 }
 
 pub spec fn reaches(part: Part, track: Track, instant: Int, accepted: [Form], as_of: Int) -> Bool {

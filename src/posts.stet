@@ -476,7 +476,7 @@ pub fn Post.correct_alternative(edit self, member: Str, id: Int) -> Version {
     if member != was.author { fail error.forbidden("Only its helper can correct it.") }
 
     @version += 1
-    corrected = Alternative { ..was, added_in: @version, stays_stale: part.is_stale(was) }
+    corrected = Alternative { ..was, added_in: @version, stays_stale: part.is_stale(was), first_id: was.place() }
     part.alternatives.remove(at)
     part.alternatives.push(corrected)
     if not corrected.stays_stale { @corrected_in[was.form.form] = @version }
@@ -497,7 +497,9 @@ spec fn renumbers(was: Part, now: Part, at: Int, id: Int) -> Bool {
       ..was.alternatives[at],
       added_in: new.added_in,
       stays_stale: new.stays_stale,
+      first_id: new.first_id,
     }
+    and parts.turn_of(new) == parts.turn_of(was.alternatives[at])
     and parts.is_current(new, now) == parts.is_current(was.alternatives[at], was)
 }
 

@@ -88,13 +88,7 @@ fn cues_to_play(
       and saved.parts.get(part_number - 1) is some(clip)
       and has_just_the_current(result, clip, form, state, thread, number)
       and marks_what_is_uncovered(result, clip, form)
-  }
-
-  claim if succeeds {
-    every i in 0..result.size, j in i..result.size {
-      (result[i].stretch.start_ms, result[i].id else 0)
-        <= (result[j].stretch.start_ms, result[j].id else 0)
-    }
+      and every i in 0..result.size, j in i..result.size { may_precede(result[i], result[j], clip) }
   }
 
   post = state.post(thread, number)
@@ -109,7 +103,9 @@ fn cues_to_play(
 
   marks = part.missing(track, [form.form], post.version)
     .map(stretch => Cue { id: none, stretch, words: missing_mark })
-  (written + marks).sorted_by(cue => (cue.stretch.start_ms, cue.id else 0))
+
+  // The sort is stable, so cues that start together stay in the order that a reader gets them.
+  (marks + written).sorted_by(cue => cue.stretch.start_ms)
 }
 
 // ## What the claims ask of a played file
@@ -120,6 +116,18 @@ spec fn is_current_in(alternative: Alternative, part: Part, form: AlternativeFor
 
 spec fn is_cue_of(cue: Cue, alternative: Alternative) -> Bool {
   cue.id == alternative.added_in and if alternative.stretch is some(timed) { cue.stretch == timed }
+}
+
+// Cues go by start. Of those that start together, a mark is first, and the rest take their turns.
+spec fn may_precede(cue: Cue, later: Cue, part: Part) -> Bool {
+  cue.stretch.start_ms <= later.stretch.start_ms
+    and if cue.stretch.start_ms == later.stretch.start_ms and cue.id is not none {
+      any first in part.alternatives {
+        is_cue_of(cue, first) and any second in part.alternatives {
+          is_cue_of(later, second) and parts.turn_of(first) <= parts.turn_of(second)
+        }
+      }
+    }
 }
 
 spec fn has_just_the_current(
