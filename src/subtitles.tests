@@ -223,6 +223,25 @@ test "a speaker's [missing] is skipped, and one with an invisible character can'
   })
 }
 
+test "words between < and > aren't taken for a tag" with scenarios {
+  with_server(() => {
+    studio = Studio()
+    for words in [
+      "Press <Enter> to open.",
+      "x < 3 and y > 2",
+      "Turn<br>left",
+      "Press <B> to jump.",
+      "Yes, <i think so>",
+    ] {
+      expect studio.refuses(cue_of(words), 3)
+    }
+
+    tagged = "<v.loud Ann><c.red>Press</c> <00:01.000><lang en><b>&lt;Enter&gt;</b></lang></v>"
+    expect studio.send(cue_of(tagged), complete).status() == 201
+    expect studio.given()[0].text == "Ann: Press <Enter>"
+  })
+}
+
 test "only a clip that suits the form has subtitles" with scenarios {
   with_server(() => {
     studio = Studio()
