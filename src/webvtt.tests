@@ -83,6 +83,24 @@ test "a speaker is named, other tags are dropped, and escapes are decoded once" 
   }
 }
 
+const tag_names: List<Text> = ["b", "i", "u", "c", "v", "lang", "ruby", "rt"]
+const other_names: List<Text> = ["", "B", "V", "br", "video", "r", "Enter", "3", "00:01.00", "&lt;"]
+
+test "what's between < and > is dropped only if it's one of WebVTT's tags" {
+  (slash, name) = (each("", "/", "//"), each(tag_names + other_names))
+  (classes, words) = (each("", ".red", ".a.B", ".", "..a"), each("", " ", " think so", "\tAnn"))
+  opens = slash == "" and classes is "" | ".red" | ".a.B" and (words == "" or name is "v" | "lang")
+  closes = slash == "/" and classes == "" and words == ""
+
+  file = saying("a<{slash}{name}{classes}{words}>z")
+  if tag_names.has(name) and (opens or closes) {
+    speaker = if name == "v" and not words.is_blank() { "{words.trim()}: " } else { "" }
+    expect cues_in(file) == [(1000, 2000, "a{speaker}z")]
+  } else {
+    expect is_bad_at(3, file)
+  }
+}
+
 test "a cue needs closed tags, and words that an alternative could have" {
   for words in ["", "<i></i>", "&nbsp;", "\u{200b}", "1 < 2", "1 < <b>2</b>", "1 < 2\n3 > 2"] {
     expect is_bad_at(3, saying(words))
