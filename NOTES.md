@@ -75,7 +75,10 @@
 - Only an empty line ends a block of a subtitle file. A cue with no empty line before it is refused, so
   that it's never lost in the header, a note or another cue. So is one with words that aren't UTF-8. A
   block whose second line is a cue's times is a cue, even if its first line is `NOTE`.
-- A tag has to close on its own line, before the next `<`. An `&` that starts none of the four escapes
+- A tag has to close on its own line, before the next `<`. It can't have an empty class, and only `<v>`
+  and `<lang>` can have a space, even with no words after it. Tags needn't be paired. A `<` outside a
+  cue's words, as in a note, is ignored with the rest of it.
+- An `&` that starts none of the four escapes
   is kept as it is. A cue's words aren't trimmed.
 - A cue that says only `[missing]` is skipped even if it lies outside the clip. Speakers' names count
   toward a cue's 10,000 bytes.

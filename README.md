@@ -58,6 +58,10 @@ identifier, settings or words. A cue is judged without the names from its speake
 has nothing to read, the file is refused. If it says only `[missing]`, it's skipped, or a complete file
 is refused.
 
+The only tags are timestamps, and `b`, `i`, `u`, `c`, `v`, `lang`, `ruby` and `rt` in lower case, opening
+or closing. An opening one may have classes, and only `v` and `lang` may have words after a space. Any
+other `<` in a cue's words refuses the file, so write it as `&lt;`.
+
 `complete=true` says that nothing outside the cues needs words. Each cue then also shows `covers`: its
 stretch with the pause after it, and for the earliest, the pause that opens the clip. If two cues could
 have a pause, the first in the file does. Availability, what's missing, read marks and the queue go by

@@ -124,6 +124,10 @@ fn Block.wording_from(self, first: Size) -> Wording {
     wording.add(unescaped(pieces[0]))
     for piece in pieces[1..] {
       (tag, some(after)) = piece.cut('>') else fail bad_block(@line, "has a < that isn't closed")
+      if not is_tag(tag) {
+        fail bad_block(@line, "has a < that doesn't start one of WebVTT's tags")
+      }
+
       if speaker_in(tag) is some(speaker) { wording.named.add("{unescaped(speaker)}: ") }
       wording.add(unescaped(after))
     }
@@ -131,6 +135,20 @@ fn Block.wording_from(self, first: Size) -> Wording {
 
   wording
 }
+
+// Anything else between < and > could be words, which mustn't be dropped.
+fn is_tag(tag: Str) -> Bool {
+  if tag.strip_prefix("/") is some(closed) { return is_tag_name(closed) }
+  if time_in(tag) is not none { return true }
+
+  head = tag[..tag.find_in(spaces) else tag.size]
+  name = head.cut('.').0
+  is_tag_name(name)
+    and head.split('.').all(class => not class.is_empty())
+    and (head == tag or name is "v" | "lang")
+}
+
+fn is_tag_name(name: Str) -> Bool { name is "b" | "i" | "u" | "c" | "v" | "lang" | "ruby" | "rt" }
 
 // Reads a tag such as "v Ann", or "v.loud Ann" with a class.
 fn speaker_in(tag: Str) -> Str? {

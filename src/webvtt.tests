@@ -73,7 +73,7 @@ test "a speaker is named, other tags are dropped, and escapes are decoded once" 
   for (sent, saved) in [
     ("<v Ann>It's <i>stuck</i>.</v>", "Ann: It's stuck."),
     ("<v.loud.first\tR&amp;D lead >Hi\n<v Bo>Ho", "R&D lead: Hi\nBo: Ho"),
-    ("<v>a<v >b<video x>c<c.v d>d<00:01.500>e<>", "abcde"),
+    ("<v>a<v >b<lang x>c<c.v>d<00:01.500>e<1:00:00.000>", "abcde"),
     ("&lt;i&gt;a&nbsp;> b", "<i>a\u{a0}> b"),
     ("&amp;lt; &am<i>p; &quot; R&D", "&lt; &amp; &quot; R&D"),
     (" 門\n \n♪ ", " 門\n \n♪ "),
@@ -104,6 +104,10 @@ test "what's between < and > is dropped only if it's one of WebVTT's tags" {
 test "a cue needs closed tags, and words that an alternative could have" {
   for words in ["", "<i></i>", "&nbsp;", "\u{200b}", "1 < 2", "1 < <b>2</b>", "1 < 2\n3 > 2"] {
     expect is_bad_at(3, saying(words))
+  }
+
+  for tag in ["<video x>", "<c.v d>", "<>", "</00:01.500>", "<00:01.500 a>", "< 00:01.500>"] {
+    expect is_bad_at(3, saying("a{tag}"))
   }
 
   expect is_bad_at(3, saying("a".repeat(10_001)))
