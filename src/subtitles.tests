@@ -639,6 +639,34 @@ test "a played file can be sent to another clip, but not as complete" with scena
   })
 }
 
+test "a character reference reaches readers and players as its character" with scenarios {
+  with_server(() => {
+    studio = Studio()
+    for (sent, saved, played) in [
+      (
+        "It&#39;s &quot;stuck&quot; at the caf&eacute;&#x21;",
+        `It's "stuck" at the café!`,
+        `It's "stuck" at the café!`,
+      ),
+      (
+        "R&D &amp;lt; &nosuch; &copy 2",
+        "R&D &lt; &nosuch; &copy 2",
+        "R&amp;D &amp;lt; &amp;nosuch; &amp;copy 2",
+      ),
+    ] {
+      first = studio.in_new_thread(video(studio.ann, 10_000))
+      expect first.send(cue_of(sent), complete).status() == 201 and first.given()[0].text == saved
+      file = first.play().body
+      expect file == "WEBVTT\n\n2\n00:00:00.000 --> 00:00:10.000\n{played}\n"
+
+      second = studio.in_new_thread(video(studio.ann, 10_000))
+      expect second.send(file, complete).status() == 201 and second.given()[0].text == saved
+    }
+
+    expect studio.refuses(cue_of("&lrm;"), 3) and studio.refuses(cue_of("&#91;missing&rsqb;"), 3)
+  })
+}
+
 test "a caption that was added by itself is played, and its words can't add a cue" with scenarios {
   with_server(() => {
     studio = Studio()
