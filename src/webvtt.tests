@@ -83,6 +83,48 @@ test "a speaker is named, other tags are dropped, and escapes are decoded once" 
   }
 }
 
+// Each is followed by what it stands for, or by none if it's kept as it is.
+const references: List<(Text, Text?)> = [
+  ("&amp;", "&"),
+  ("&#38;", "&"),
+  ("&LT;", "<"),
+  ("&rlm;", "\u{200f}"),
+  ("&frac12;", "½"),
+  ("&notin;", "∉"),
+  ("&fjlig;", "fj"),
+  ("&CounterClockwiseContourIntegral;", "∳"),
+  ("&#X0001f600;", "😀"),
+  ("&#146;", "’"),
+  ("&#0;", "\u{fffd}"),
+  ("&#xd800;", "\u{fffd}"),
+  ("&#99999999999999999999999;", "\u{fffd}"),
+  ("&notit;", none),
+  ("&Amp;", none),
+  ("&copy ", none),
+  ("&#39 ", none),
+  ("&#39a;", none),
+  ("&#;", none),
+  ("&#x;", none),
+  ("&;", none),
+  ("&門;", none),
+  ("& ", none),
+  ("lt;", none),
+]
+
+test "each reference that ends in ; is decoded once, whatever is beside it" {
+  (first, second) = (each(references), each(references))
+  expect cues_in(saying("a{first.0}{second.0}"))
+    == [(1000, 2000, "a{first.1 else first.0}{second.1 else second.0}")]
+}
+
+test "any character can be written by its number" (char: Char, is_hex: Bool) {
+  // HTML reads these numbers as other characters, as in the list above.
+  if Int(char) is 0 | 0x80..=0x9f { return }
+
+  number = if is_hex { "x{Int(char).hex(1)}" } else { "{Int(char)}" }
+  expect cues_in(saying("<v &#{number};>a&#{number};")) == [(1000, 2000, "{char}: a{char}")]
+}
+
 const tag_names: List<Text> = ["b", "i", "u", "c", "v", "lang", "ruby", "rt"]
 const other_names: List<Text> = ["", "B", "V", "br", "video", "r", "Enter", "3", "00:01.00", "&lt;"]
 
