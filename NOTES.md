@@ -78,8 +78,8 @@
 - A tag has to close on its own line, before the next `<`. It can't have an empty class, and only `<v>`
   and `<lang>` can have a space, even with no words after it. Tags needn't be paired. A `<` outside a
   cue's words, as in a note, is ignored with the rest of it.
-- An `&` that starts none of the four escapes
-  is kept as it is. A cue's words aren't trimmed.
+- A numeric reference is read as HTML reads it, so `&#146;` is `’`, and one for no character is U+FFFD.
+  A reference that a tag splits isn't decoded. A cue's words aren't trimmed.
 - A cue that says only `[missing]` is skipped even if it lies outside the clip. Speakers' names count
   toward a cue's 10,000 bytes.
 - Fetching a thread, or playing its subtitles, marks nothing read.

@@ -48,10 +48,11 @@ A helper can send a clip's WebVTT file, of up to 1 MiB. Each cue becomes an alte
     api $bo "$post/parts/1/subtitles?form=caption" > play.vtt
     api $ann $post/subtitles/2 -X DELETE
 
-Only a cue's times and words are kept. `<v Ann>` becomes `Ann: `, other tags are dropped, `&amp;`,
-`&lt;`, `&gt;` and `&nbsp;` are decoded, and a cue is cut at the clip's end. A file that can't be saved
-gets 400 `bad_subtitles`, with the line where its first bad block starts. A part that isn't a clip, or
-doesn't suit the form, gets 400 `unsuited_form`.
+Only a cue's times and words are kept. `<v Ann>` becomes `Ann: `, other tags are dropped, and a cue is
+cut at the clip's end. Each named or numeric character reference of HTML that ends in `;` is decoded,
+once, and any other `&` is kept. A file that can't be saved gets 400 `bad_subtitles`, with the line
+where its first bad block starts. A part that isn't a clip, or doesn't suit the form, gets 400
+`unsuited_form`.
 
 A file may have `-->` only between a cue's readable times, and not in its header, a note, or a cue's
 identifier, settings or words. A cue is judged without the names from its speakers' tags. If it then

@@ -1,18 +1,12 @@
 // The WebVTT format of subtitle files.
 import error { Sentence }
+import html
 import ./legible { is_legible, is_missing_mark }
 import ./parts { Version }
 import ./posts { NewCue, NewWords }
 import ./stretches { Length, Position, Stretch }
 
 const spaces = ascii_set(" \t")
-
-const escapes: List<(Text, Text)> = [
-  ("&lt;", "<"),
-  ("&gt;", ">"),
-  ("&nbsp;", "\u{a0}"),
-  ("&amp;", "&"),
-]  // `&amp;` has to be last.
 
 // ## Reading
 
@@ -157,9 +151,20 @@ fn speaker_in(tag: Str) -> Str? {
   if tag[..at].cut('.').0 == "v" and not speaker.is_empty() { speaker } else { none }
 }
 
+// `html.unescape` would also decode a reference with no `;`, as in "&copy 2".
 fn unescaped(text: Str) -> Text {
-  var plain = copy text
-  for (escape, meaning) in escapes { plain = plain.replace(escape, meaning) }
+  pieces = text.split('&').list()
+  var plain = copy pieces[0]
+  for piece in pieces[1..] {
+    if html.parse_reference(piece, in_attribute: false) is some((meaning, size))
+        and piece[size - 1] == ';' {
+      plain.add(meaning)
+      plain.add(piece[size..])
+    } else {
+      plain.add("&{piece}")
+    }
+  }
+
   plain
 }
 

@@ -75,7 +75,7 @@ test "a speaker is named, other tags are dropped, and escapes are decoded once" 
     ("<v.loud.first\tR&amp;D lead >Hi\n<v Bo>Ho", "R&D lead: Hi\nBo: Ho"),
     ("<v>a<v >b<lang x>c<c.v>d<00:01.500>e<1:00:00.000>", "abcde"),
     ("&lt;i&gt;a&nbsp;> b", "<i>a\u{a0}> b"),
-    ("&amp;lt; &am<i>p; &quot; R&D", "&lt; &amp; &quot; R&D"),
+    ("&amp;lt; &am<i>p; &quot; R&D", "&lt; &amp; \" R&D"),
     (" 門\n \n♪ ", " 門\n \n♪ "),
     ("<b>{"&amp;".repeat(10_000)}</b>", "&".repeat(10_000)),
   ] {
