@@ -251,6 +251,14 @@ pub spec fn turn_of(alternative: Alternative) -> (Int, Int) {
   (alternative.stretch?.start_ms else 0, alternative.first_id else alternative.added_in)
 }
 
+pub spec fn may_precede(id: Int, later_id: Int, part: Part) -> Bool {
+  any first in part.alternatives {
+    first.added_in == id and any second in part.alternatives {
+      second.added_in == later_id and turn_of(first) <= turn_of(second)
+    }
+  }
+}
+
 pub spec fn reaches(part: Part, track: Track, instant: Int, accepted: [Form], as_of: Int) -> Bool {
   accepted.has(track.form) or any alternative in part.alternatives {
     is_current(alternative, part)

@@ -1,6 +1,6 @@
 // How a saved post may change. `State.rules` holds every route to these, so on purpose they call
 // none of the methods that make the changes.
-import ./forms { Forms }
+import ./forms { Form, Forms }
 import ./parts { Alternative, Part }
 import ./posts { Post }
 
@@ -24,6 +24,11 @@ pub fn only_moves_on(was: Post, now: Post) -> Bool {
     now.parts[i].set_in >= was.parts[i].set_in
       and (now.parts[i].content == was.parts[i].content or now.parts[i].set_in > was.version)
   }
+}
+
+// Otherwise a mark that a correction undid would count again, as when the alternative is withdrawn.
+pub fn keeps_corrections(was: Post, now: Post) -> Bool {
+  Form.all.all(form => (now.corrected_in.get(form) else 0) >= (was.corrected_in.get(form) else 0))
 }
 
 // An alternative is never edited or moved, and a new one is the member's own and has a new id.

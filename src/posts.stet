@@ -440,17 +440,16 @@ pub fn Post.correct_alternative(edit self, member: Str, id: Int) -> Version {
       }
   }
 
-  // The post is unread for whoever was shown the old words, while they accept that form.
+  // If it was current, the post is unread for whoever was shown its form and still accepts that.
+  // No other correction is recorded or forgotten.
   claim if succeeds {
-    every part in old @parts {
-      every each in part.alternatives {
-        if each.added_in == id and parts.is_current(each, part) {
-          every mark: ReadMark, accepted: Forms {
-            if mark.version < result
-                and mark.shown_in.has(each.form.form)
-                and accepted.has(each.form.form) {
-              not @is_read(mark, accepted)
-            }
+    any part in old @parts {
+      any each in part.alternatives {
+        each.added_in == id and every form: Form {
+          if parts.is_current(each, part) and form == each.form.form {
+            @corrected_in.get(form) == result and undoes_earlier_marks(self, form)
+          } else {
+            @corrected_in.get(form) == (old @corrected_in).get(form)
           }
         }
       }
@@ -476,7 +475,13 @@ pub fn Post.correct_alternative(edit self, member: Str, id: Int) -> Version {
     if member != was.author { fail error.forbidden("Only its helper can correct it.") }
 
     @version += 1
-    corrected = Alternative { ..was, added_in: @version, stays_stale: part.is_stale(was), first_id: was.place() }
+    corrected = Alternative {
+      ..was,
+      added_in: @version,
+      stays_stale: part.is_stale(was),
+      first_id: was.place(),
+    }
+
     part.alternatives.remove(at)
     part.alternatives.push(corrected)
     if not corrected.stays_stale { @corrected_in[was.form.form] = @version }
@@ -484,6 +489,14 @@ pub fn Post.correct_alternative(edit self, member: Str, id: Int) -> Version {
   }
 
   fail error.not_found()
+}
+
+spec fn undoes_earlier_marks(post: Post, form: Form) -> Bool {
+  every mark: ReadMark, accepted: Forms {
+    if mark.version < post.version and mark.shown_in.has(form) and accepted.has(form) {
+      not post.is_read(mark, accepted)
+    }
+  }
 }
 
 // The alternative at `at` has made way for one with this id, which is otherwise like it.

@@ -186,6 +186,7 @@ spec fn shows_part(
     and (if part.content is :text(writing) { view.text == writing.text } else { view.text is none })
     and gives_original(view.original, part.content, accepted)
     and gives_alternatives(view.alternatives, part, accepted, lookup)
+    and is_in_order(view.alternatives, part)
     and marks_what_is_missing(view.missing, part, accepted, version)
 }
 
@@ -221,6 +222,10 @@ spec fn gives_alternatives(
         any view in given { shows_alternative(view, alternative, lookup) }
       }
     }
+}
+
+spec fn is_in_order(given: [AlternativeView], part: Part) -> Bool {
+  every i in 0..given.size, j in i..given.size { parts.may_precede(given[i].id, given[j].id, part) }
 }
 
 spec fn is_due(alternative: Alternative, part: Part, accepted: [Form]) -> Bool {

@@ -124,6 +124,14 @@ pub State is saved_state.Stored {
       tx.keeps_rule("an alternative is only added or withdrawn", same_alternatives)
     proved require kept_alternatives
 
+    remembers = posts.all_changes(before.posts, (_, old_post, new_post) => {
+      was = old_post else return true
+      new_post is some(now) and post_changes.keeps_corrections(was, now)
+    })
+
+    kept_corrections = tx.keeps_rule("a correction is never forgotten", remembers)
+    proved require kept_corrections
+
     // Otherwise a clip or its description could change behind an id that stays the same.
     same_files = files.all_changes(before.files, (_, was, now) => was is none or now is none)
     kept_files = tx.keeps_rule("a posted file is never edited", same_files)
@@ -402,6 +410,7 @@ pub fn State.correct_alternative(
       and (old @posts).row((thread, number)) is some(was)
       and @posts.row((thread, number)) is some(now)
       and post_changes.changes_only_own(was, now, tx.user_id)
+      and post_changes.keeps_corrections(was, now)
       and any part in now.parts {
         any each in part.alternatives { each.added_in == result and each.author == tx.user_id }
       }

@@ -202,6 +202,17 @@ test "nobody else can save a correction under its helper's name" {
   }
 }
 
+test "a correction is never forgotten, even when its alternative is withdrawn" {
+  var corrected = described("ann", [picture("f")], ["bo"])
+  _ = corrected.correct_alternative("bo", 2)
+  var withdrawn = copy corrected, forgetful = described("ann", [picture("f")], ["bo", "bo"])
+  withdrawn.withdraw_alternative("bo", 3)
+  for id in [2, 3] { forgetful.withdraw_alternative("bo", id) }
+
+  expect broken_by_saving("bo", corrected, withdrawn) is none
+  expect broken_by_saving("bo", corrected, forgetful) == "a correction is never forgotten"
+}
+
 test "words that were saved before they'd be refused count, and can be corrected" {
   var state = subtitled()
   saved: Words = each("[missing]", "\u{200b}")

@@ -88,7 +88,12 @@ fn cues_to_play(
       and saved.parts.get(part_number - 1) is some(clip)
       and has_just_the_current(result, clip, form, state, thread, number)
       and marks_what_is_uncovered(result, clip, form)
-      and every i in 0..result.size, j in i..result.size { may_precede(result[i], result[j], clip) }
+  }
+
+  claim if succeeds {
+    state.posts.row((thread, number)) is some(saved)
+      and saved.parts.get(part_number - 1) is some(clip)
+      and is_in_order(result, clip)
   }
 
   post = state.post(thread, number)
@@ -104,8 +109,20 @@ fn cues_to_play(
   marks = part.missing(track, [form.form], post.version)
     .map(stretch => Cue { id: none, stretch, words: missing_mark })
 
+  spec listed = marks + written
+
   // The sort is stable, so cues that start together stay in the order that a reader gets them.
-  (marks + written).sorted_by(cue => cue.stretch.start_ms)
+  cues = (marks + written).sorted_by(cue => cue.stretch.start_ms)
+  prove is_in_order(cues, part) by {
+    prove every i in 0..listed.size, j in i..listed.size { keeps_turn(listed[i], listed[j], part) }
+    prove every i in 0..cues.size, j in i + 1..cues.size {
+      if cues[i].stretch.start_ms == cues[j].stretch.start_ms { keeps_turn(cues[i], cues[j], part) }
+    } by {
+      tied_items_kept_order(cues, listed, i, j, (a, b) => a.stretch.start_ms < b.stretch.start_ms)
+    }
+  }
+
+  cues
 }
 
 // ## What the claims ask of a played file
@@ -118,16 +135,23 @@ spec fn is_cue_of(cue: Cue, alternative: Alternative) -> Bool {
   cue.id == alternative.added_in and if alternative.stretch is some(timed) { cue.stretch == timed }
 }
 
-// Cues go by start. Of those that start together, a mark is first, and the rest take their turns.
-spec fn may_precede(cue: Cue, later: Cue, part: Part) -> Bool {
-  cue.stretch.start_ms <= later.stretch.start_ms
-    and if cue.stretch.start_ms == later.stretch.start_ms and cue.id is not none {
-      any first in part.alternatives {
-        is_cue_of(cue, first) and any second in part.alternatives {
-          is_cue_of(later, second) and parts.turn_of(first) <= parts.turn_of(second)
-        }
+spec fn is_in_order(cues: [Cue], part: Part) -> Bool {
+  opaque
+  every i in 0..cues.size, j in i + 1..cues.size {
+    cues[i].stretch.start_ms <= cues[j].stretch.start_ms
+      and if cues[i].stretch.start_ms == cues[j].stretch.start_ms {
+        keeps_turn(cues[i], cues[j], part)
       }
-    }
+  }
+}
+
+// A mark comes first, and the rest go as they do in a thread.
+spec fn keeps_turn(cue: Cue, later: Cue, part: Part) -> Bool {
+  if cue.id is some(id) {
+    later.id is some(later_id) and parts.may_precede(id, later_id, part)
+  } else {
+    true
+  }
 }
 
 spec fn has_just_the_current(
