@@ -23,6 +23,24 @@ test "only the admin can remove someone else" with scenarios {
   })
 }
 
+test "an admin is replaced by adding another, and then leaving" with scenarios {
+  with_server(() => {
+    scenarios.kill()
+    scenarios.start(["ADMIN_PASSWORD=another password"])
+    expect anonymous().post("/login", "name=admin&password=another+password", :form).status() == 401
+
+    scenarios.kill()
+    scenarios.start(["ADMIN_NAME=flo", "ADMIN_PASSWORD=flo password"])
+    (first, second) = (scenes.log_in("admin"), scenes.log_in("flo"))
+    expect second.delete("/members/admin").status() == 403
+    expect first.delete("/me").status() == 204
+
+    // The name is free, but brings no role with it.
+    expect sign_up("admin").delete("/members/flo").status() == 403
+    expect second.delete("/members/admin").status() == 204
+  })
+}
+
 // The access test lets a leaver use what's shared, which here is nearly everything.
 test "someone who has left or been removed is refused by every route, even on their own post"
     with scenarios {

@@ -141,7 +141,7 @@ def largest_subtitles(author, reader, pool):
     # The most cues, lines, tags and escapes that a file can have.
     header, times = "WEBVTT\n", "\n00:00.000-->00:00.001\n"
     assert send_file(header + (times + "a\n") * 41_000, refusal=409)["error"] == "too_many_alternatives"
-    for filler in ["\r", "a\r", "<>", "&", "<v a>"]:
+    for filler in ["\r", "a\r", "<>", "<b>", "<00:00.000>", "&", "&zz;", "&eacute;", "&#1;", "<v a>"]:
         text = header + times + filler * (1_048_000 // len(filler))
         assert send_file(text, refusal=400)["error"] == "bad_subtitles"
 
@@ -154,6 +154,10 @@ def largest_subtitles(author, reader, pool):
     assert call(reader, "GET", thread)["posts"][0]["available"]
     cues = "".join(f"\n{batch + i}\n{span}\n{'a' * 492}\n" for i, span in enumerate(spans))
     assert play() == header + cues
+    mark = {"version": batch + MOST_ALTERNATIVES - 1, "shown_in": FORMS}
+    timed(reader, "PUT", f"{post}/read", mark)
+    timed(author, "PUT", f"{post}/alternatives/{batch}", {"text": "a"})
+    assert not timed(reader, "GET", thread)["posts"][0]["is_read"]
     timed(author, "DELETE", f"{post}/subtitles/{batch}")
 
     # An & takes five bytes to play, so this file is 100 MB.
