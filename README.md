@@ -16,6 +16,11 @@ It listens on 127.0.0.1:8080 and saves in data/, unless you set `HOST`, `PORT` o
 has `JOIN_CODE` can join and read every thread, so choose a long one. Set `ADMIN_NAME` and
 `ADMIN_PASSWORD` to add an admin, who can remove members and withdraw any alternative.
 
+No password can be changed, even by a restart with a new `ADMIN_PASSWORD`. To replace an admin, restart
+with an `ADMIN_NAME` that has never been used, and its password. One admin can't remove another, so
+then log in as the old one and send `DELETE /me`. Until then the old one keeps its powers. Afterwards
+its name never becomes an admin's again, and anyone with the join code can take it.
+
 ## An example
 
 Ann posts a bare screenshot, shot.png, which Bo can't see.
@@ -123,6 +128,16 @@ the forms that you accepted when you fetched it.
 A post has room for 2,000 current alternatives. Replacing a part makes its alternatives stale, and the
 post keeps up to 2,000 of those as well, for helpers to copy from.
 
+## Limits to know about
+
+- A slip in a subtitle file can still cost words: a file that's cut off, `->` for `-->`, or words where
+  a cue's identifier or settings may go.
+- `[Missing]`, or `[missing]` twice, counts as words.
+- Withdrawing a cue that another covers leaves the post read.
+- A played file that's sent back adds its cues again.
+- Names can look alike, and nobody can take down a leaver's file.
+- No password can be changed. "Running it" says how to replace an admin.
+
 ## Routes
 
 Send the token from /join or /login as a bearer token. Below, `…` stands for
@@ -164,17 +179,20 @@ Proved of every route, including any that's added later, by the rules in src/sta
   the admin is only tested.
 - No route leaves a post with more than 2,000 current alternatives, or more than 2,000 stale ones.
 - No route saves a read mark unless the reader could use that version of the post, in forms that it
-  was shown in and that they still accept.
+  was shown in and that they still accept, and the post has no later correction in one of those.
+- No route makes a post forget a correction, even by withdrawing the alternative.
 - No route changes another member's forms or read marks.
 
 Proved of the functions that work out a page of a thread or of the queue, or a file to play, for any
 saved data. Here a cue of a complete file counts for its stretch and its pauses, as `covers` shows:
 - Each post in a page goes by the caller's own forms and mark. It's called available exactly when
   every millisecond of every track of its essential parts reaches them in a form that they accept,
-  and all of that is then in the page. It's never shown as read while it's unavailable.
+  and all of that is then in the page. It's never shown as read while it's unavailable, or while it
+  has a correction that's newer than the mark, in a form that the mark lists and they still accept.
 - A part's `missing` is exactly the milliseconds that don't reach them. Its `alternatives` are exactly
   the current ones in forms that they accept, with the words, stretch, `batch` and `covers` saved for
-  each. Its `original` is its own file, with exactly the tracks that they accept.
+  each. They go by start, and then by place, which is the id that each had before it was corrected.
+  Its `original` is its own file, with exactly the tracks that they accept.
 - Nothing in a post depends on another member's forms or marks. That proof leaves out `waiting_on`.
 - The queue has every track of an essential part that a member lacks some of, if they accept a form
   that could close it, and has nothing else. It's sorted by score, and a page skips and keeps just
@@ -184,7 +202,7 @@ saved data. Here a cue of a complete file counts for its stretch and its pauses,
 - A gap's `dependent_replies` is exactly the number of replies that depend on its post, directly or
   through others. Its `version` is the post's.
 - The cues to play are the part's current alternatives in that form, with their words and stretches,
-  and marks on exactly the milliseconds that those don't cover. They go by start, then id.
+  and marks on exactly the milliseconds that those don't cover. They go by start, then place.
 - A cue's words are written with no empty line, CR, `<` or `>`, so they can't end it or start another.
 
 Proved of the functions that make a change. Where one of these says that a change is taken, its route
@@ -198,8 +216,10 @@ can still refuse it for its words, its file or the member's quota:
 - A replacement deletes alternatives only if it has new content. They're that part's, lowest id first,
   and just enough to leave the post 2,000 stale ones.
 - A post takes a correction from the alternative's helper, however full it is, and from nobody else.
-  The alternative gets the next id, and is otherwise as it was, current or stale. So every reader is
-  missing exactly what they were before.
+  The alternative gets the next id, and is otherwise as it was, current or stale, with the same place.
+  So every reader is missing exactly what they were before.
+- Correcting a current alternative undoes every earlier mark that lists its form, for a reader who
+  accepts that. The post records no correction in any other form, and none for a stale alternative.
 - A correction saves the words that it was given, deletes the old ones, and touches no others. If
   they're the same words, nothing changes.
 - A withdrawal takes away no alternative but the one that it names. The admin or the post's author can
@@ -213,7 +233,8 @@ can still refuse it for its words, its file or the member's quota:
 - Withdrawing a subtitle file takes all of its cues, and nothing else. The admin or the post's author
   can always do it, if any are left.
 - A read mark is taken if the post hasn't been edited since the reader was shown it, and they could use
-  it without any alternative that has since been added, corrected or withdrawn. The post is then read.
+  it without any alternative that has since been added, corrected or withdrawn, and no later correction
+  undoes it. The post is then read.
 
 The proofs rely on the library's store and sign-in working as documented. They say nothing of a
 request that panics, or of a read that gets an error in place of its page or file.
@@ -225,9 +246,12 @@ Only tested, mostly against a plain model of the service:
 - Which files a part may have.
 - That adding an alternative leaves the post's other alternatives alone.
 - That a helper can withdraw their own alternative or file, and that a withdrawn alternative is gone.
-- Whose post is unread after a correction, and that no race, crash or bad disk shows half of one.
-- Reading a subtitle file, and that it's saved whole or not at all through a crash or a bad disk.
-  REVIEWS.md has two known faults in reading one.
+- That a post records a correction only when one is made, and that no race, crash or bad disk shows
+  half of one.
+- That no two alternatives have the same place, without which a correction could still swap them.
+- Reading a subtitle file: that each `-->` is a cue's, that a cue says something besides its speakers'
+  names, and its tags and character references.
+- That a subtitle file is saved whole or not at all through a crash or a bad disk.
 - The text of a played file, that no cue is in it twice, and that each mark is as long as it can be.
 - That a deleted alternative's words go with it, which frees its helper's quota, and no other's do.
 - The two small tables in src/forms.stet that name each track's and alternative's form.

@@ -1,5 +1,8 @@
 # Reviews
 
+Nothing below is still open. Both bugs are fixed, and the owner has settled the questions. README.md
+gives today's rules, and the limits that remain.
+
 ## 2027-01-09, of eeb7ec9
 
 Two small bugs, both in reading a subtitle file. Below, Ann has posted a video of 10,000 ms, Cy accepts
