@@ -5,7 +5,7 @@ anyone can add a description, a transcript or a caption (an *alternative*) for a
 it. Each reader gets the thread in the forms that they accept, with what's missing marked. Helpers
 get a queue of the gaps, with those that hold up the most readers and replies first.
 
-NOTES.md has the open questions, the rules and the limits.
+NOTES.md has the rules that must always hold, and the finer points that this page leaves out.
 
 ## Running it
 
@@ -130,6 +130,16 @@ post keeps up to 2,000 of those as well, for helpers to copy from.
 
 ## Limits to know about
 
+- A post has up to 20 parts. A text has up to 10,000 bytes, a title 200 characters, a clip 24 hours and
+  a file 512 MiB. A page has up to 200 items.
+- A member may store 100,000 files of 20 GiB in all, and 100 MB of text, where each post or alternative
+  counts as 1,000 bytes more than its text. One member may use all of a post's room for alternatives.
+- A read mark answers only for the forms that it lists, and not for those of the mark that it replaces.
+  So if a reader marks a post again without captions, it's read even though a caption that they once
+  saw has been corrected.
+- A clip's duration and tracks go by its author's word, and only they can correct them.
+- The queue's counts have no names, but they're exact. They change when someone joins or is removed,
+  which can tell another member what that person needs.
 - A slip in a subtitle file can still cost words: a file that's cut off, `->` for `-->`, or words where
   a cue's identifier or settings may go.
 - `[Missing]`, or `[missing]` twice, counts as words.

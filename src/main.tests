@@ -79,7 +79,7 @@ test "nobody else can tell which forms Ann accepts" with scenarios {
   })
 }
 
-// Removing a member takes them out of the counts, which does tell. NOTES.md allows that.
+// Removing a member takes them out of the counts, which does tell, as README.md says.
 test "the queue doesn't tell which member needs which forms" with scenarios {
   set_time_limit(5m)
   two_worlds.run(
