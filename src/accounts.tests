@@ -1,5 +1,5 @@
 import server/scenarios { anonymous }
-import ./scenes { sign_up, with_server }
+import ./scenes { restart, sign_up, with_server }
 
 test "joining takes the studio's code" with scenarios {
   with_server(() => {
@@ -25,12 +25,10 @@ test "only the admin can remove someone else" with scenarios {
 
 test "an admin is replaced by adding another, and then leaving" with scenarios {
   with_server(() => {
-    scenarios.kill()
-    scenarios.start(["ADMIN_PASSWORD=another password"])
+    restart(["ADMIN_PASSWORD=another password"])
     expect anonymous().post("/login", "name=admin&password=another+password", :form).status() == 401
 
-    scenarios.kill()
-    scenarios.start(["ADMIN_NAME=flo", "ADMIN_PASSWORD=flo password"])
+    restart(["ADMIN_NAME=flo", "ADMIN_PASSWORD=flo password"])
     (first, second) = (scenes.log_in("admin"), scenes.log_in("flo"))
     expect second.delete("/members/admin").status() == 403
     expect first.delete("/me").status() == 204

@@ -1,8 +1,8 @@
 import tasks
 import server/scenarios
 import ./scenes {
-  blind, deaf, help, log_in, reader, screenshot, sees_and_hears, sign_up, sound, start_thread, text,
-  with_server,
+  blind, deaf, help, log_in, optional, reader, restart, screenshot, sees_and_hears, sign_up, sound,
+  start_thread, text, with_server,
 }
 
 test "a clip is available once it's all covered in forms that the reader accepts" with scenarios {
@@ -147,7 +147,7 @@ test "a part can keep its file, and only new content makes alternatives stale" w
     thread = start_thread(ann, [clip, text("listen")])
     part = "{thread}/posts/1/parts/1"
     expect help(ann, "{thread}/posts/1", "caption", "a creak").status() == 201
-    for same in [clip, clip.replace("}", `,"essential":false}`), clip] {
+    for same in [clip, optional(clip), clip] {
       expect ann.put(part, same).status() == 204 and ann.get(thread).contains("a creak")
     }
 
@@ -293,8 +293,7 @@ test "a stale caption that's corrected stays stale" with scenarios {
     expect scenes.correct(dee, post, 2, "a creek").body == `{"id":4}`
     expect scenes.correct(dee, post, 4, "a creak").body == `{"id":5}`
 
-    scenarios.kill()
-    scenarios.start([])
+    restart()
     source = dee.get("{post}/source")
     expect source.json_at("parts.0.alternatives") == "[]"
       and source.int_at("parts.0.stale.size") == 1

@@ -21,7 +21,7 @@ fn write_everything(ann: TestClient, thread: Str) -> Costs {
   uploader = ann.with_header("content-type", "image/png")
   _ = costs.send(() => uploader.call_with_bytes("POST", "/files", "never posted"))
   _ = costs.send(() => ann.put("/me/forms", "\{\"accepts\":{blind}}"))
-  _ = costs.send(() => ann.post("/threads", "\{\"title\":\"A bug\",\"parts\":[{text("a")}]}"))
+  _ = costs.send(() => scenes.try_posting(ann, [text("a")]))
 
   (first, second) = (screenshot(ann), screenshot(ann))
   posted = costs.send(() => ann.post("{thread}/posts/1/replies", "\{\"parts\":[{first}]}"))

@@ -106,7 +106,6 @@ test "a range gives exactly those bytes with If-Range, and the whole file withou
           == "bytes {asked[0]}-{asked[asked.size - 1]}/{contents.size}"
       }
 
-      // This should be answered as above. NOTES.md says why it isn't yet.
       plain = ann.with_header("range", range.header()).get(file)
       expect plain.status() == 200 and plain.bytes() == contents
     }

@@ -1,16 +1,15 @@
-import json
 import sim
 import unicode
 import server/scenarios
-import ./scenes { screenshot, sign_up, start_thread, text, with_server }
+import ./scenes { screenshot, sign_up, start_thread, text, try_posting, with_server }
 
 // Sends these words to each place that takes some, and returns the statuses.
 fn statuses_for(words: Str) -> List<Int> {
   ann = sign_up("ann")
   post = "{start_thread(ann, [screenshot(ann), text("look")])}/posts/1"
   replies = [
-    ann.post("/threads", "\{\"title\":{json.quote(words)},\"parts\":[{text("a")}]}"),
-    ann.post("/threads", "\{\"title\":\"A bug\",\"parts\":[{text(words)}]}"),
+    try_posting(ann, [text("a")], title: words),
+    try_posting(ann, [text(words)]),
     ann.post("{post}/replies", "\{\"parts\":[{text("a")},{text(words)}]}"),
     ann.put("{post}/parts/2", text(words)),
     scenes.help(ann, post, "description", words),
@@ -68,7 +67,7 @@ test "nothing that's put around it makes a gap's mark, or no words, close a gap"
     ann = scenes.reader("ann", scenes.deaf)
     thread = start_thread(ann, [scenes.sound(ann, 2)])
     post = "{thread}/posts/1"
-    file = scenes.one_cue(cue) + "\n\n00:00.001 --> 00:00.002\nGo."
+    file = scenes.one_cue(cue, scenes.first_ms) + "\n\n00:00.001 --> 00:00.002\nGo."
     sent = [true, false].map(is_complete => {
       query = "version=1&form=caption&complete={is_complete}"
       scenes.send_subtitles(ann, "{post}/parts/1", query, file).status()

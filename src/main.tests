@@ -17,7 +17,7 @@ fn set_up_member(name: Str) -> Customer {
 
   _ = member.put("{thread}/posts/2/parts/1", text("{name} corrects it"))
   _ = scenes.mark_read(member, "{thread}/posts/1", 3)
-  file = scenes.one_cue("{name} subtitles it")
+  file = scenes.one_cue("{name} subtitles it", scenes.first_ms)
   _ = scenes.send_subtitles(member, "{thread}/posts/1/parts/1", "version=1&form=caption", file)
   _ = scenes.correct(member, "{thread}/posts/1", 4, "{name} corrects a cue")
 
@@ -117,5 +117,6 @@ fn send_hard_requests(outsider: TestClient, thread: Str) {
 
 fn subtitle_a_reply(outsider: TestClient, thread: Str) {
   part = "{thread}/posts/{reply_to(outsider, thread, 1, [scenes.sound(outsider, 2)])}/parts/1"
-  _ = scenes.send_subtitles(outsider, part, "version=1&form=caption", scenes.one_cue("a creak"))
+  file = scenes.one_cue("a creak", scenes.first_ms)
+  _ = scenes.send_subtitles(outsider, part, "version=1&form=caption", file)
 }

@@ -1,6 +1,7 @@
-import server/scenarios { TestClient, day, hour, kill, start, wait }
+import server/scenarios { day, hour, wait }
 import ./scenes {
-  blind, clip_part, deaf, image_part, reader, sign_up, start_thread, text, with_server,
+  blind, clip_part, deaf, image_part, reader, restart, sign_up, start_thread, text, try_posting,
+  with_server,
 }
 
 test "each reader gets the tracks of a video that they accept, and the other is marked"
@@ -9,8 +10,7 @@ test "each reader gets the tracks of a video that they accept, and the other is 
     (ann, bo, cy) = (sign_up("ann"), reader("bo", blind), reader("cy", deaf))
     thread =
       start_thread(ann, [clip_part("video", scenes.upload(ann, "video/webm", "frames"), 900)])
-    kill()
-    start([])
+    restart()
 
     part = "posts.0.parts.0"
     expect bo.get(thread).json_at("{part}.original.tracks") == `["audio"]`
@@ -24,10 +24,6 @@ test "each reader gets the tracks of a video that they accept, and the other is 
     file = cy.get(cy.get(thread).text_at("{part}.original.url"))
     expect file.body == "frames" and file.header("content-type") == "video/webm"
   })
-}
-
-fn try_posting(author: TestClient, parts: [Text]) -> scenarios.Reply {
-  author.post("/threads", "\{\"title\":\"A bug\",\"parts\":[{parts.join(",")}]}")
 }
 
 test "an upload is private until it's posted, once, by its owner and as the right kind"
@@ -55,7 +51,8 @@ test "an empty file, or one that isn't media, is refused" with scenarios {
   })
 }
 
-test "an upload that isn't posted within a day makes way for the next" with scenarios {
+test "an upload that isn't posted within a day expires, and later ones can be posted"
+    with scenarios {
   with_server(() => {
     ann = sign_up("ann")
     forgotten = scenes.upload(ann, "image/png")
@@ -73,8 +70,7 @@ test "an upload can be posted for a day, across a restart, and is then deleted u
     (posted, forgotten) = (scenes.upload(ann, "image/png"), scenes.upload(ann, "image/png"))
     wait(day - 1m)
     expect try_posting(ann, [image_part(posted)]).status() == 201
-    kill()
-    start([])
+    restart()
 
     wait(2m)
     expect try_posting(ann, [image_part(forgotten)]).text_at("error") == "no_such_upload"

@@ -3,8 +3,8 @@
 // millisecond at a time, keeps no versions in its posts, and calls nothing of the server's.
 import json
 import random
-import server/scenarios { Reply, TestClient, kill, start }
-import ./scenes { with_server }
+import server/scenarios { Reply, TestClient }
+import ./scenes { restart, with_server }
 
 type Small = Int where 0 <= it <= 5
 type Kind = text | image | audio | video | silent_video
@@ -320,10 +320,7 @@ fn World.act(edit self, action: Action) {
       reader.accepts = profiles[profile]
       scenes.accept(reader.client, json.encode(reader.accepts))
     }
-    :crash => {
-      kill()
-      start([])
-    }
+    :crash => restart()
   }
 }
 

@@ -1,5 +1,5 @@
-import server/scenarios { kill, start }
-import ./scenes { accept, sign_up, with_server }
+import server/scenarios
+import ./scenes { accept, restart, sign_up, with_server }
 
 test "a reader accepts only text until they say otherwise, and that survives a crash"
     with scenarios {
@@ -9,8 +9,7 @@ test "a reader accepts only text until they say otherwise, and that survives a c
 
     accept(ann, `["caption","image","caption"]`)
     expect ann.put("/me/forms", `{"accepts":["smell"]}`).status() == 400
-    kill()
-    start([])
+    restart()
     expect ann.get("/me/forms").json_at("accepts") == `["image","caption"]`
     expect bo.get("/me/forms").json_at("accepts") == "[]"
   })

@@ -1,6 +1,7 @@
 import server/scenarios { TestClient, becomes_true }
 import ./scenes {
-  blind, deaf, help, reader, reply_to, screenshot, sign_up, sound, start_thread, text, with_server,
+  blind, deaf, help, optional, reader, reply_to, screenshot, sign_up, sound, start_thread, text,
+  with_server,
 }
 
 // Each gap's track, readers and dependent replies, in the queue's order.
@@ -41,7 +42,7 @@ test "gaps are ranked by the readers and the dependent replies that they hold up
 test "of two equal gaps the older comes first, and an optional part isn't queued" with scenarios {
   with_server(() => {
     ann = reader("ann", blind)
-    first = start_thread(ann, [text("one"), screenshot(ann).replace("}", `,"essential":false}`)])
+    first = start_thread(ann, [text("one"), optional(screenshot(ann))])
     second = start_thread(ann, [screenshot(ann)])
     scenarios.wait(1s)
     _ = reply_to(ann, first, 1, [screenshot(ann)])

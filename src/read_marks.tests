@@ -1,7 +1,8 @@
 import tasks
 import server/scenarios { TestClient }
 import ./scenes {
-  blind, deaf, help, mark_read, reader, screenshot, sees_and_hears, start_thread, text, with_server,
+  blind, deaf, help, mark_read, optional, reader, restart, screenshot, sees_and_hears, start_thread,
+  text, with_server,
 }
 
 fn has_read(client: TestClient, thread: Str) -> Bool {
@@ -129,10 +130,7 @@ test "a correction makes a post unread, whatever else covers the cue, and once i
     expect scenes.correct(dee, post, 3, "Don't open it.").body == `{"id":4}`
 
     for is_restarted in [false, true] {
-      if is_restarted {
-        scenarios.kill()
-        scenarios.start([])
-      }
+      if is_restarted { restart() }
 
       expect not has_read(cy, thread) and not has_read(eli, thread) and has_read(ann, thread)
       for member in [cy, eli] {
@@ -156,9 +154,7 @@ test "correcting an optional part's description makes the post unread, unless it
   with_server(() => {
     (ann, dee) = (reader("ann", sees_and_hears), reader("dee", sees_and_hears))
     bo = reader("bo", `["audio","description"]`)
-    [first, second] =
-      [0, 1].map(_ => screenshot(ann).replace("}", `,"essential":false}`)) else panic("two parts")
-    thread = start_thread(ann, [text("look"), first])
+    thread = start_thread(ann, [text("look"), optional(screenshot(ann))])
     post = "{thread}/posts/1"
     description = scenes.alternative(1, "description", "A red door.", none)
     expect dee.post("{post}/parts/2/alternatives", description).body == `{"id":2}`
@@ -167,7 +163,7 @@ test "correcting an optional part's description makes the post unread, unless it
     expect scenes.correct(dee, post, 2, "A green door.").body == `{"id":3}`
     expect bo.get(thread).json_at("posts.0.available") == "true" and not has_read(bo, thread)
 
-    expect ann.put("{post}/parts/2", second).status() == 204
+    expect ann.put("{post}/parts/2", optional(screenshot(ann))).status() == 204
     expect mark_read(bo, post, 4).status() == 204
     expect scenes.correct(dee, post, 3, "A blue door.").body == `{"id":5}` and has_read(bo, thread)
   })

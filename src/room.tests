@@ -1,7 +1,9 @@
 // Tests of a post's room for 2,000 current alternatives and 2,000 stale ones.
 import json
-import server/scenarios { Reply, TestClient, kill, start }
-import ./scenes { reader, sees_and_hears, sound, start_thread, video, with_server }
+import server/scenarios { Reply, TestClient }
+import ./scenes {
+  optional, reader, restart, sees_and_hears, sound, start_thread, video, with_server,
+}
 
 // Adds the nth three seconds of captions.
 fn caption(helper: TestClient, part: Str, version: Int, n: Int) -> Reply {
@@ -47,8 +49,7 @@ test "a replaced clip's captions leave room for new ones, and the latest 2,000 a
     expect listed(dee, post, 1, "alternatives").is_empty()
     expect listed(dee, post, 1, "stale") == ids(1203, 3202)
 
-    kill()
-    start([])
+    restart()
     expect listed(dee, post, 1, "alternatives").is_empty()
     expect listed(dee, post, 1, "stale") == ids(1203, 3202)
     expect dee.delete("{post}/alternatives/2").status() == 404
@@ -66,7 +67,7 @@ test "only new content deletes stale alternatives, and only its own part's" with
     expect ann.put("{post}/parts/1", sound(ann, 1000)).status() == 204
     add_captions(dee, "{post}/parts/2", 1503, 2202)
 
-    expect ann.put("{post}/parts/2", second.replace("}", `,"essential":false}`)).status() == 204
+    expect ann.put("{post}/parts/2", optional(second)).status() == 204
     expect listed(dee, post, 1, "stale") == ids(2, 1501)
     expect listed(dee, post, 2, "alternatives") == ids(1503, 2202)
 

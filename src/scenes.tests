@@ -12,6 +12,12 @@ pub fn with_server(scene: fn()) {
   scenarios.run(main.main, settings: settings, scene)
 }
 
+// Kills the server, and starts it again on the same data. Any settings replace those of their name.
+pub fn restart(settings: [Text] = []) {
+  scenarios.kill()
+  scenarios.start(settings)
+}
+
 pub fn sign_up(name: Str) -> TestClient {
   form = "name={name}&password={name}+password&code=studio-secret"
   as_user(name).with_login(anonymous().post("/join", form, :form))
@@ -62,10 +68,21 @@ pub fn video(author: TestClient, duration_ms: Int) -> Text {
   clip_part("video", upload(author, "video/webm"), duration_ms)
 }
 
-// Starts a thread whose first post has these parts, and returns the thread's path.
+// The same part, but not essential.
+pub fn optional(part: Str) -> Text {
+  var fields = json.Tree.read_json(part) else panic("a part is JSON")
+  expect fields.put("essential", :bool(false))
+  fields.json()
+}
+
+// Asks for a thread whose first post has these parts.
+pub fn try_posting(author: TestClient, parts: [Text], title: Str = "A bug") -> Reply {
+  author.post("/threads", "\{\"title\":{json.quote(title)},\"parts\":[{parts.join(",")}]}")
+}
+
+// Returns the thread's path.
 pub fn start_thread(author: TestClient, parts: [Text]) -> Text {
-  reply = author.post("/threads", "\{\"title\":\"A bug\",\"parts\":[{parts.join(",")}]}")
-  "/threads/{reply.text_at("thread")}"
+  "/threads/{try_posting(author, parts).text_at("thread")}"
 }
 
 // Returns the new post's number.
@@ -101,8 +118,13 @@ pub fn send_subtitles(helper: TestClient, part: Str, query: Str, file: Str) -> R
     .call_with_bytes("POST", "{part}/subtitles?{query}", file)
 }
 
-// A subtitle file for the first millisecond of a clip.
-pub fn one_cue(words: Str) -> Text { "WEBVTT\n\n00:00.000 --> 00:00.001\n{words}" }
+pub const first_ms = "00:00.000 --> 00:00.001"
+pub const ten_seconds = "00:00.000 --> 00:10.000"
+
+// A subtitle file whose cue starts at line 3.
+pub fn one_cue(words: Str, times: Str = "00:01.000 --> 00:02.000") -> Text {
+  "WEBVTT\n\n{times}\n{words}"
+}
 
 // Marks a post as it was shown in these forms, or else in those that the reader accepts now.
 pub fn mark_read(client: TestClient, post: Str, version: Int, shown_in: Str? = none) -> Reply {

@@ -1,7 +1,9 @@
 import json
 import tasks
-import server/scenarios { TestClient, kill, start }
-import ./scenes { reader, sees_and_hears, start_thread, video, with_server }
+import server/scenarios { TestClient }
+import ./scenes {
+  one_cue, reader, restart, sees_and_hears, start_thread, ten_seconds, video, with_server,
+}
 
 const file_a = """
   WEBVTT
@@ -69,9 +71,6 @@ const overlapping = "\u{feff}"
     [rattling]
 
     """.replace("\n", "\r\n")
-
-// A file with one cue, for all of a clip of ten seconds.
-fn cue_of(words: Str) -> Text { "WEBVTT\n\n00:00.000 --> 00:10.000\n{words}" }
 
 // The ticket's four members, and a thread of Ann's.
 data Studio { ann: TestClient, bo: TestClient, cy: TestClient, dee: TestClient, thread: Text }
@@ -201,10 +200,10 @@ test "a cue that says nothing but its speaker's name doesn't close a gap" with s
   with_server(() => {
     studio = Studio()
     for words in ["<v Ann>[missing]", "<v Ann></v>", "[missing]\u{200b}"] {
-      expect studio.refuses(cue_of(words), 3)
+      expect studio.refuses(one_cue(words, ten_seconds), 3)
     }
 
-    expect studio.send(cue_of("<v Ann>[missing] texture"), complete).status() == 201
+    expect studio.send(one_cue("<v Ann>[missing] texture", ten_seconds), complete).status() == 201
     expect studio.given()[0].text == "Ann: [missing] texture"
   })
 }
@@ -233,11 +232,11 @@ test "words between < and > aren't taken for a tag" with scenarios {
       "Press <B> to jump.",
       "Yes, <i think so>",
     ] {
-      expect studio.refuses(cue_of(words), 3)
+      expect studio.refuses(one_cue(words, ten_seconds), 3)
     }
 
     tagged = "<v.loud Ann><c.red>Press</c> <00:01.000><lang en><b>&lt;Enter&gt;</b></lang></v>"
-    expect studio.send(cue_of(tagged), complete).status() == 201
+    expect studio.send(one_cue(tagged, ten_seconds), complete).status() == 201
     expect studio.given()[0].text == "Ann: Press <Enter>"
   })
 }
@@ -297,8 +296,7 @@ test "a file is saved whole or not at all, whatever fails" with scenarios {
   with_server(() => {
     studio = Studio()
     sent = simulate(() => studio.send(file_a))
-    kill()
-    start([])
+    restart()
 
     is_whole = studio.given().map(each => each.text) == words_of_a
     expect is_whole or (studio.is_untouched() and sent.end is not :status(201))
@@ -404,8 +402,7 @@ test "a two-hour file outlasts a restart, and the next needs room for all its cu
       == `{"batch":2,"cues":1998,"version":1999}`
     expect studio.shown("available") == "true"
 
-    kill()
-    start([])
+    restart()
     last = studio.given()[1997]
     expect last.id == 1999 and last.batch == 2 and pair(last.covers) == (7_189_700, 7_200_000)
     expect studio.shown("available") == "true"
@@ -461,10 +458,7 @@ test "a corrected cue keeps its place, its pauses and its file, under a new id" 
     expect corrected.status() == 200 and corrected.body == `{"id":5}`
 
     for is_restarted in [false, true] {
-      if is_restarted {
-        kill()
-        start([])
-      }
+      if is_restarted { restart() }
 
       given = json.decode<List<Given>>(studio.shown("parts.0.alternatives"))
       expect given.map(each => each.id) == [2, 5, 4]
@@ -515,8 +509,7 @@ test "a corrected cue keeps its place among those that start together" with scen
     expect knock.body == `{"id":5}` and studio.correct(3, "- Yes!").body == `{"id":6}`
     expect studio.correct(4, "- Is it jammed?").body == `{"id":7}` and studio.order() == [7, 6, 5]
 
-    kill()
-    start([])
+    restart()
     expect studio.order() == [7, 6, 5]
     source = studio.dee.get("{studio.post()}/source").json_at("parts.0.alternatives")
     expect json.decode<List<Given>>(source).map(each => each.id) == [5, 6, 7]
@@ -598,8 +591,7 @@ test "a cue has its old words or its new ones, whatever fails" with scenarios {
     studio = Studio()
     _ = studio.send(file_a, complete)
     corrected = simulate(() => studio.correct(4, "QA knows."))
-    kill()
-    start([])
+    restart()
 
     given = studio.given()
     expect given.size == 3 and studio.missing().is_empty()
@@ -655,7 +647,8 @@ test "a character reference reaches readers and players as its character" with s
       ),
     ] {
       first = studio.in_new_thread(video(studio.ann, 10_000))
-      expect first.send(cue_of(sent), complete).status() == 201 and first.given()[0].text == saved
+      expect first.send(one_cue(sent, ten_seconds), complete).status() == 201
+        and first.given()[0].text == saved
       file = first.play().body
       expect file == "WEBVTT\n\n2\n00:00:00.000 --> 00:00:10.000\n{played}\n"
 
@@ -663,7 +656,8 @@ test "a character reference reaches readers and players as its character" with s
       expect second.send(file, complete).status() == 201 and second.given()[0].text == saved
     }
 
-    expect studio.refuses(cue_of("&lrm;"), 3) and studio.refuses(cue_of("&#91;missing&rsqb;"), 3)
+    expect studio.refuses(one_cue("&lrm;", ten_seconds), 3)
+      and studio.refuses(one_cue("&#91;missing&rsqb;", ten_seconds), 3)
   })
 }
 

@@ -1,4 +1,5 @@
 import random
+import ./scenes { one_cue }
 
 // Each cue that's read for a clip of ten seconds.
 fn cues_in(file: [u8], is_complete: Bool = false) -> List<(Int, Int, Text)> {
@@ -13,9 +14,6 @@ fn is_bad_at(line: Int, file: [u8], is_complete: Bool = false) -> Bool {
 
   false
 }
-
-fn saying(words: Str) -> Text { "WEBVTT\n\n00:01.000 --> 00:02.000\n{words}" }
-fn timed(times: Str) -> Text { "WEBVTT\n\n{times}\na" }
 
 test "a file may have a byte order mark, and any line ends" {
   (mark, end, last) = (each("", "\u{feff}"), each("\n", "\r\n", "\r"), each("", "\n", "\n\n \n"))
@@ -50,11 +48,11 @@ test "all but a cue's times and words is ignored" {
 }
 
 test "a time may have hours, and a cue is cut at the clip's end" {
-  expect cues_in(timed("00:00:01.001-->\t0:00:02.020")) == [(1001, 2020, "a")]
-  expect read(timed("01:02:03.004 --> 23:59:59.999"), 86_400_000, false)[0].stretch
+  expect cues_in(one_cue("a", "00:00:01.001-->\t0:00:02.020")) == [(1001, 2020, "a")]
+  expect read(one_cue("a", "01:02:03.004 --> 23:59:59.999"), 86_400_000, false)[0].stretch
     == Stretch { start_ms: 3_723_004, end_ms: 86_399_999 }
   for end in ["00:10.000", "00:10.001", "24:00:00.001", "{"9".repeat(30)}:00:00.000"] {
-    expect cues_in(timed("00:09.999 --> {end}")) == [(9999, 10_000, "a")]
+    expect cues_in(one_cue("a", "00:09.999 --> {end}")) == [(9999, 10_000, "a")]
   }
 }
 
@@ -63,10 +61,11 @@ test "a cue needs readable times, for a stretch of the clip" {
     "", "00:02", "00:02,000", "00:02.00", "00:02.0000", "0:02.000", "00:60.000", "60:00.000",
     "02.000", "-1:00:02.000", ":00:02.000", "0:0:00:02.000", "00:02.000x", "00:01.000", "00:00.999",
   ] {
-    expect is_bad_at(3, timed("00:01.000 --> {end}"))
+    expect is_bad_at(3, one_cue("a", "00:01.000 --> {end}"))
   }
 
-  expect is_bad_at(3, timed("00:10.000 --> 00:11.000")) and is_bad_at(3, timed("NOTES"))
+  expect is_bad_at(3, one_cue("a", "00:10.000 --> 00:11.000"))
+    and is_bad_at(3, one_cue("a", "NOTES"))
 }
 
 test "a speaker is named, other tags are dropped, and escapes are decoded once" {
@@ -79,7 +78,7 @@ test "a speaker is named, other tags are dropped, and escapes are decoded once" 
     (" 門\n \n♪ ", " 門\n \n♪ "),
     ("<b>{"&amp;".repeat(10_000)}</b>", "&".repeat(10_000)),
   ] {
-    expect cues_in(saying(sent)) == [(1000, 2000, saved)]
+    expect cues_in(one_cue(sent)) == [(1000, 2000, saved)]
   }
 }
 
@@ -113,7 +112,7 @@ const references: List<(Text, Text?)> = [
 
 test "each reference that ends in ; is decoded once, whatever is beside it" {
   (first, second) = (each(references), each(references))
-  expect cues_in(saying("a{first.0}{second.0}"))
+  expect cues_in(one_cue("a{first.0}{second.0}"))
     == [(1000, 2000, "a{first.1 else first.0}{second.1 else second.0}")]
 }
 
@@ -122,7 +121,7 @@ test "any character can be written by its number" (char: Char, is_hex: Bool) {
   if Int(char) is 0 | 0x80..=0x9f { return }
 
   number = if is_hex { "x{Int(char).hex(1)}" } else { "{Int(char)}" }
-  expect cues_in(saying("<v &#{number};>a&#{number};")) == [(1000, 2000, "{char}: a{char}")]
+  expect cues_in(one_cue("<v &#{number};>a&#{number};")) == [(1000, 2000, "{char}: a{char}")]
 }
 
 const tag_names: List<Text> = ["b", "i", "u", "c", "v", "lang", "ruby", "rt"]
@@ -134,7 +133,7 @@ test "what's between < and > is dropped only if it's one of WebVTT's tags" {
   opens = slash == "" and classes is "" | ".red" | ".a.B" and (words == "" or name is "v" | "lang")
   closes = slash == "/" and classes == "" and words == ""
 
-  file = saying("a<{slash}{name}{classes}{words}>z")
+  file = one_cue("a<{slash}{name}{classes}{words}>z")
   if tag_names.has(name) and (opens or closes) {
     speaker = if name == "v" and not words.is_blank() { "{words.trim()}: " } else { "" }
     expect cues_in(file) == [(1000, 2000, "a{speaker}z")]
@@ -145,15 +144,15 @@ test "what's between < and > is dropped only if it's one of WebVTT's tags" {
 
 test "a cue needs closed tags, and words that an alternative could have" {
   for words in ["", "<i></i>", "&nbsp;", "\u{200b}", "1 < 2", "1 < <b>2</b>", "1 < 2\n3 > 2"] {
-    expect is_bad_at(3, saying(words))
+    expect is_bad_at(3, one_cue(words))
   }
 
   for tag in ["<video x>", "<c.v d>", "<>", "</00:01.500>", "<00:01.500 a>", "< 00:01.500>"] {
-    expect is_bad_at(3, saying("a{tag}"))
+    expect is_bad_at(3, one_cue("a{tag}"))
   }
 
-  expect is_bad_at(3, saying("a".repeat(10_001)))
-  expect is_bad_at(3, concat([saying("caf"), [0xe9]]))
+  expect is_bad_at(3, one_cue("a".repeat(10_001)))
+  expect is_bad_at(3, concat([one_cue("caf"), [0xe9]]))
 }
 
 test "a cue is never lost in the block before it" {
@@ -165,32 +164,33 @@ test "a cue is never lost in the block before it" {
 }
 
 test "an arrow may stand only between a cue's times" {
-  expect is_bad_at(1, saying("a").replace("WEBVTT", "WEBVTT - take 2 --> 3"))
-  expect is_bad_at(6, saying("a\n\nNOTE a < b,\nand b --> c"))
-  expect is_bad_at(3, timed("00:01.000 --> 00:02.000 00:03.000 --> 00:04.000"))
-  expect is_bad_at(3, timed("a --> b\n00:01.000 --> 00:02.000")) and is_bad_at(3, saying("a --> b"))
+  expect is_bad_at(1, one_cue("a").replace("WEBVTT", "WEBVTT - take 2 --> 3"))
+  expect is_bad_at(6, one_cue("a\n\nNOTE a < b,\nand b --> c"))
+  expect is_bad_at(3, one_cue("a", "00:01.000 --> 00:02.000 00:03.000 --> 00:04.000"))
+  expect is_bad_at(3, one_cue("a", "a --> b\n00:01.000 --> 00:02.000"))
+    and is_bad_at(3, one_cue("a --> b"))
 }
 
 test "a file needs a header and a cue" {
   for header in ["", "\nWEBVTT", "webvtt", "WEBVTTX"] {
-    expect is_bad_at(1, saying("a").replace("WEBVTT", header))
+    expect is_bad_at(1, one_cue("a").replace("WEBVTT", header))
   }
 
   expect is_bad_at(1, "")
-  for file in ["WEBVTT", "WEBVTT\n\nNOTE a", saying("[missing]")] {
+  for file in ["WEBVTT", "WEBVTT\n\nNOTE a", one_cue("[missing]")] {
     expect cues_in(file) fails error.Error { status: 400, .. }
   }
 }
 
 test "a cue that only says that it's missing is skipped, unless the file is called complete" {
   words = each("[missing]", "<i>[missing]</i> ")
-  file = saying("[missing] it\n\n{each("00:03.000", "00:11.000")} --> 00:12.000\n{words}")
+  file = one_cue("[missing] it\n\n{each("00:03.000", "00:11.000")} --> 00:12.000\n{words}")
   expect cues_in(file) == [(1000, 2000, "[missing] it")]
   expect is_bad_at(6, file, is_complete: true)
 }
 
 test "the first bad block is named, whatever is wrong with a later one" {
-  expect is_bad_at(3, timed("late\n00:11.000 --> 00:12.000") + "\n\nunreadable")
+  expect is_bad_at(3, one_cue("a", "late\n00:11.000 --> 00:12.000") + "\n\nunreadable")
 }
 
 const scraps: List<Text> = [
@@ -213,7 +213,7 @@ const scraps: List<Text> = [
 
 test "any file is read or refused" (picks: List<u8>, noise: List<u8>) {
   picked = picks.map(pick => scraps[Int(pick) % scraps.size]).join("")
-  _ = cues_in(concat([saying(picked), noise])) catch e {
+  _ = cues_in(concat([one_cue(picked), noise])) catch e {
     expect e.client_code() == "bad_subtitles"
     return
   }
