@@ -1,9 +1,10 @@
 import tasks
 import server/scenarios
 import ./scenes {
-  blind, deaf, help, log_in, optional, reader, restart, screenshot, sees_and_hears, sign_up, sound,
-  start_thread, text, with_server,
+  blind, deaf, help, log_in, optional, reader, restart, screenshot, sign_up, sound, start_thread,
+  text, with_server,
 }
+import ./studio { Studio }
 
 test "a clip is available once it's all covered in forms that the reader accepts" with scenarios {
   with_server(() => {
@@ -61,11 +62,8 @@ test "an alternative can be withdrawn by its helper or the post's author" with s
 test "the admin can withdraw a description whose helper and author have left, but can't edit a post"
     with scenarios {
   with_server(() => {
-    (ann, dee) = (reader("ann", sees_and_hears), reader("dee", sees_and_hears))
-    (bo, cy) =
-      (reader("bo", `["audio","description"]`), reader("cy", `["image","video","caption"]`))
-    (admin, thread) = (log_in("admin"), start_thread(ann, [screenshot(ann)]))
-    post = "{thread}/posts/1"
+    Studio { bo, cy, dee, thread, .. } = Studio.with_screenshot()
+    (admin, post) = (log_in("admin"), "{thread}/posts/1")
     expect help(dee, post, "description", "x").int_at("id") == 2
     expect scenes.mark_read(bo, post, 2).status() == 204
     expect cy.delete("{post}/alternatives/2").status() == 403
@@ -247,8 +245,7 @@ test "a stale alternative keeps the stretch that it was written for, or has none
 test "only its helper can correct a description, and whoever relied on it finds the post unread"
     with scenarios {
   with_server(() => {
-    (ann, dee) = (reader("ann", sees_and_hears), reader("dee", sees_and_hears))
-    (bo, thread) = (reader("bo", `["audio","description"]`), start_thread(ann, [screenshot(ann)]))
+    Studio { ann, bo, dee, thread, .. } = Studio.with_screenshot()
     post = "{thread}/posts/1"
     expect help(dee, post, "description", "A red door.").int_at("id") == 2
     for member in [ann, bo] { expect scenes.mark_read(member, post, 2).status() == 204 }

@@ -1,6 +1,7 @@
 // Tests of what GET /files/:id sends.
 import server/scenarios { TestClient, anonymous }
-import ./scenes { clip_part, image_part, reader, sees_and_hears, start_thread, with_server }
+import ./scenes { clip_part, image_part, start_thread, with_server }
+import ./studio { Studio }
 
 // Returns the paths of the post and of its file.
 fn post_video(author: TestClient, contents: [u8]) -> (Text, Text) {
@@ -15,7 +16,7 @@ fn seeking_in(client: TestClient, file: Str) -> TestClient {
 
 test "a player that sends If-Range can seek in a clip" with scenarios {
   with_server(() => {
-    (ann, bo) = (reader("ann", sees_and_hears), reader("bo", `["audio","description"]`))
+    Studio { ann, bo, .. } = Studio()
     (_, file) = post_video(ann, "0123456789")
     player = seeking_in(bo, file)
     for (asked, bytes, sent) in [
@@ -37,7 +38,7 @@ test "a player that sends If-Range can seek in a clip" with scenarios {
 test "the whole file is sent for no range, for several, and for a range of another file"
     with scenarios {
   with_server(() => {
-    (ann, bo) = (reader("ann", sees_and_hears), reader("bo", `["audio","description"]`))
+    Studio { ann, bo, .. } = Studio()
     (_, file) = post_video(ann, "0123456789")
     for client in [
       bo,
@@ -53,8 +54,7 @@ test "the whole file is sent for no range, for several, and for a range of anoth
 
 test "a range is only for members, and of a file that's in a post" with scenarios {
   with_server(() => {
-    ann = reader("ann", sees_and_hears)
-    bo = reader("bo", `["audio","description"]`)
+    Studio { ann, bo, .. } = Studio()
     (post, file) = post_video(ann, "0123456789")
     player = seeking_in(bo, file).with_header("range", "bytes=0-3")
     expect anonymous().with_header("range", "bytes=0-3").get(file).status() == 401

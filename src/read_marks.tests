@@ -4,6 +4,7 @@ import ./scenes {
   blind, deaf, help, mark_read, optional, reader, restart, screenshot, sees_and_hears, start_thread,
   text, with_server,
 }
+import ./studio { Studio }
 
 fn has_read(client: TestClient, thread: Str) -> Bool {
   is_read = client.get(thread).json_at("posts.0.is_read") == "true"
@@ -13,8 +14,7 @@ fn has_read(client: TestClient, thread: Str) -> Bool {
 
 test "a post can be marked read only in a version that the reader could use" with scenarios {
   with_server(() => {
-    (ann, bo) = (reader("ann", sees_and_hears), reader("bo", blind))
-    thread = start_thread(ann, [screenshot(ann)])
+    Studio { ann, bo, thread, .. } = Studio.with_screenshot()
     post = "{thread}/posts/1"
     expect mark_read(bo, post, 1).text_at("error") == "not_available"
 
@@ -30,8 +30,7 @@ test "a post can be marked read only in a version that the reader could use" wit
 
 test "a post is unread again once what the reader relied on is gone" with scenarios {
   with_server(() => {
-    (ann, bo) = (reader("ann", sees_and_hears), reader("bo", blind))
-    thread = start_thread(ann, [screenshot(ann)])
+    Studio { ann, bo, thread, .. } = Studio.with_screenshot()
     post = "{thread}/posts/1"
     wrong = help(ann, post, "description", "a window").int_at("id")
     for client in [ann, bo] { expect mark_read(client, post, 2).status() == 204 }
@@ -51,8 +50,8 @@ test "a post is unread again once what the reader relied on is gone" with scenar
 test "a form that the reader adds doesn't count until they've been shown the post in it"
     with scenarios {
   with_server(() => {
-    (ann, bo) = (reader("ann", sees_and_hears), reader("bo", "[]"))
-    thread = start_thread(ann, [screenshot(ann)])
+    Studio { ann, bo, thread, .. } = Studio.with_screenshot()
+    scenes.accept(bo, "[]")
     post = "{thread}/posts/1"
     _ = help(ann, post, "description", "a door")
     for added in [`["image"]`, `["description"]`] {
@@ -103,8 +102,7 @@ test "a late mark does replace a newer one that no longer counts" with scenarios
 
 test "a mark that races with a replacement leaves the post unread" with scenarios {
   with_server(() => {
-    (ann, bo) = (reader("ann", sees_and_hears), reader("bo", blind))
-    thread = start_thread(ann, [text("look")])
+    Studio { ann, bo, thread, .. } = Studio.posting(_ => [text("look")])
     (post, picture) = ("{thread}/posts/1", screenshot(ann))
     (replaced, _) = simulate(
       only: [],
@@ -119,11 +117,8 @@ test "a mark that races with a replacement leaves the post unread" with scenario
 test "a correction makes a post unread, whatever else covers the cue, and once it's withdrawn"
     with scenarios {
   with_server(() => {
-    (ann, dee) = (reader("ann", sees_and_hears), reader("dee", sees_and_hears))
-    (cy, eli) =
-      (reader("cy", `["image","video","caption"]`), reader("eli", `["video","audio","caption"]`))
-    thread = start_thread(ann, [scenes.video(ann, 10_000)])
-    post = "{thread}/posts/1"
+    Studio { ann, cy, dee, thread, .. } = Studio()
+    (eli, post) = (reader("eli", `["video","audio","caption"]`), "{thread}/posts/1")
     file = "WEBVTT\n\n00:00.000 --> 00:10.000\n[music]\n\n00:04.000 --> 00:06.000\nDo open it."
     _ = scenes.send_subtitles(dee, "{post}/parts/1", "version=1&form=caption&complete=true", file)
     for member in [cy, eli, ann] { expect mark_read(member, post, 3).status() == 204 }
@@ -152,9 +147,8 @@ test "a correction makes a post unread, whatever else covers the cue, and once i
 test "correcting an optional part's description makes the post unread, unless it's stale"
     with scenarios {
   with_server(() => {
-    (ann, dee) = (reader("ann", sees_and_hears), reader("dee", sees_and_hears))
-    bo = reader("bo", `["audio","description"]`)
-    thread = start_thread(ann, [text("look"), optional(screenshot(ann))])
+    Studio { ann, bo, dee, thread, .. } =
+      Studio.posting(author => [text("look"), optional(screenshot(author))])
     post = "{thread}/posts/1"
     description = scenes.alternative(1, "description", "A red door.", none)
     expect dee.post("{post}/parts/2/alternatives", description).body == `{"id":2}`

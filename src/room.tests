@@ -1,9 +1,8 @@
 // Tests of a post's room for 2,000 current alternatives and 2,000 stale ones.
 import json
 import server/scenarios { Reply, TestClient }
-import ./scenes {
-  optional, reader, restart, sees_and_hears, sound, start_thread, video, with_server,
-}
+import ./scenes { optional, restart, sound, start_thread, video, with_server }
+import ./studio { Studio }
 
 // Adds the nth three seconds of captions.
 fn caption(helper: TestClient, part: Str, version: Int, n: Int) -> Reply {
@@ -31,9 +30,7 @@ test "a replaced clip's captions leave room for new ones, and the latest 2,000 a
     with scenarios {
   set_time_limit(5m)
   with_server(() => {
-    (ann, dee) = (reader("ann", sees_and_hears), reader("dee", sees_and_hears))
-    cy = reader("cy", `["image","video","caption"]`)
-    thread = start_thread(ann, [video(ann, 4_000_000)])
+    Studio { ann, cy, dee, thread, .. } = Studio(4_000_000)
     (post, part) = ("{thread}/posts/1", "{thread}/posts/1/parts/1")
     add_captions(dee, part, 2, 1201)
     expect ann.put(part, video(ann, 3_600_000)).status() == 204
@@ -60,7 +57,7 @@ test "a replaced clip's captions leave room for new ones, and the latest 2,000 a
 test "only new content deletes stale alternatives, and only its own part's" with scenarios {
   set_time_limit(5m)
   with_server(() => {
-    (ann, dee) = (reader("ann", sees_and_hears), reader("dee", sees_and_hears))
+    Studio { ann, dee, .. } = Studio()
     second = sound(ann, 5_000_000)
     post = "{start_thread(ann, [sound(ann, 5_000_000), second])}/posts/1"
     add_captions(dee, "{post}/parts/1", 2, 1501)

@@ -18,6 +18,10 @@ pub fn restart(settings: [Text] = []) {
   scenarios.start(settings)
 }
 
+pub fn is_refused(reply: Reply, status: Int, code: Str) -> Bool {
+  reply.status() == status and reply.text_at("error") == code
+}
+
 pub fn sign_up(name: Str) -> TestClient {
   form = "name={name}&password={name}+password&code=studio-secret"
   as_user(name).with_login(anonymous().post("/join", form, :form))

@@ -1,23 +1,8 @@
 import json
 import tasks
-import server/scenarios { TestClient }
-import ./scenes {
-  one_cue, reader, restart, sees_and_hears, start_thread, ten_seconds, video, with_server,
-}
-
-const file_a = """
-  WEBVTT
-
-  00:01.000 --> 00:03.000
-  <v Ann>It's <i>stuck</i>.
-
-  00:04.000 --> 00:06.000
-  [door creaks]
-
-  00:08.000 --> 00:10.040
-  R&amp;D knows.
-
-  """
+import server/scenarios
+import ./scenes { is_refused, one_cue, restart, ten_seconds, video, with_server }
+import ./studio { complete, file_a, Given, pair, plain, Studio, two_hour_file }
 
 const played_a = """
   WEBVTT
@@ -47,8 +32,6 @@ const played_a = """
 
 const words_of_a: List<Text> = ["Ann: It's stuck.", "[door creaks]", "R&D knows."]
 const stretches_of_a: List<(Int, Int)?> = [(1000, 3000), (4000, 6000), (8000, 10_000)]
-const plain = "version=1&form=caption"
-const complete = "version=1&form=caption&complete=true"
 
 const overlapping = "\u{feff}"
   + """
@@ -72,64 +55,7 @@ const overlapping = "\u{feff}"
 
     """.replace("\n", "\r\n")
 
-// The ticket's four members, and a thread of Ann's.
-data Studio { ann: TestClient, bo: TestClient, cy: TestClient, dee: TestClient, thread: Text }
-
-fn Studio.new(duration_ms: Int = 10_000) -> Studio {
-  ann = reader("ann", sees_and_hears)
-  Studio {
-    ann,
-    bo: reader("bo", `["audio","description"]`),
-    cy: reader("cy", `["image","video","caption"]`),
-    dee: reader("dee", sees_and_hears),
-    thread: start_thread(ann, [video(ann, duration_ms)]),
-  }
-}
-
-fn Studio.in_new_thread(self, part: Str) -> Studio {
-  Studio { ..self, thread: start_thread(@ann, [part]) }
-}
-
-fn Studio.post(self) -> Text { "{@thread}/posts/1" }
-
-fn Studio.send(self, file: Str, query: Str = plain) -> scenarios.Reply {
-  scenes.send_subtitles(@dee, "{@post()}/parts/1", query, file)
-}
-
-fn Studio.correct(self, id: Int, words: Str) -> scenarios.Reply {
-  scenes.correct(@dee, @post(), id, words)
-}
-
-fn Studio.play(self, form: Str = "caption") -> scenarios.Reply {
-  @bo.get("{@post()}/parts/1/subtitles?form={form}")
-}
-
-// A field of the post as Cy is shown it, as JSON.
-fn Studio.shown(self, field: Str) -> Text { @cy.get(@thread).json_at("posts.0.{field}") }
-
-data Span { start_ms: Int, end_ms: Int }
-data Given is Json { id: Int, batch: Int?, text: Text, stretch: Span?, covers: Span? }
-data Hole is Json { track: Text, stretch: Span }
-
-fn pair(span: Span?) -> (Int, Int)? { span.map(each => (each.start_ms, each.end_ms)) }
-
-// What Cy is given, by id.
-fn Studio.given(self) -> List<Given> {
-  json.decode<List<Given>>(@shown("parts.0.alternatives")).sorted_by(each => each.id)
-}
-
-// The stretches of sound that Cy is missing.
-fn Studio.missing(self) -> List<(Int, Int)> {
-  holes = json.decode<List<Hole>>(@shown("parts.0.missing"))
-  expect holes.all(hole => hole.track == "audio")
-  holes.map(hole => (hole.stretch.start_ms, hole.stretch.end_ms))
-}
-
 fn Studio.is_untouched(self) -> Bool { @shown("version") == "1" and @given().is_empty() }
-
-fn is_refused(reply: scenarios.Reply, status: Int, code: Str) -> Bool {
-  reply.status() == status and reply.text_at("error") == code
-}
 
 // Whether the file is refused for the block that starts at this line, and nothing is saved.
 fn Studio.refuses(self, file: Str, line: Int, query: Str = complete) -> Bool {
@@ -267,7 +193,7 @@ test "a file needs a part, a version, a form and its type, and has up to 1 MiB" 
       expect studio.send(file_a, query).status() == 400
     }
 
-    path = "{studio.post()}/parts/1/subtitles?{plain}"
+    path = "{studio.part()}/subtitles?{plain}"
     expect studio.dee.post(path, file_a, :text).status() == 415
 
     largest = "{file_a}\nNOTE ".pad_end(1 << 20, 'x')
@@ -282,7 +208,7 @@ test "files that are sent at once each get consecutive ids" with scenarios {
     studio = Studio()
     helpers = [studio.ann, studio.bo, studio.dee]
     batches = simulate(only: [], () => tasks.map_index(3, i => {
-      scenes.send_subtitles(helpers[i], "{studio.post()}/parts/1", plain, file_a).int_at("batch")
+      scenes.send_subtitles(helpers[i], studio.part(), plain, file_a).int_at("batch")
     }))
 
     expect batches.sorted() == [2, 5, 8] and studio.given().size == 9
@@ -357,7 +283,7 @@ test "a complete file covers nothing of the clip that replaces its own" with sce
   with_server(() => {
     studio = Studio()
     _ = studio.send(file_a, complete)
-    expect studio.ann.put("{studio.post()}/parts/1", video(studio.ann, 10_000)).status() == 204
+    expect studio.ann.put(studio.part(), video(studio.ann, 10_000)).status() == 204
     expect studio.given().is_empty() and studio.missing() == [(0, 10_000)]
     expect studio.play().body == "WEBVTT\n\n00:00:00.000 --> 00:00:10.000\n[missing]\n"
     expect is_refused(studio.send(file_a, "version=4&form=caption"), 409, "replaced")
@@ -376,23 +302,13 @@ test "a complete file that races with a replacement never covers the new clip" w
     (replaced, _) = simulate(
       only: [],
       () => tasks.all(
-        () => studio.ann.put("{studio.post()}/parts/1", new_clip),
+        () => studio.ann.put(studio.part(), new_clip),
         () => studio.send(file_a, complete),
       ),
     )
 
     expect replaced.status() == 204 and studio.missing() == [(0, 10_000)]
   })
-}
-
-fn clock(ms: Int) -> Text {
-  seconds = ms / 1000
-  "{seconds / 3600}:{(seconds / 60 % 60).zero_pad(2)}:{(seconds % 60).zero_pad(2)}.{(ms % 1000).zero_pad(3)}"
-}
-
-fn two_hour_file(size: Size) -> Text {
-  cues = List.filled_by(size, k => "\n{clock(3600 * k + 500)} --> {clock(3600 * k + 3000)}\n{k}\n")
-  "WEBVTT\n{cues.join("")}"
 }
 
 test "a two-hour file outlasts a restart, and the next needs room for all its cues" with scenarios {
@@ -560,7 +476,7 @@ test "a correction that races with a replacement never covers the new clip" with
     (replaced, corrected) = simulate(
       only: [],
       () => tasks.all(
-        () => studio.ann.put("{studio.post()}/parts/1", new_clip),
+        () => studio.ann.put(studio.part(), new_clip),
         () => studio.correct(3, "[door slams]"),
       ),
     )
@@ -611,8 +527,7 @@ test "any member can play a part's captions, with what's missing marked" with sc
     played = studio.play()
     expect played.body == played_a and played.header("content-type") == "text/vtt"
 
-    expect scenarios.anonymous().get("{studio.post()}/parts/1/subtitles?form=caption").status()
-      == 401
+    expect scenarios.anonymous().get("{studio.part()}/subtitles?form=caption").status() == 401
     expect studio.bo.get("{studio.post()}/parts/2/subtitles?form=caption").status() == 404
   })
 }
