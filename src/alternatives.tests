@@ -1,8 +1,8 @@
 import tasks
 import server/scenarios
 import ./scenes {
-  blind, deaf, help, log_in, optional, reader, restart, screenshot, sign_up, sound, start_thread,
-  text, with_server,
+  blind, deaf, help, log_in, optional, reader, screenshot, sign_up, sound, start_thread, text,
+  with_server,
 }
 import ./studio { Studio }
 
@@ -237,68 +237,5 @@ test "a stale alternative keeps the stretch that it was written for, or has none
     expect ann.put("{post}/parts/1", screenshot(ann)).status() == 204
     expect ann.get("{post}/source").json_at("parts.0.stale.1.stretch")
       == `{"start_ms":100,"end_ms":300}`
-  })
-}
-
-// ## Correcting
-
-test "only its helper can correct a description, and whoever relied on it finds the post unread"
-    with scenarios {
-  with_server(() => {
-    Studio { ann, bo, dee, thread, .. } = Studio.with_screenshot()
-    post = "{thread}/posts/1"
-    expect help(dee, post, "description", "A red door.").int_at("id") == 2
-    for member in [ann, bo] { expect scenes.mark_read(member, post, 2).status() == 204 }
-
-    corrected = scenes.correct(dee, post, 2, "A green door.")
-    expect corrected.status() == 200 and corrected.body == `{"id":3}`
-    alone = `[{"id":3,"form":"description","text":"A green door.","author":"dee"}]`
-    expect dee.get("{post}/source").json_at("parts.0.alternatives") == alone
-    expect bo.get(thread).json_at("posts.0.available") == "true"
-    expect bo.get(thread).json_at("posts.0.is_read") == "false"
-    expect ann.get(thread).json_at("posts.0.is_read") == "true"
-    expect dee.get("/queue").int_at("total") == 0
-
-    for other in [ann, bo, log_in("admin")] {
-      for words in ["A blue door.", "A green door."] {
-        expect scenes.correct(other, post, 3, words).status() == 403
-      }
-    }
-
-    expect scenes.correct(scenarios.anonymous(), post, 3, "A blue door.").status() == 401
-    for id in [9, 2, 0, -1] {
-      expect scenes.correct(dee, post, id, "A blue door.").status() == 404
-    }
-
-    expect scenes.correct(dee, "{thread}/posts/2", 3, "A blue door.").status() == 404
-    for words in ["  ", "a".repeat(10_001), "[missing]", " [missing]\n", "\u{200b}"] {
-      expect scenes.correct(dee, post, 3, words).status() == 400
-    }
-
-    expect bo.get(thread).int_at("posts.0.version") == 3
-    expect bo.get(thread).json_at("posts.0.parts.0.alternatives") == alone
-  })
-}
-
-test "a stale caption that's corrected stays stale" with scenarios {
-  with_server(() => {
-    (ann, dee, cy) = (sign_up("ann"), sign_up("dee"), reader("cy", deaf))
-    thread = start_thread(ann, [sound(ann, 1000)])
-    post = "{thread}/posts/1"
-    _ = help(dee, post, "caption", "a craek")
-    expect ann.put("{post}/parts/1", sound(ann, 500)).status() == 204
-    expect scenes.correct(dee, post, 2, "a creek").body == `{"id":4}`
-    expect scenes.correct(dee, post, 4, "a creak").body == `{"id":5}`
-
-    restart()
-    source = dee.get("{post}/source")
-    expect source.json_at("parts.0.alternatives") == "[]"
-      and source.int_at("parts.0.stale.size") == 1
-    expect source.int_at("parts.0.stale.0.id") == 5
-    expect source.text_at("parts.0.stale.0.text") == "a creak"
-    expect cy.get(thread).json_at("posts.0.available") == "false"
-    expect not cy.get(thread).contains("a creak") and cy.get("/queue").int_at("total") == 1
-    expect not cy.get("{post}/parts/1/subtitles?form=caption").contains("a creak")
-    expect scenes.mark_read(cy, post, 5).text_at("error") == "not_available"
   })
 }

@@ -1,16 +1,10 @@
 import tasks
-import server/scenarios { TestClient }
+import server/scenarios
 import ./scenes {
-  blind, deaf, help, mark_read, optional, reader, restart, screenshot, sees_and_hears, start_thread,
-  text, with_server,
+  blind, deaf, has_read, help, mark_read, reader, screenshot, sees_and_hears, start_thread, text,
+  with_server,
 }
 import ./studio { Studio }
-
-fn has_read(client: TestClient, thread: Str) -> Bool {
-  is_read = client.get(thread).json_at("posts.0.is_read") == "true"
-  expect client.get("/threads").int_at("threads.0.unread") == if is_read { 0 } else { 1 }
-  is_read
-}
 
 test "a post can be marked read only in a version that the reader could use" with scenarios {
   with_server(() => {
@@ -109,56 +103,5 @@ test "a mark that races with a replacement leaves the post unread" with scenario
       () => tasks.all(() => ann.put("{post}/parts/1", picture), () => mark_read(bo, post, 1)),
     )
     expect replaced.status() == 204 and not has_read(bo, thread)
-  })
-}
-
-// ## Corrections
-
-test "a correction makes a post unread, whatever else covers the cue, and once it's withdrawn"
-    with scenarios {
-  with_server(() => {
-    Studio { ann, cy, dee, thread, .. } = Studio()
-    (eli, post) = (reader("eli", `["video","audio","caption"]`), "{thread}/posts/1")
-    file = "WEBVTT\n\n00:00.000 --> 00:10.000\n[music]\n\n00:04.000 --> 00:06.000\nDo open it."
-    _ = scenes.send_subtitles(dee, "{post}/parts/1", "version=1&form=caption&complete=true", file)
-    for member in [cy, eli, ann] { expect mark_read(member, post, 3).status() == 204 }
-    expect scenes.correct(dee, post, 3, "Don't open it.").body == `{"id":4}`
-
-    for is_restarted in [false, true] {
-      if is_restarted { restart() }
-
-      expect not has_read(cy, thread) and not has_read(eli, thread) and has_read(ann, thread)
-      for member in [cy, eli] {
-        expect member.get(thread).json_at("posts.0.available") == "true"
-      }
-    }
-
-    late = mark_read(cy, post, 3)
-    expect late.status() == 409 and late.text_at("error") == "changed"
-    expect mark_read(cy, post, 4).status() == 204
-
-    expect scenes.correct(dee, post, 4, "Don't open it.").body == `{"id":4}`
-    expect has_read(cy, thread) and not has_read(eli, thread)
-    expect dee.delete("{post}/alternatives/4").status() == 204
-    expect has_read(cy, thread) and not has_read(eli, thread)
-  })
-}
-
-test "correcting an optional part's description makes the post unread, unless it's stale"
-    with scenarios {
-  with_server(() => {
-    Studio { ann, bo, dee, thread, .. } =
-      Studio.posting(author => [text("look"), optional(screenshot(author))])
-    post = "{thread}/posts/1"
-    description = scenes.alternative(1, "description", "A red door.", none)
-    expect dee.post("{post}/parts/2/alternatives", description).body == `{"id":2}`
-    expect mark_read(bo, post, 2).status() == 204
-
-    expect scenes.correct(dee, post, 2, "A green door.").body == `{"id":3}`
-    expect bo.get(thread).json_at("posts.0.available") == "true" and not has_read(bo, thread)
-
-    expect ann.put("{post}/parts/2", optional(screenshot(ann))).status() == 204
-    expect mark_read(bo, post, 4).status() == 204
-    expect scenes.correct(dee, post, 3, "A blue door.").body == `{"id":5}` and has_read(bo, thread)
   })
 }

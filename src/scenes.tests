@@ -130,6 +130,13 @@ pub fn one_cue(words: Str, times: Str = "00:01.000 --> 00:02.000") -> Text {
   "WEBVTT\n\n{times}\n{words}"
 }
 
+// Whether the newest thread's only post is read. The list of threads has to agree.
+pub fn has_read(client: TestClient, thread: Str) -> Bool {
+  is_read = client.get(thread).json_at("posts.0.is_read") == "true"
+  expect client.get("/threads").int_at("threads.0.unread") == if is_read { 0 } else { 1 }
+  is_read
+}
+
 // Marks a post as it was shown in these forms, or else in those that the reader accepts now.
 pub fn mark_read(client: TestClient, post: Str, version: Int, shown_in: Str? = none) -> Reply {
   accepted = client.get("/me/forms").json_at("accepts")

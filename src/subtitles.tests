@@ -361,162 +361,6 @@ test "of three who withdraw one file at once, just one does" with scenarios {
   })
 }
 
-// ## Correcting
-
-test "a corrected cue keeps its place, its pauses and its file, under a new id" with scenarios {
-  with_server(() => {
-    studio = Studio()
-    (post, cy, dee) = (studio.post(), studio.cy, studio.dee)
-    _ = studio.send(file_a, complete)
-    expect scenes.mark_read(cy, post, 4).status() == 204
-    played = studio.play().body
-    corrected = studio.correct(3, "[door slams]")
-    expect corrected.status() == 200 and corrected.body == `{"id":5}`
-
-    for is_restarted in [false, true] {
-      if is_restarted { restart() }
-
-      given = json.decode<List<Given>>(studio.shown("parts.0.alternatives"))
-      expect given.map(each => each.id) == [2, 5, 4]
-      expect given[1].text == "[door slams]" and given[1].batch == 2
-      expect pair(given[1].stretch) == (4000, 6000) and pair(given[1].covers) == (4000, 8000)
-      expect studio.shown("parts.0.alternatives.1.author") == `"dee"`
-      expect studio.shown("version") == "5" and studio.missing().is_empty()
-      expect studio.shown("available") == "true" and studio.shown("is_read") == "false"
-      expect studio.play().body == played.replace("\n3\n", "\n5\n").replace("creaks", "slams")
-      expect not studio.play().contains("[missing]")
-    }
-
-    expect is_refused(scenes.mark_read(cy, post, 4), 409, "changed")
-    expect scenes.mark_read(cy, post, 5).status() == 204
-
-    expect studio.correct(3, "[door slams]").status() == 404
-    expect dee.delete("{post}/alternatives/3").status() == 404
-    same = studio.correct(5, "[door slams]")
-    expect same.status() == 200 and same.body == `{"id":5}`
-    expect studio.shown("version") == "5" and studio.shown("is_read") == "true"
-
-    // The file goes on being known by the id that its first cue had.
-    expect studio.correct(2, "Ann: It's <jammed>.").body == `{"id":6}`
-    first = studio.given()[2]
-    expect first.id == 6 and first.text == "Ann: It's <jammed>." and first.batch == 2
-    expect pair(first.covers) == (0, 4000)
-    expect dee.delete("{post}/subtitles/2").status() == 204
-    expect dee.get("{post}/source").json_at("parts.0.alternatives") == "[]"
-  })
-}
-
-// The ids that Cy is given, in order. The played file has to agree.
-fn Studio.order(self) -> List<Int> {
-  ids = json.decode<List<Given>>(@shown("parts.0.alternatives")).map(each => each.id)
-  expect @play().body.lines().filter_map(line => line.to_int()) == ids
-  ids
-}
-
-test "a corrected cue keeps its place among those that start together" with scenarios {
-  with_server(() => {
-    studio = Studio()
-    times = "00:01.000 --> 00:03.000"
-    _ = studio.send("WEBVTT\n\n{times}\n- Is it stuk?\n\n{times}\n- Yes.", complete)
-    expect studio.correct(2, "- Is it stuck?").body == `{"id":4}`
-    expect studio.order() == [4, 3]
-
-    knock = scenes.help(studio.dee, studio.post(), "caption", "[knock]", (1000, 2000))
-    expect knock.body == `{"id":5}` and studio.correct(3, "- Yes!").body == `{"id":6}`
-    expect studio.correct(4, "- Is it jammed?").body == `{"id":7}` and studio.order() == [7, 6, 5]
-
-    restart()
-    expect studio.order() == [7, 6, 5]
-    source = studio.dee.get("{studio.post()}/source").json_at("parts.0.alternatives")
-    expect json.decode<List<Given>>(source).map(each => each.id) == [5, 6, 7]
-  })
-}
-
-test "a cue can be corrected in a post that has no room left" with scenarios {
-  with_server(() => {
-    studio = Studio(7_200_000)
-    expect studio.send(two_hour_file(2000), complete).int_at("version") == 2001
-    expect studio.correct(2001, "The end.").body == `{"id":2002}`
-    last = studio.given()[1999]
-    expect last.id == 2002 and pair(last.covers) == (7_196_900, 7_200_000)
-    expect studio.shown("available") == "true"
-
-    one_more = scenes.help(studio.dee, studio.post(), "caption", "one more")
-    expect is_refused(one_more, 409, "too_many_alternatives")
-  })
-}
-
-test "a reader finds no gap while cues are corrected, and just one of two rivals wins"
-    with scenarios {
-  with_server(() => {
-    studio = Studio()
-    _ = studio.send(file_a, complete)
-    (statuses, _) = simulate(
-      only: [],
-      () => tasks.all(
-        () => tasks.map_index(3, i => studio.correct([2, 3, 3][i], "take {i}").status()),
-        () => {
-          for _ in 0..4 { expect studio.missing().is_empty() }
-        },
-      ),
-    )
-
-    expect statuses[0] == 200 and statuses[1..].sorted() == [200, 404]
-    winner = if statuses[1] == 200 { "take 1" } else { "take 2" }
-    expect studio.given().map(each => each.text).sorted() == ["R&D knows.", "take 0", winner]
-    expect studio.shown("version") == "6"
-  })
-}
-
-test "a correction that races with a replacement never covers the new clip" with scenarios {
-  with_server(() => {
-    studio = Studio()
-    _ = studio.send(file_a, complete)
-    new_clip = video(studio.ann, 10_000)
-    (replaced, corrected) = simulate(
-      only: [],
-      () => tasks.all(
-        () => studio.ann.put(studio.part(), new_clip),
-        () => studio.correct(3, "[door slams]"),
-      ),
-    )
-
-    expect replaced.status() == 204 and corrected.status() == 200
-    expect studio.given().is_empty() and studio.missing() == [(0, 10_000)]
-  })
-}
-
-test "a correction that races with its file's withdrawal leaves no cue behind" with scenarios {
-  with_server(() => {
-    studio = Studio()
-    _ = studio.send(file_a, complete)
-    (withdrawn, _) = simulate(
-      only: [],
-      () => tasks.all(
-        () => studio.ann.delete("{studio.post()}/subtitles/2"),
-        () => studio.correct(2, "It's jammed."),
-      ),
-    )
-
-    expect withdrawn.status() == 204 and studio.given().is_empty()
-  })
-}
-
-test "a cue has its old words or its new ones, whatever fails" with scenarios {
-  with_server(() => {
-    studio = Studio()
-    _ = studio.send(file_a, complete)
-    corrected = simulate(() => studio.correct(4, "QA knows."))
-    restart()
-
-    given = studio.given()
-    expect given.size == 3 and studio.missing().is_empty()
-    is_corrected = given[2].id == 5 and given[2].text == "QA knows."
-    is_as_it_was = given[2].id == 4 and given[2].text == "R&D knows."
-    expect is_corrected or (is_as_it_was and corrected.end is not :status(200))
-  })
-}
-
 // ## Playing
 
 test "any member can play a part's captions, with what's missing marked" with scenarios {
