@@ -71,13 +71,60 @@ test "a stale caption that's corrected stays stale" with scenarios {
   })
 }
 
+test "a correction's words are checked, then its id, then who sends it, and then whether they're new"
+    with scenarios {
+  with_server(() => {
+    studio = Studio()
+    (post, cy) = (studio.post(), studio.cy)
+    expect help(studio.dee, post, "caption", "Go.").body == `{"id":2}`
+    expect [2, 9].map(id => correct(cy, post, id, "[missing]").status()) == [400, 400]
+    expect [2, 9].map(id => correct(cy, post, id, "Go.").status()) == [403, 404]
+    expect studio.correct(2, "Go. ").body == `{"id":3}`
+  })
+}
+
 // ## Read marks
+
+// Eli needs no captions, but accepts them.
+const hears_with_captions = `["video","audio","caption"]`
+const hears_without_captions = `["video","audio"]`
+
+test "a correction undoes a mark from before its caption, while the reader accepts captions"
+    with scenarios {
+  with_server(() => {
+    studio = Studio()
+    (eli, post, thread) = (reader("eli", hears_with_captions), studio.post(), studio.thread)
+    expect mark_read(eli, post, 1).status() == 204
+    expect help(studio.dee, post, "caption", "Go.").body == `{"id":2}` and has_read(eli, thread)
+    expect studio.correct(2, "Stop.").body == `{"id":3}` and not has_read(eli, thread)
+
+    scenes.accept(eli, hears_without_captions)
+    expect has_read(eli, thread)
+    scenes.accept(eli, hears_with_captions)
+    expect not has_read(eli, thread)
+  })
+}
+
+test "a mark answers only for its own forms, and not for those of the mark that it replaces"
+    with scenarios {
+  with_server(() => {
+    studio = Studio()
+    (eli, post, thread) = (reader("eli", hears_with_captions), studio.post(), studio.thread)
+    expect mark_read(eli, post, 1).status() == 204
+    expect help(studio.dee, post, "caption", "Go.").body == `{"id":2}`
+    expect studio.correct(2, "Stop.").body == `{"id":3}`
+
+    expect is_refused(mark_read(eli, post, 2), 409, "changed")
+    expect mark_read(eli, post, 2, hears_without_captions).status() == 204 and has_read(eli, thread)
+    expect studio.correct(3, "Wait.").body == `{"id":4}` and has_read(eli, thread)
+  })
+}
 
 test "a correction makes a post unread, whatever else covers the cue, and once it's withdrawn"
     with scenarios {
   with_server(() => {
     Studio { ann, cy, dee, thread, .. } = Studio()
-    (eli, post) = (reader("eli", `["video","audio","caption"]`), "{thread}/posts/1")
+    (eli, post) = (reader("eli", hears_with_captions), "{thread}/posts/1")
     file = "WEBVTT\n\n00:00.000 --> 00:10.000\n[music]\n\n00:04.000 --> 00:06.000\nDo open it."
     _ = scenes.send_subtitles(dee, "{post}/parts/1", "version=1&form=caption&complete=true", file)
     for member in [cy, eli, ann] { expect mark_read(member, post, 3).status() == 204 }
@@ -188,8 +235,35 @@ test "a corrected cue keeps its place among those that start together" with scen
 
     restart()
     expect studio.order() == [7, 6, 5]
-    source = studio.dee.get("{studio.post()}/source").json_at("parts.0.alternatives")
-    expect json.decode<List<Given>>(source).map(each => each.id) == [5, 6, 7]
+    expect studio.in_source("alternatives").map(each => each.id) == [5, 6, 7]
+  })
+}
+
+test "a stale cue that's corrected stays in its own file, and goes with it" with scenarios {
+  with_server(() => {
+    studio = Studio()
+    (post, cy, dee) = (studio.post(), studio.cy, studio.dee)
+    _ = studio.send(
+      "WEBVTT\n\n00:01.000 --> 00:03.000\nOne.\n\n00:05.000 --> 00:06.000\nTwo.",
+      complete,
+    )
+    expect studio.ann.put(studio.part(), video(studio.ann, 10_000)).status() == 204
+    expect studio.correct(2, "Won.").body == `{"id":5}`
+    sent = studio.send(
+      scenes.one_cue("New.", scenes.ten_seconds),
+      "version=5&form=caption&complete=true",
+    )
+    expect sent.body == `{"batch":6,"cues":1,"version":6}`
+
+    stale = studio.in_source("stale")
+    expect stale.map(each => each.id) == [3, 5] and stale.all(each => each.batch == 2)
+    expect stale.map(each => pair(each.covers)) == [(5000, 10_000), (0, 5000)]
+    expect mark_read(cy, post, 6).status() == 204
+
+    expect [5, 2].map(batch => dee.delete("{post}/subtitles/{batch}").status()) == [404, 204]
+    expect studio.in_source("stale").is_empty()
+    expect studio.in_source("alternatives").map(each => each.id) == [6]
+    expect has_read(cy, studio.thread) and studio.shown("version") == "6"
   })
 }
 

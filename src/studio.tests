@@ -59,6 +59,11 @@ pub fn Studio.given(self) -> List<Given> {
   json.decode<List<Given>>(@shown("parts.0.alternatives")).sorted_by(each => each.id)
 }
 
+// The first part's "alternatives" or its "stale" ones, as a helper is shown them.
+pub fn Studio.in_source(self, list: Str) -> List<Given> {
+  json.decode<List<Given>>(@dee.get("{@post()}/source").json_at("parts.0.{list}"))
+}
+
 // The stretches of sound that Cy is missing.
 pub fn Studio.missing(self) -> List<(Int, Int)> {
   holes = json.decode<List<Hole>>(@shown("parts.0.missing"))

@@ -1,8 +1,7 @@
-import json
 import tasks
 import server/scenarios
 import ./scenes { is_refused, one_cue, restart, ten_seconds, video, with_server }
-import ./studio { complete, file_a, Given, pair, plain, Studio, two_hour_file }
+import ./studio { complete, file_a, pair, plain, Studio, two_hour_file }
 
 const played_a = """
   WEBVTT
@@ -134,6 +133,16 @@ test "a cue that says nothing but its speaker's name doesn't close a gap" with s
   })
 }
 
+test "a speaker's name counts toward a cue's 10,000 bytes" with scenarios {
+  with_server(() => {
+    studio = Studio()
+    words = "<v Ann>" + "a".repeat(9_995)
+    expect studio.refuses(one_cue(words + "a", ten_seconds), 3)
+    expect studio.send(one_cue(words, ten_seconds), complete).status() == 201
+    expect studio.given()[0].text.size == 10_000
+  })
+}
+
 test "a speaker's [missing] is skipped, and one with an invisible character can't be added"
     with scenarios {
   with_server(() => {
@@ -200,6 +209,23 @@ test "a file needs a part, a version, a form and its type, and has up to 1 MiB" 
     expect studio.send(largest + "x").status() == 413 and studio.is_untouched()
     typed = studio.dee.with_header("content-type", "Text/VTT; charset=utf-8")
     expect typed.call_with_bytes("POST", path, largest).status() == 201
+  })
+}
+
+test "a file's type is checked, then its version, then its form, and then what it says"
+    with scenarios {
+  with_server(() => {
+    studio = Studio()
+    of_version_2 = "version=2&form=caption&complete=true"
+    expect studio.dee.post("{studio.part()}/subtitles?{of_version_2}", "hello", :text).status()
+      == 415
+    expect is_refused(studio.send("hello", of_version_2), 400, "no_such_version")
+    expect is_refused(studio.send("hello", complete), 400, "bad_subtitles")
+
+    silent = scenes.clip_part("silent_video", scenes.upload(studio.ann, "video/webm"), 10_000)
+    expect studio.ann.put(studio.part(), silent).status() == 204
+    expect is_refused(studio.send("hello", complete), 409, "replaced")
+    expect is_refused(studio.send("hello", of_version_2), 400, "unsuited_form")
   })
 }
 
@@ -288,8 +314,7 @@ test "a complete file covers nothing of the clip that replaces its own" with sce
     expect studio.play().body == "WEBVTT\n\n00:00:00.000 --> 00:00:10.000\n[missing]\n"
     expect is_refused(studio.send(file_a, "version=4&form=caption"), 409, "replaced")
 
-    stale = studio.dee.get("{studio.post()}/source").json_at("parts.0.stale")
-    expect json.decode<List<Given>>(stale).map(each => each.id) == [2, 3, 4]
+    expect studio.in_source("stale").map(each => each.id) == [2, 3, 4]
     expect scenes.log_in("admin").delete("{studio.post()}/subtitles/2").status() == 204
     expect studio.dee.get("{studio.post()}/source").json_at("parts.0.stale") == "[]"
   })

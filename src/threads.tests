@@ -1,6 +1,6 @@
 import tasks
 import server/scenarios { TestClient, anonymous }
-import ./scenes { reply_to, sign_up, start_thread, text, with_server }
+import ./scenes { reply_to, sign_up, start_thread, text, try_posting, with_server }
 
 test "a thread is read in pages, oldest post first, and outlasts its author" with scenarios {
   with_server(() => {
@@ -37,6 +37,22 @@ test "a post with nothing to read, or nothing to answer, is refused" with scenar
 
     expect ann.post("{thread}/posts/2/replies", "\{\"parts\":[{text("a")}]}").status() == 404
     expect ann.get("/threads/nothing").status() == 404
+  })
+}
+
+test "a page has 1 to 200 items, a title up to 200 characters, and a post up to 20 parts"
+    with scenarios {
+  with_server(() => {
+    ann = sign_up("ann")
+    for list in ["/threads", start_thread(ann, [text("one")]), "/queue"] {
+      statuses = [0, 1, 200, 201].map(limit => ann.get("{list}?limit={limit}").status())
+      expect statuses == [400, 200, 200, 400]
+    }
+
+    (title, parts) = ("é".repeat(200), List.filled(20, text("a")))
+    expect try_posting(ann, parts, title).status() == 201
+    expect try_posting(ann, parts, title + "é").status() == 400
+    expect try_posting(ann, parts + [text("a")], title).status() == 400
   })
 }
 

@@ -193,6 +193,40 @@ test "the first bad block is named, whatever is wrong with a later one" {
   expect is_bad_at(3, one_cue("a", "late\n00:11.000 --> 00:12.000") + "\n\nunreadable")
 }
 
+// What the refusal of a complete file says is wrong with its first cue.
+fn fault_in(file: [u8]) -> Text {
+  _ = cues_in(file, is_complete: true) catch e {
+    return e.public_message().trim_prefix("The block at line 3 ").trim_suffix(".")
+  }
+
+  "nothing"
+}
+
+test "a cue's arrows are judged first, then its times, its words, and its stretch" {
+  (stray, unreadable) =
+    ("has a stray -->, or a cue with no empty line before it", "has no readable times")
+  (late, too_long) = ("00:12.000 --> 00:11.000", "\u{200b}".repeat(4_000))
+  expect fault_in(one_cue("< -->", "1 --> 2")) == stray
+  expect fault_in(one_cue("<", "a\nb\n1 --> 2")) == stray
+  for times in ["no arrow", "1 --> 2", "{late} -->"] {
+    expect fault_in(one_cue("<", times)) == unreadable
+  }
+
+  expect fault_in(concat([one_cue("<", late), [0xe9]])) == "isn't UTF-8"
+  for (words, fault) in [
+    ("< <x>", "has a < that isn't closed"),
+    ("<x> <", "has a < that doesn't start one of WebVTT's tags"),
+    ("[missing]{too_long}", "is marked as missing, so the file isn't complete"),
+    (too_long, "needs words to read"),
+    ("a{too_long}", "has over 10,000 bytes of words"),
+    ("a", "starts after the clip has ended"),
+  ] {
+    expect fault_in(one_cue(words, late)) == fault
+  }
+
+  expect fault_in(one_cue("a", "00:02.000 --> 00:01.000")) == "has to end after it starts"
+}
+
 const scraps: List<Text> = [
   "\n",
   "\r",
