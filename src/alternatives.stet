@@ -4,9 +4,10 @@ import json { Json }
 import server/http { Created, Reply, Request, Response, SignedIn }
 import server/verbs { Verbs }
 import ./parts { Content, Part, Version }
-import ./posts { NewAlternative, NewWords, Number }
+import ./posts { Number }
 import ./reader_view { AlternativeView, Lookup }
 import ./state { database }
+import ./submissions { NewAlternative, NewWords }
 
 pub fn add_routes(edit router: http.Router<Text>) {
   // With 4,000 alternatives of the characters that JSON spells longest, a source is 240 MB.

@@ -1,3 +1,4 @@
+import format
 import ./parts { Picture, Writing }
 
 fn listed(content: Content, essential: Bool = true) -> NewPart {

@@ -9,7 +9,8 @@ import ./gaps { Group }
 import ./legible { is_legible }
 import ./parts { Content, Version, Words }
 import ./post_changes
-import ./posts { NewAlternative, NewBatch, NewCue, NewPart, NewWords, Number, Post, ReadMark }
+import ./posts { Number, Post, ReadMark }
+import ./submissions { NewAlternative, NewBatch, NewCue, NewPart, NewWords }
 
 pub type Title = Text
   where it.char_count() <= 200 and not it.is_blank(), "must have 1 to 200 characters"

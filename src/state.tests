@@ -2,6 +2,7 @@
 // would notice if a rule were weakened or removed.
 import format
 import ./stretches { Stretch }
+import ./submissions { NewParts }
 
 // Returns the rule that `member` would break by this edit.
 fn broken_by(before: State, member: Str, make_edit: fn(edit State)) -> Text? {
@@ -21,7 +22,7 @@ fn picture(file: Str, essential: Bool = true) -> NewPart {
 }
 
 // A post with these pictures, the first of which the helpers have described in turn.
-fn described(author: Str, pictures: posts.NewParts, helpers: [Str] = []) -> Post {
+fn described(author: Str, pictures: NewParts, helpers: [Str] = []) -> Post {
   var post = Post(author, Moment.epoch(), none, pictures)
   description = NewAlternative { version: 1, form: :description, text: "a door", stretch: none }
   for helper in helpers { _ = post.add_alternative(helper, 1, description) }
@@ -155,7 +156,7 @@ fn subtitled() -> State {
   state
 }
 
-const cue = posts.NewCue { stretch: Stretch { start_ms: 1, end_ms: 2 }, text: "a creak" }
+const cue = NewCue { stretch: Stretch { start_ms: 1, end_ms: 2 }, text: "a creak" }
 const two_cues = NewBatch { version: 1, form: :caption, is_complete: true, cues: [cue, cue] }
 
 // The same, where Bo's quota has room for just one more cue, or 1,007 bytes.

@@ -6,8 +6,9 @@ import server/verbs { Verbs }
 import ./forms { AlternativeForm }
 import ./legible { missing_mark }
 import ./parts { Alternative, Part, Version }
-import ./posts { NewBatch, Number }
+import ./posts { Number }
 import ./state { database, State }
+import ./submissions { NewBatch }
 import ./webvtt { Cue }
 
 const max_file_bytes = 1 << 20

@@ -6,10 +6,11 @@ import server/members { Members }
 import server/verbs { Verbs }
 import ./forms { Form }
 import ./parts { Version }
-import ./posts { NewPart, NewParts, Number, Post, ReplyTo }
+import ./posts { Number, Post, ReplyTo }
 import ./reader_view { Lookup, PostView }
 import ./replies
 import ./state { database, NewTitle, State }
+import ./submissions { NewPart, NewParts }
 
 pub fn add_routes(edit router: http.Router<Text>) {
   router.write("POST /threads", start)

@@ -3,8 +3,8 @@ import error { Sentence }
 import html
 import ./legible { is_legible, is_missing_mark }
 import ./parts { Version }
-import ./posts { NewCue, NewWords }
 import ./stretches { Length, Position, Stretch }
+import ./submissions { NewCue, NewWords }
 
 const spaces = ascii_set(" \t")
 
