@@ -92,17 +92,37 @@ pub fn Content.length(self) -> Length { @duration_ms() else 1 }
 // That instant means nothing to a client, so only a clip's stretches are sent.
 pub fn Content.if_timed(self, stretch: Stretch) -> Stretch? { @duration_ms().map(_ => stretch) }
 
-// `added_in` is also its id within the post. Its words are stored apart, to keep a post small. One
-// that was written for an image has no stretch.
+// ## Alternatives
+// An alternative's id is the version of its post in which it got its present words, so a correction
+// gives it a new one. Three things follow from the id:
+// - Its age. A reader who was shown version n had only the alternatives with ids up to n. A part
+//   lists its alternatives by id, so the oldest come first.
+// - Whether it's stale, which it is if it's no newer than its part's content. The others are
+//   current.
+// - Its place. Readers get alternatives in order of start, and then of place.
+//
+// A correction changes an alternative's age, but not the other two. So it notes in
+// `corrected_while_stale` and `kept_place` what the old id meant. Ask `Part.is_stale` and
+// `Alternative.place`, which take those into account.
+
+// Its words are stored apart, to keep a post small. One that was written for an image has no
+// stretch.
 pub data Alternative {
-  added_in: Version,
+  id: Version,
   form: AlternativeForm,
   stretch: Stretch?,
   author: Text,
-  batch: Version? = none,     // For a cue of a subtitle file, it's the id of the file's first cue.
-  covers: Stretch? = none,    // If that file was called complete, it's the stretch with its pauses.
-  stays_stale: Bool = false,  // It was corrected while stale, so its id is newer than the content.
-  first_id: Version? = none,  // If it has been corrected, it keeps the place that this id gave it.
+  batch: Version? = none,   // For a cue of a subtitle file, it's the file's first id.
+  covers: Stretch? = none,  // If that file was called complete, it's the stretch with its pauses.
+  corrected_while_stale: Bool = false,
+  kept_place: Version? = none,
+}
+
+// Saved rows have the names that these fields had at first.
+pub Alternative is store.Row {
+  id as "added_in"
+  corrected_while_stale as "stays_stale"
+  kept_place as "first_id"
 }
 
 const only_instant = Stretch { start_ms: 0, end_ms: 1 }
@@ -110,8 +130,9 @@ const only_instant = Stretch { start_ms: 0, end_ms: 1 }
 pub fn Alternative.played(self) -> Stretch { @stretch else only_instant }
 fn Alternative.covered(self) -> Stretch { @covers else @played() }
 
-// This orders the alternatives that start together.
-pub fn Alternative.place(self) -> Version { @first_id else @added_in }
+pub fn Alternative.place(self) -> Version { @kept_place else @id }
+
+// ## Parts
 
 // `set_in` is the version in which the part got this content.
 pub data Part {
@@ -123,7 +144,11 @@ pub data Part {
 
 // A stale alternative was written for content that has since been replaced.
 pub fn Part.is_stale(self, alternative: Alternative) -> Bool {
-  alternative.added_in <= @set_in or alternative.stays_stale
+  alternative.id <= @set_in or alternative.corrected_while_stale
+}
+
+pub fn Part.has_rising_ids(self) -> Bool {
+  every i in 1..@alternatives.size { @alternatives[i - 1].id < @alternatives[i].id }
 }
 
 pub fn Part.stale_count(self) -> Size { @alternatives.count(each => @is_stale(each)) }
@@ -134,7 +159,7 @@ fn Part.offers(self, alternative: Alternative, accepted: [Form]) -> Bool {
   not @is_stale(alternative) and accepted.has(alternative.form.form)
 }
 
-// Returns the alternatives that a reader is given, in the order that they play.
+// Returns the alternatives that a reader is given, in order.
 pub fn Part.offered(self, accepted: [Form]) -> List<Alternative> {
   claim every alternative: Alternative {
     result.has(alternative)
@@ -143,15 +168,15 @@ pub fn Part.offered(self, accepted: [Form]) -> List<Alternative> {
         and accepted.has(alternative.form.form))
   }
 
-  claim every i in 0..result.size, j in i..result.size { turn_of(result[i]) <= turn_of(result[j]) }
+  claim every i in 0..result.size, j in i..result.size { are_in_order(result[i], result[j]) }
 
   @alternatives
     .filter(alternative => @offers(alternative, accepted))
     .sorted_by(alternative => (alternative.played().start_ms, alternative.place()))
 }
 
-// Returns the stretches of a track that don't reach the reader, going by the alternatives that had
-// been added by version `as_of`.
+// Returns the stretches of a track that don't reach the reader, going by the alternatives whose ids
+// are at most `as_of`.
 pub fn Part.missing(self, track: Track, accepted: [Form], as_of: Version) -> List<Stretch> {
   proved require has_track(@content, track)
   claim every instant: Int {
@@ -162,7 +187,7 @@ pub fn Part.missing(self, track: Track, accepted: [Form], as_of: Version) -> Lis
   if accepted.has(track.form) { return [] }
   usable = @alternatives.filter(alternative => {
     @offers(alternative, accepted)
-      and alternative.added_in <= as_of
+      and alternative.id <= as_of
       and track_for(@content, alternative.form) == track
   })
 
@@ -212,7 +237,7 @@ fn AlternativeV1.upgraded(self, part: PartV1) -> Alternative {
   may_be_of_image = @added_in <= part.set_in or part.content is :image(_)
   is_of_image = may_be_of_image and @form is :description and @stretch == only_instant
   stretch = if is_of_image { none } else { some(@stretch) }
-  Alternative { added_in: @added_in, form: @form, stretch, author: @author }
+  Alternative { id: @added_in, form: @form, stretch, author: @author }
 }
 
 // ## What the claims mean by "covered"
@@ -243,26 +268,13 @@ pub spec fn conveys(form: AlternativeForm, content: Content, track: Track) -> Bo
 }
 
 pub spec fn is_current(alternative: Alternative, part: Part) -> Bool {
-  alternative.added_in > part.set_in and not alternative.stays_stale
-}
-
-// A reader gets alternatives in the order of these.
-pub spec fn turn_of(alternative: Alternative) -> (Int, Int) {
-  (alternative.stretch?.start_ms else 0, alternative.first_id else alternative.added_in)
-}
-
-pub spec fn may_precede(id: Int, later_id: Int, part: Part) -> Bool {
-  any first in part.alternatives {
-    first.added_in == id and any second in part.alternatives {
-      second.added_in == later_id and turn_of(first) <= turn_of(second)
-    }
-  }
+  alternative.id > part.set_in and not alternative.corrected_while_stale
 }
 
 pub spec fn reaches(part: Part, track: Track, instant: Int, accepted: [Form], as_of: Int) -> Bool {
   accepted.has(track.form) or any alternative in part.alternatives {
     is_current(alternative, part)
-      and alternative.added_in <= as_of
+      and alternative.id <= as_of
       and accepted.has(alternative.form.form)
       and conveys(alternative.form, part.content, track)
       and spans(alternative.covers else alternative.stretch, instant)
@@ -274,5 +286,22 @@ pub spec fn reaches_fully(part: Part, accepted: [Form], as_of: Int) -> Bool {
     if has_track(part.content, track) and is_within(part.content, instant) {
       reaches(part, track, instant, accepted, as_of)
     }
+  }
+}
+
+// ## What the claims mean by "in order"
+
+pub spec fn place_of(alternative: Alternative) -> Int { alternative.kept_place else alternative.id }
+
+pub spec fn are_in_order(first: Alternative, second: Alternative) -> Bool {
+  (first.stretch?.start_ms else 0, place_of(first))
+    <= (second.stretch?.start_ms else 0, place_of(second))
+}
+
+// The same, for what a reader is sent, which has ids but no places.
+pub spec fn ids_are_in_order(id: Int, later_id: Int, part: Part) -> Bool {
+  any first in part.alternatives {
+    first.id == id
+      and any second in part.alternatives { second.id == later_id and are_in_order(first, second) }
   }
 }

@@ -11,7 +11,7 @@ fn part_with(content: Content, added: [(AlternativeForm, Position, Position)]) -
   var part = Part { content, is_essential: true, set_in: 1 }
   for i, (form, start_ms, end_ms) in added {
     stretch = Stretch { start_ms, end_ms }
-    part.alternatives.push(Alternative { added_in: i + 2, form, stretch, author: "bo" })
+    part.alternatives.push(Alternative { id: i + 2, form, stretch, author: "bo" })
   }
 
   part
@@ -66,6 +66,6 @@ test "an older part's alternatives keep their stretches, unless they were of an 
     alternative = AlternativeV1 { added_in: 2, form, stretch: saved, author: "bo" }
     part = PartV1 { content, is_essential: true, set_in, alternatives: [alternative] }
     expect alternative.upgraded(part)
-      == Alternative { added_in: 2, form, stretch: expected, author: "bo" }
+      == Alternative { id: 2, form, stretch: expected, author: "bo" }
   }
 }

@@ -38,7 +38,7 @@ pub fn keeps_alternatives(was: Post, now: Post, member: Str, is_admin: Bool) -> 
 
   now.parts.size == was.parts.size and every i in 0..was.parts.size {
     only_in(now.parts[i], was.parts[i])
-        .all(added => added.author == member and added.added_in > was.version)
+        .all(added => added.author == member and added.id > was.version)
       and only_in(was.parts[i], now.parts[i])
         .all(gone => gone.author == member or was.author == member or is_admin)
   }
@@ -48,7 +48,7 @@ pub fn keeps_alternatives(was: Post, now: Post, member: Str, is_admin: Bool) -> 
 pub spec fn changes_only_own(was: Post, now: Post, member: Str) -> Bool {
   now.parts.size == was.parts.size and every i, part in was.parts {
     (every each in now.parts[i].alternatives {
-      part.alternatives.has(each) or (each.author == member and each.added_in > was.version)
+      part.alternatives.has(each) or (each.author == member and each.id > was.version)
     })
       and every each in part.alternatives {
         now.parts[i].alternatives.has(each) or each.author == member

@@ -34,16 +34,10 @@ pub type Post {
   claim every _, corrected in @corrected_in { corrected <= @version }
   claim every part in @parts {
     part.set_in <= @edited_in
-      and every alternative in part.alternatives { alternative.added_in <= @version }
+      and every alternative in part.alternatives { alternative.id <= @version }
   }
 
-  // A part's first alternatives are those with the lowest ids.
-  claim every part in @parts {
-    every i in 1..part.alternatives.size {
-      part.alternatives[i - 1].added_in < part.alternatives[i].added_in
-    }
-  }
-
+  claim every part in @parts { part.has_rising_ids() }
   claim @parts.sum(part => part.stale_count()) <= 2_000
   claim @parts.sum(part => part.current_count()) <= 2_000
 

@@ -149,12 +149,12 @@ pub fn of_alternative(alternative: Alternative, lookup: Lookup) -> AlternativeVi
   claim shows_alternative(result, alternative, lookup)
 
   AlternativeView {
-    id: alternative.added_in,
+    id: alternative.id,
     batch: alternative.batch,
     form: alternative.form,
     stretch: alternative.stretch,
     covers: alternative.covers,
-    text: lookup.state.words_of(lookup.thread, lookup.post, alternative.added_in),
+    text: lookup.state.words_of(lookup.thread, lookup.post, alternative.id),
     author: lookup.members.get(alternative.author)?.name,
   }
 }
@@ -225,7 +225,9 @@ spec fn gives_alternatives(
 }
 
 spec fn is_in_order(given: [AlternativeView], part: Part) -> Bool {
-  every i in 0..given.size, j in i..given.size { parts.may_precede(given[i].id, given[j].id, part) }
+  every i in 0..given.size, j in i..given.size {
+    parts.ids_are_in_order(given[i].id, given[j].id, part)
+  }
 }
 
 spec fn is_due(alternative: Alternative, part: Part, accepted: [Form]) -> Bool {
@@ -233,12 +235,12 @@ spec fn is_due(alternative: Alternative, part: Part, accepted: [Form]) -> Bool {
 }
 
 spec fn shows_alternative(view: AlternativeView, alternative: Alternative, lookup: Lookup) -> Bool {
-  view.id == alternative.added_in
+  view.id == alternative.id
     and view.batch == alternative.batch
     and view.form == alternative.form
     and view.stretch == alternative.stretch
     and view.covers == alternative.covers
-    and lookup.state.has_words(lookup.thread, lookup.post, alternative.added_in, view.text)
+    and lookup.state.has_words(lookup.thread, lookup.post, alternative.id, view.text)
 }
 
 // Only an image's mark has no stretch.

@@ -318,7 +318,7 @@ pub fn State.replace_part(
   var post = before
   deleted = post.replace_part(tx.user_id, part, new)
   @posts.put((thread, number), post)
-  for alternative in deleted { @words.remove((thread, number, alternative.added_in)) }
+  for alternative in deleted { @words.remove((thread, number, alternative.id)) }
 
   content = new.content.value
   if before.parts[part - 1].content.file() is some(old_id) {
@@ -413,7 +413,7 @@ pub fn State.correct_alternative(
       and post_changes.changes_only_own(was, now, tx.user_id)
       and post_changes.keeps_corrections(was, now)
       and any part in now.parts {
-        any each in part.alternatives { each.added_in == result and each.author == tx.user_id }
+        any each in part.alternatives { each.id == result and each.author == tx.user_id }
       }
   }
 
@@ -446,7 +446,7 @@ pub fn State.withdraw_batch(edit self, tx: Tx, thread: Str, number: Number, batc
   var post = @post(thread, number)
   withdrawn = post.withdraw_batch(tx.user_id, batch, is_admin(tx))
   @posts.put((thread, number), post)
-  for cue in withdrawn { @words.remove((thread, number, cue.added_in)) }
+  for cue in withdrawn { @words.remove((thread, number, cue.id)) }
 }
 
 pub spec fn State.has_words(self, thread: Str, number: Int, id: Int, text: Str) -> Bool {

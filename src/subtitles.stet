@@ -102,9 +102,9 @@ fn cues_to_play(
   (track, _) = part.content.to_subtitle(form)
 
   written = part.offered([form.form]).map(alternative => Cue {
-    id: alternative.added_in,
+    id: alternative.id,
     stretch: alternative.played(),
-    words: state.words_of(thread, number, alternative.added_in),
+    words: state.words_of(thread, number, alternative.id),
   })
 
   marks = part.missing(track, [form.form], post.version)
@@ -115,9 +115,14 @@ fn cues_to_play(
   // The sort is stable, so cues that start together stay in the order that a reader gets them.
   cues = (marks + written).sorted_by(cue => cue.stretch.start_ms)
   prove is_in_order(cues, part) by {
-    prove every i in 0..listed.size, j in i..listed.size { keeps_turn(listed[i], listed[j], part) }
+    prove every i in 0..listed.size, j in i..listed.size {
+      cues_are_in_order(listed[i], listed[j], part)
+    }
+
     prove every i in 0..cues.size, j in i + 1..cues.size {
-      if cues[i].stretch.start_ms == cues[j].stretch.start_ms { keeps_turn(cues[i], cues[j], part) }
+      if cues[i].stretch.start_ms == cues[j].stretch.start_ms {
+        cues_are_in_order(cues[i], cues[j], part)
+      }
     } by {
       tied_items_kept_order(cues, listed, i, j, (a, b) => a.stretch.start_ms < b.stretch.start_ms)
     }
@@ -133,7 +138,7 @@ spec fn is_current_in(alternative: Alternative, part: Part, form: AlternativeFor
 }
 
 spec fn is_cue_of(cue: Cue, alternative: Alternative) -> Bool {
-  cue.id == alternative.added_in and if alternative.stretch is some(timed) { cue.stretch == timed }
+  cue.id == alternative.id and if alternative.stretch is some(timed) { cue.stretch == timed }
 }
 
 spec fn is_in_order(cues: [Cue], part: Part) -> Bool {
@@ -141,15 +146,15 @@ spec fn is_in_order(cues: [Cue], part: Part) -> Bool {
   every i in 0..cues.size, j in i + 1..cues.size {
     cues[i].stretch.start_ms <= cues[j].stretch.start_ms
       and if cues[i].stretch.start_ms == cues[j].stretch.start_ms {
-        keeps_turn(cues[i], cues[j], part)
+        cues_are_in_order(cues[i], cues[j], part)
       }
   }
 }
 
 // A mark comes first, and the rest go as they do in a thread.
-spec fn keeps_turn(cue: Cue, later: Cue, part: Part) -> Bool {
+spec fn cues_are_in_order(cue: Cue, later: Cue, part: Part) -> Bool {
   if cue.id is some(id) {
-    later.id is some(later_id) and parts.may_precede(id, later_id, part)
+    later.id is some(later_id) and parts.ids_are_in_order(id, later_id, part)
   } else {
     true
   }

@@ -16,7 +16,7 @@ pub fn Post.add_alternative(edit self, helper: Str, part: Number, new: NewAltern
   // It counts at once, in the helper's form, and for no more of the part than they said.
   claim if succeeds {
     @parts[part - 1].alternatives.last() is some(added)
-      and added.added_in == result
+      and added.id == result
       and parts.is_current(added, @parts[part - 1])
       and result <= @version
       and added.form == new.form
@@ -39,7 +39,7 @@ pub fn Post.add_alternative(edit self, helper: Str, part: Number, new: NewAltern
 
   @version += 1
   @parts[index].alternatives.push(Alternative {
-    added_in: @version,
+    id: @version,
     form: new.form,
     stretch,
     author: helper,
@@ -96,7 +96,7 @@ pub fn Post.add_batch(edit self, helper: Str, part: Number, new: NewBatch) -> Ve
       and @parts[part - 1].alternatives[..had] == (old @parts)[part - 1].alternatives
       and every i, cue in new.cues {
         added = @parts[part - 1].alternatives[had + i]
-        (added.added_in, added.form, added.author) == (result + i, new.form, helper)
+        (added.id, added.form, added.author) == (result + i, new.form, helper)
           and parts.is_current(added, @parts[part - 1])
           and added.batch == result
           and added.stretch == cue.stretch
@@ -129,7 +129,7 @@ pub fn Post.add_batch(edit self, helper: Str, part: Number, new: NewBatch) -> Ve
   covers = if new.is_complete { some(stretches.with_pauses(length, timed)) } else { none }
   batch = @version + 1
   added = List.filled_by(new.cues.size, i => Alternative {
-    added_in: batch + i,
+    id: batch + i,
     form: new.form,
     stretch: timed[i],
     author: helper,

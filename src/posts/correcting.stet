@@ -6,11 +6,11 @@ part of posts
 pub fn Post.correct_alternative(edit self, member: Str, id: Int) -> Version {
   // Its helper always can, however full the post is.
   claim if (any part in old @parts {
-    any each in part.alternatives { each.added_in == id }
+    any each in part.alternatives { each.id == id }
   })
       and every part in old @parts {
         every each in part.alternatives {
-          if each.added_in == id { each.author == member }
+          if each.id == id { each.author == member }
         }
       } {
     succeeds
@@ -27,7 +27,7 @@ pub fn Post.correct_alternative(edit self, member: Str, id: Int) -> Version {
       and any i, was in old @parts {
         (every j, other in old @parts { j == i or @parts[j] == other })
           and any at, each in was.alternatives {
-            each.added_in == id and each.author == member and renumbers(was, @parts[i], at, result)
+            each.id == id and each.author == member and renumbers(was, @parts[i], at, result)
           }
       }
   }
@@ -37,7 +37,7 @@ pub fn Post.correct_alternative(edit self, member: Str, id: Int) -> Version {
   claim if succeeds {
     any part in old @parts {
       any each in part.alternatives {
-        each.added_in == id and every form: Form {
+        each.id == id and every form: Form {
           if parts.is_current(each, part) and form == each.form.form {
             @corrected_in.get(form) == result and undoes_earlier_marks(self, form)
           } else {
@@ -62,21 +62,21 @@ pub fn Post.correct_alternative(edit self, member: Str, id: Int) -> Version {
   }
 
   for edit part in @parts {
-    at = part.alternatives.find_where(alternative => alternative.added_in == id) else continue
+    at = part.alternatives.find_where(alternative => alternative.id == id) else continue
     was = part.alternatives[at]
     if member != was.author { fail error.forbidden("Only its helper can correct it.") }
 
     @version += 1
     corrected = Alternative {
       ..was,
-      added_in: @version,
-      stays_stale: part.is_stale(was),
-      first_id: was.place(),
+      id: @version,
+      corrected_while_stale: part.is_stale(was),
+      kept_place: was.place(),
     }
 
     part.alternatives.remove(at)
     part.alternatives.push(corrected)
-    if not corrected.stays_stale { @corrected_in[was.form.form] = @version }
+    if not part.is_stale(was) { @corrected_in[was.form.form] = @version }
     return @version
   }
 
@@ -99,13 +99,13 @@ spec fn renumbers(was: Part, now: Part, at: Int, id: Int) -> Bool {
     and now == Part { ..was, alternatives: now.alternatives }
     and now.alternatives.last() is some(new)
     and now.alternatives == was.alternatives[..at] + was.alternatives[at + 1..] + [new]
-    and new.added_in == id
+    and new.id == id
     and new == Alternative {
       ..was.alternatives[at],
-      added_in: new.added_in,
-      stays_stale: new.stays_stale,
-      first_id: new.first_id,
+      id: new.id,
+      corrected_while_stale: new.corrected_while_stale,
+      kept_place: new.kept_place,
     }
-    and parts.turn_of(new) == parts.turn_of(was.alternatives[at])
+    and parts.place_of(new) == parts.place_of(was.alternatives[at])
     and parts.is_current(new, now) == parts.is_current(was.alternatives[at], was)
 }

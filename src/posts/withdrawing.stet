@@ -6,7 +6,7 @@ part of posts
 pub fn Post.withdraw_alternative(edit self, member: Str, id: Int, is_admin: Bool = false) {
   claim if is_admin or member == (old @author) {
     succeeds == any part in old @parts {
-      any each in part.alternatives { each.added_in == id }
+      any each in part.alternatives { each.id == id }
     }
   }
 
@@ -15,12 +15,12 @@ pub fn Post.withdraw_alternative(edit self, member: Str, id: Int, is_admin: Bool
     (every each in @parts[i].alternatives { was.alternatives.has(each) })
       and every each in was.alternatives {
         @parts[i].alternatives.has(each)
-          or (each.added_in == id and (member == each.author or member == @author or is_admin))
+          or (each.id == id and (member == each.author or member == @author or is_admin))
       }
   }
 
   for edit part in @parts {
-    at = part.alternatives.find_where(alternative => alternative.added_in == id) else continue
+    at = part.alternatives.find_where(alternative => alternative.id == id) else continue
     check_withdrawer(member, part.alternatives[at], @author, is_admin)
     part.alternatives.remove(at)
     return
@@ -74,7 +74,7 @@ pub fn Post.withdraw_batch(
     check_withdrawer(member, cue, @author, is_admin)
   }
 
-  new_parts = @parts.map(part => Part { ..part, alternatives: without(part.alternatives, batch) })
+  new_parts = @parts.map(part => without_batch(part, batch))
   prove every i, part in new_parts {
     stale_of(part) <= stale_of(@parts[i]) and current_of(part) <= current_of(@parts[i])
   }
@@ -86,19 +86,18 @@ pub fn Post.withdraw_batch(
   left
 }
 
-fn without(alternatives: [Alternative], batch: Int) -> List<Alternative> {
-  claim result == alternatives.filter(each => each.batch != batch)
-  claim if ids_rise(alternatives) { ids_rise(result) }
+// Drops the cues of one subtitle file. It's a function for the sake of its last claim, which the
+// prover doesn't find by itself inside a `map`.
+fn without_batch(part: Part, batch: Int) -> Part {
+  claim result
+    == Part { ..part, alternatives: part.alternatives.filter(each => each.batch != batch) }
+  claim if part.has_rising_ids() { result.has_rising_ids() }
 
-  alternatives.filter(each => each.batch != batch)
+  Part { ..part, alternatives: part.alternatives.filter(each => each.batch != batch) }
 }
 
 fn check_withdrawer(member: Str, alternative: Alternative, post_author: Str, is_admin: Bool) {
   if member != alternative.author and member != post_author and not is_admin {
     fail error.forbidden("Only its helper, the post's author or the admin can withdraw it.")
   }
-}
-
-spec fn ids_rise(alternatives: [Alternative]) -> Bool {
-  every i in 1..alternatives.size { alternatives[i - 1].added_in < alternatives[i].added_in }
 }
