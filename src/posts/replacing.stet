@@ -45,36 +45,18 @@ pub fn Post.replace_part(
     fail error.forbidden("Only a post's author can replace its parts.")
   }
 
-  var part = @parts[index]
-  is_new_content = part.content != new.content.value
-  if not is_new_content and part.is_essential == new.essential { return [] }
+  is_new_content = @parts[index].content != new.content.value
+  if not is_new_content and @parts[index].is_essential == new.essential { return [] }
 
-  var deleted = List<Alternative>()
-  if is_new_content {
-    excess = @parts.sum(each => each.stale_count()) + part.current_count() - max_stale
-
-    // The other parts are within the limit, so this one always has enough to delete.
-    prove excess <= part.alternatives.size
-    if excess > 0 {
-      deleted.extend(part.alternatives[..excess])
-      part.alternatives.remove_range(0, excess)
-    }
-
-    part.content = new.content.value
-    part.set_in = @version + 1
-  }
-
-  part.is_essential = new.essential
-  var new_parts = @parts
-  new_parts[index] = part
-  prove if is_new_content {
-    stale_of(new_parts[index]) == new_parts[index].alternatives.size
-  }
-
-  prove @parts.sum(each => each.stale_count()) == stale_in(@parts)
-  prove stale_in(new_parts)
-    == stale_in(@parts) - stale_of(@parts[index]) + stale_of(new_parts[index])
+  var new_parts = @parts, deleted = List<Alternative>()
+  new_parts[index].is_essential = new.essential
   if not new_parts.any(each => each.is_essential) { fail no_essential_part() }
+
+  if is_new_content {
+    new_parts[index].content = new.content.value
+    new_parts[index].set_in = @version + 1
+    deleted = delete_excess_stale(edit new_parts, index)
+  }
 
   @version += 1
   @edited_in = @version
