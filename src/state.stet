@@ -425,6 +425,8 @@ pub fn State.correct_alternative(
     }
   }
 
+  // The copy is corrected even if the words are the same, since that's what refuses an unknown id,
+  // or anyone but the helper. It isn't saved then, so that the post stays read.
   var post = @post(thread, number)
   new_id = post.correct_alternative(tx.user_id, id)
   if @words_of(thread, number, id) == text { return id }
