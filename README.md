@@ -178,7 +178,7 @@ An error is `{"error":CODE,"message":TEXT}`.
 
 ## What's proved, and what's only tested
 
-Proved of every route, including any that's added later, by the rules in src/state.stet:
+Proved of every route, including any that's added later, by the rules in src/state/rules.stet:
 - No route removes a thread or a post, changes a post's author, or lets anyone else change its parts.
 - New content leaves all of a part's earlier alternatives stale, and no reader is given one of them
   again under the same id.

@@ -31,8 +31,9 @@ pub fn keeps_corrections(was: Post, now: Post) -> Bool {
   Form.all.all(form => (now.corrected_in.get(form) else 0) >= (was.corrected_in.get(form) else 0))
 }
 
-// An alternative is never edited or moved, and a new one is the member's own and has a new id.
-// Only its helper, the post's author or the admin takes one away.
+// An alternative that comes is the member's own and has a new id. Only its helper, the post's
+// author or the admin takes one away. A correction counts as both, so nothing changes under the
+// same id, and nobody else can make one in the helper's name.
 pub fn keeps_alternatives(was: Post, now: Post, member: Str, is_admin: Bool) -> Bool {
   claim if changes_only_own(was, now, member) { result }
 

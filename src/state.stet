@@ -1,4 +1,6 @@
-// The stored data, and the rules that every change to it has to follow.
+// The stored data, and each change to it. state/rules.stet has the rules that those have to follow.
+part state/rules
+
 import error
 import server/attachments
 import server/http { SignedIn }
@@ -83,100 +85,6 @@ pub type State {
 pub State is store.Tables
 
 pub const database = saved_state.Database<State>.new()
-
-pub State is saved_state.Stored {
-  keeps_members = true
-  keeps_files = true
-
-  fn rules(before: State, after: State, edit tx: Tx) {
-    // A new table won't compile until it's listed here.
-    State { threads, posts, words, files, uploads: _, read_marks, accepted_forms } = after
-
-    // Its posts and their gaps are found through it.
-    threads_stay = threads.all_changes(before.threads, (_, _, now) => now is not none)
-    kept_threads = tx.keeps_rule("a thread stays", threads_stay)
-    proved require kept_threads
-
-    only_own_parts = posts.all_changes(before.posts, (_, old_post, new_post) => {
-      now = new_post else return false
-      was = old_post else return now.author == tx.user_id
-      post_changes.is_same_post(was, now)
-        and (was.author == tx.user_id or post_changes.has_same_parts(was, now))
-    })
-
-    kept_own_parts =
-      tx.keeps_rule("a post stays, and only its author can change a part", only_own_parts)
-    proved require kept_own_parts
-
-    moves_on = posts.all_changes(before.posts, (_, old_post, new_post) => {
-      was = old_post else return true
-      new_post is some(now) and post_changes.only_moves_on(was, now)
-    })
-
-    kept_moves_on = tx.keeps_rule("new content leaves earlier alternatives stale", moves_on)
-    proved require kept_moves_on
-
-    same_alternatives = posts.all_changes(before.posts, (_, old_post, new_post) => {
-      was = old_post else return true
-      new_post is some(now) and post_changes.keeps_alternatives(was, now, tx.user_id, is_admin(tx))
-    })
-
-    kept_alternatives =
-      tx.keeps_rule("an alternative is only added or withdrawn", same_alternatives)
-    proved require kept_alternatives
-
-    remembers = posts.all_changes(before.posts, (_, old_post, new_post) => {
-      was = old_post else return true
-      new_post is some(now) and post_changes.keeps_corrections(was, now)
-    })
-
-    kept_corrections = tx.keeps_rule("a correction is never forgotten", remembers)
-    proved require kept_corrections
-
-    // Otherwise a clip or its description could change behind an id that stays the same.
-    same_files = files.all_changes(before.files, (_, was, now) => was is none or now is none)
-    kept_files = tx.keeps_rule("a posted file is never edited", same_files)
-    proved require kept_files
-
-    same_words = words.all_changes(before.words, ((thread, number, id), _, now) => {
-      now is none or id > (before.posts.get((thread, number))?.version else 0)
-    })
-
-    kept_words = tx.keeps_rule("words are saved only under a new id", same_words)
-    proved require kept_words
-
-    only_own_forms =
-      accepted_forms.all_changes(before.accepted_forms, (member, _, _) => member == tx.user_id)
-    kept_own_forms = tx.keeps_rule("only a member can change what they accept", only_own_forms)
-    proved require kept_own_forms
-
-    only_own_marks =
-      read_marks.all_changes(before.read_marks, ((member, _, _), _, _) => member == tx.user_id)
-    kept_own_marks = tx.keeps_rule("only a member can change what they've read", only_own_marks)
-    proved require kept_own_marks
-
-    only_usable = read_marks.all_changes(before.read_marks, ((member, thread, number), _, mark) => {
-      mark is none
-        or (posts.get((thread, number)) is some(post)
-          and post.is_read(mark, after.forms_of(member)))
-    })
-
-    kept_only_usable =
-      tx.keeps_rule("a post is marked read only by someone who could use it", only_usable)
-    proved require kept_only_usable
-
-    // A request may break this one, so it has a message for the client and no proof.
-    tx.guard_rule(
-      "a member stays within their quota",
-      after.bytes_written_by(tx.user_id) <= max_bytes_per_member,
-      message: "You have written as much as one member may.",
-    )
-  }
-}
-
-fn State.bytes_written_by(self, member: Str) -> Int {
-  @posts.sum_by(it => it.bytes_by_author, member) + @words.sum_by(it => it.bytes_by_helper, member)
-}
 
 // ## Members
 

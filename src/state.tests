@@ -77,8 +77,10 @@ test "new content leaves earlier alternatives stale, and nothing brings them bac
   expect broken_by_saving("ann", was, described("ann", [picture("f")])) == rule
 }
 
+const alternatives_rule = "an alternative is only added, corrected or withdrawn, by someone who may"
+
 test "an alternative is only added by its helper, or withdrawn by them, the author or the admin" {
-  rule = "an alternative is only added or withdrawn"
+  rule = alternatives_rule
   (bare, helped) = (described("ann", [picture("f")]), described("ann", [picture("f")], ["bo"]))
   expect broken_by_saving("bo", bare, helped) is none
     and broken_by_saving("cy", bare, helped) == rule
@@ -199,7 +201,7 @@ test "nobody else can save a correction under its helper's name" {
   _ = corrected.correct_alternative("bo", 2)
   expect broken_by_saving("bo", was, corrected) is none
   for other in ["ann", "cy", "admin"] {
-    expect broken_by_saving(other, was, corrected) == "an alternative is only added or withdrawn"
+    expect broken_by_saving(other, was, corrected) == alternatives_rule
   }
 }
 
