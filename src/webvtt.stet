@@ -10,8 +10,8 @@ const spaces = ascii_set(" \t")
 
 // ## Reading
 
-// Some lines with no empty one among them, and the number of the first.
-data Block { line: Int, lines: [[u8]] }
+// Some lines with no empty one among them. `starts_at` is the first one's number in the file.
+data Block { starts_at: Int, lines: [[u8]] }
 
 // Returns the cues to save for a clip of this length, in the file's order.
 pub fn read(file: [u8], length: Length, is_complete: Bool) -> List<NewCue> {
@@ -22,7 +22,7 @@ pub fn read(file: [u8], length: Length, is_complete: Bool) -> List<NewCue> {
   var cues = List<NewCue>(), at = 0
   while at < lines.size {
     size = lines[at..].find_where(line => line.is_empty()) else lines.size - at
-    block = Block { line: at + 1, lines: lines[at..at + size] }
+    block = Block { starts_at: at + 1, lines: lines[at..at + size] }
     if block.cue(length, is_complete) is some(cue) { cues.push(cue) }
     at += size + 1
   }
@@ -35,50 +35,65 @@ fn bad_block(line: Int, fault: Sentence) -> error.Error {
   error.bad_request("The block at line {line} {fault}.", code: "bad_subtitles")
 }
 
+fn Block.refusal(self, fault: Sentence) -> error.Error { bad_block(@starts_at, fault) }
+
 fn starts_with_word(line: [u8], word: Str) -> Bool {
   line.strip_prefix(word) is some(rest) and (rest.is_empty() or spaces.has(rest[0]))
 }
 
-// Returns none for a block that has nothing to save.
+// Returns none for a block that has nothing to save. Of several faults, the first here is reported.
 fn Block.cue(self, length: Length, is_complete: Bool) -> NewCue? {
-  if @lines.all(line => line.trim().is_empty()) { return none }
+  if @is_ignored() { return none }
 
-  // A cue's times come first, or else after its identifier.
-  at = @lines.find_where(line => line.contains("-->")) else {
-    if @line == 1 or ["NOTE", "STYLE", "REGION"].any(word => starts_with_word(@lines[0], word)) {
-      return none
-    }
-
-    fail bad_block(@line, "has no readable times")
-  }
-
-  // Otherwise a cue could be lost, and its stretch then be taken for a pause.
-  if @line == 1 or at > 1 or @lines.count(line => line.contains("-->")) > 1 {
-    fail bad_block(@line, "has a stray -->, or a cue with no empty line before it")
-  }
-
-  (start_ms, end_ms) = times_in(@lines[at]) else fail bad_block(@line, "has no readable times")
-  Wording { named, said } = @wording_from(at + 1)
-  if is_missing_mark(said) {
-    if is_complete {
-      fail bad_block(@line, "is marked as missing, so the file isn't complete")
-    }
-
-    return none
-  }
-
-  if not is_legible(said) { fail bad_block(@line, "needs words to read") }
-  text = NewWords.of(named) else fail bad_block(@line, "has over 10,000 bytes of words")
-  if start_ms >= length { fail bad_block(@line, "starts after the clip has ended") }
-  if start_ms >= end_ms { fail bad_block(@line, "has to end after it starts") }
-  NewCue { stretch: Stretch { start_ms, end_ms: min(end_ms, length) }, text }
+  arrow = @only_arrow()
+  (start_ms, end_ms) = arrow.times() else fail @no_times()
+  text = try @words_from(arrow.index + 1, is_complete)
+  NewCue { stretch: @stretch_within(length, start_ms, end_ms), text }
 }
 
+// The header, a note and the like are ignored unless they have an arrow, which may be a cue's.
+fn Block.is_ignored(self) -> Bool {
+  if @lines.all(line => line.trim().is_empty()) { return true }
+
+  is_aside =
+    @is_header() or ["NOTE", "STYLE", "REGION"].any(word => starts_with_word(@lines[0], word))
+  is_aside and not @lines.any(has_arrow)
+}
+
+fn Block.is_header(self) -> Bool { @starts_at == 1 }
+
+// ## Reading a cue's times
+
+// A `-->`, with the index of its line in a block, and the rest of that line.
+data Arrow { index: Size, before: [u8], after: [u8] }
+
+fn has_arrow(text: [u8]) -> Bool { text.contains("-->") }
+
+// A cue has one arrow, in its first line or else after its identifier. If any other were let by, a
+// cue could be lost, and its stretch then be taken for a pause.
+fn Block.only_arrow(self) -> Arrow {
+  index = @lines.find_where(has_arrow) else fail @no_times()
+  if @is_header() or index > 1 or @lines[index + 1..].any(has_arrow) {
+    fail @refusal("has a stray -->, or a cue with no empty line before it")
+  }
+
+  (before, some(after)) = @lines[index].cut_bytes("-->") else panic("the line has an arrow")
+  if has_arrow(after) { fail @no_times() }
+  Arrow { index, before, after }
+}
+
+fn Block.no_times(self) -> error.Error { @refusal("has no readable times") }
+
 // Reads a line such as "00:01.000 --> 00:03.000 align:start".
-fn times_in(line: [u8]) -> (Size, Size)? {
-  (before, some(after)) = line.cut_bytes("-->") else return none
-  if after.contains("-->") { return none }
-  (try time_in(before.trim()), try time_in(try after.words().first()))
+fn Arrow.times(self) -> (Size, Size)? {
+  (try time_in(@before.trim()), try time_in(try @after.words().first()))
+}
+
+// A cue is cut at the clip's end.
+fn Block.stretch_within(self, length: Length, start_ms: Size, end_ms: Size) -> Stretch {
+  if start_ms >= length { fail @refusal("starts after the clip has ended") }
+  if start_ms >= end_ms { fail @refusal("has to end after it starts") }
+  Stretch { start_ms, end_ms: min(end_ms, length) }
 }
 
 // A cue may run any distance past its clip's end, and no clip is this long.
@@ -102,6 +117,23 @@ fn number_in(text: [u8], digits: Int, limit: Int) -> Size? {
   if text.size == digits and number < limit { number } else { none }
 }
 
+// ## Reading a cue's words
+
+// Returns none for a cue that only marks its stretch as missing.
+fn Block.words_from(self, first: Size, is_complete: Bool) -> NewWords? {
+  Wording { named, said } = @wording_from(first)
+  if is_missing_mark(said) {
+    if is_complete {
+      fail @refusal("is marked as missing, so the file isn't complete")
+    }
+
+    return none
+  }
+
+  if not is_legible(said) { fail @refusal("needs words to read") }
+  NewWords.of(named) else fail @refusal("has over 10,000 bytes of words")
+}
+
 // A cue without its markup. It's saved with its speakers' names, but judged by what they said.
 data Wording { named: Text = "", said: Text = "" }
 
@@ -114,15 +146,12 @@ fn Block.wording_from(self, first: Size) -> Wording {
   var wording = Wording {}
   for i, line in @lines[first..] {
     if i > 0 { wording.add("\n") }
-    pieces = (line.utf8() else fail bad_block(@line, "isn't UTF-8")).split('<').list()
+    pieces = (line.utf8() else fail @refusal("isn't UTF-8")).split('<').list()
     wording.add(unescaped(pieces[0]))
     for piece in pieces[1..] {
-      (tag, some(after)) = piece.cut('>') else fail bad_block(@line, "has a < that isn't closed")
-      if not is_tag(tag) {
-        fail bad_block(@line, "has a < that doesn't start one of WebVTT's tags")
-      }
-
-      if speaker_in(tag) is some(speaker) { wording.named.add("{unescaped(speaker)}: ") }
+      (inside, some(after)) = piece.cut('>') else fail @refusal("has a < that isn't closed")
+      tag = tag_in(inside) else fail @refusal("has a < that doesn't start one of WebVTT's tags")
+      if tag is :speaker(name) { wording.named.add("{unescaped(name)}: ") }
       wording.add(unescaped(after))
     }
   }
@@ -130,26 +159,31 @@ fn Block.wording_from(self, first: Size) -> Wording {
   wording
 }
 
-// Anything else between < and > could be words, which mustn't be dropped.
-fn is_tag(tag: Str) -> Bool {
-  if tag.strip_prefix("/") is some(closed) { return is_tag_name(closed) }
-  if time_in(tag) is not none { return true }
+// All that's kept of a tag is a speaker's name.
+type Tag = speaker(Str) | other
 
-  head = tag[..tag.find_in(spaces) else tag.size]
+// Reads what's between < and >, such as "/i", "00:01.500" or "v.loud Ann". Returns none if it isn't
+// one of WebVTT's tags, since it could then be words, which mustn't be dropped.
+fn tag_in(inside: Str) -> Tag? {
+  if inside.strip_prefix("/") is some(closed) {
+    return if is_tag_name(closed) { :other } else { none }
+  }
+
+  if time_in(inside) is not none { return :other }
+
+  space = inside.find_in(spaces) else inside.size
+  (head, words) = (inside[..space], inside[space..])
   name = head.cut('.').0
-  is_tag_name(name)
+  is_valid = is_tag_name(name)
     and head.split('.').all(class => not class.is_empty())
-    and (head == tag or name is "v" | "lang")
+    and (words.is_empty() or name is "v" | "lang")
+  if not is_valid { return none }
+
+  speaker = words.trim()
+  if name == "v" and not speaker.is_empty() { :speaker(speaker) } else { :other }
 }
 
 fn is_tag_name(name: Str) -> Bool { name is "b" | "i" | "u" | "c" | "v" | "lang" | "ruby" | "rt" }
-
-// Reads a tag such as "v Ann", or "v.loud Ann" with a class.
-fn speaker_in(tag: Str) -> Str? {
-  at = try tag.find_in(spaces)
-  speaker = tag[at..].trim()
-  if tag[..at].cut('.').0 == "v" and not speaker.is_empty() { speaker } else { none }
-}
 
 // `html.unescape` would also decode a reference with no `;`, as in "&copy 2".
 fn unescaped(text: Str) -> Text {
