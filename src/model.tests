@@ -8,7 +8,7 @@ import ./scenes { restart, with_server }
 
 type Small = Int where 0 <= it <= 5
 type Kind = text | image | audio | video | silent_video
-type Aid = description | transcript | caption
+type ModelForm = description | transcript | caption
 
 // A part to post. `length` is one of `lengths_ms`.
 data Plan { kind: Kind, length: Small, is_essential: Bool }
@@ -26,11 +26,11 @@ type Wording = new | same | mark
 type Action =
   | start(Small, Plans)
   | reply(Small, Small, Plans, Bool)  // to which post, and whether it stands alone
-  | help(Small, Spot, Aid, Small)  // over which of `spans`
-  | help_late(Small, Spot, Aid)  // on the part as it is on their screen
+  | help(Small, Spot, ModelForm, Small)  // over which of `spans`
+  | help_late(Small, Spot, ModelForm)  // on the part as it is on their screen
   | withdraw(Small?, Spot, Small)  // which alternative, current or stale. None is the admin.
   | correct(Small?, Spot, Small, Wording)  // which alternative. None is its own helper.
-  | send_file(Small, Spot, Aid, Cues, Bool)  // and whether it's called complete
+  | send_file(Small, Spot, ModelForm, Cues, Bool)  // and whether it's called complete
   | withdraw_file(Small?, Spot, Small)  // the file of which alternative
   | replace(Spot, Plan)
   | set_essential(Spot, Bool)
@@ -57,27 +57,27 @@ const profiles: List<List<Text>> = [
 
 // ## The model
 
-data Note {
+data ModelAlternative {
   id: Int,
   helper: Int,
-  aid: Aid,
+  form: ModelForm,
   stretch: (Int, Int)?,
   words: Text,
   batch: Int? = none,
   covers: (Int, Int)? = none,
 }
 
-fn Note.is_for(self, ms: Int) -> Bool { instants_of(@covers else @stretch).has(ms) }
+fn ModelAlternative.is_for(self, ms: Int) -> Bool { instants_of(@covers else @stretch).has(ms) }
 
 // `content` is the part's text or its file's id, and is different for each content that it has had.
-// A note keeps its place in the list when it's corrected.
+// An alternative keeps its place in the list when it's corrected.
 data ModelPart {
   kind: Kind,
   content: Text,
   duration_ms: Int?,
   is_essential: Bool,
-  notes: List<Note> = [],
-  stale: List<Note> = [],
+  current: List<ModelAlternative> = [],
+  stale: List<ModelAlternative> = [],
 }
 
 data ModelThread { id: Text, title: Text }
@@ -91,7 +91,7 @@ data ModelPost {
   parent: Int? = none,
   parts: List<ModelPart>,
   edits: Int = 0,
-  corrections: List<Aid> = [],  // of notes that were current, in the order that they were made
+  corrections: List<ModelForm> = [],  // of current alternatives, in the order that they were made
 }
 
 // A post as a reader was shown it, with what they accepted then, and what a mark has to send back.
@@ -104,8 +104,8 @@ data Reader {
   marked: Map<Int, Sight> = Map(),
 }
 
-// Each track of a kind, with the aids that can stand in for it.
-fn tracks_of(kind: Kind) -> List<(Text, List<Aid>)> {
+// Each track of a kind, with the forms that can stand in for it.
+fn tracks_of(kind: Kind) -> List<(Text, List<ModelForm>)> {
   match kind {
     :text => []
     :image => [("image", [:description])]
@@ -151,22 +151,22 @@ fn times_of(span: (Int, Int)) -> Text {
   "00:00:00.{span.0.zero_pad(3)} --> 00:00:00.{span.1.zero_pad(3)}"
 }
 
-fn ModelPart.can_be_subtitled(self, aid: Aid) -> Bool {
-  @duration_ms is not none and tracks_of(@kind).any(((_, aids)) => aids.has(aid))
+fn ModelPart.can_be_subtitled(self, form: ModelForm) -> Bool {
+  @duration_ms is not none and tracks_of(@kind).any(((_, forms)) => forms.has(form))
 }
 
-fn ModelPart.subtitles(self, aid: Aid) -> Text {
-  notes = @notes.filter(note => note.aid == aid)
-  holes = runs_of(instants_of(@whole()).filter(ms => not notes.any(note => note.is_for(ms))))
+fn ModelPart.subtitles(self, form: ModelForm) -> Text {
+  alternatives = @current.filter(each => each.form == form)
+  holes = runs_of(instants_of(@whole()).filter(ms => not alternatives.any(each => each.is_for(ms))))
   var file = "WEBVTT\n"
   for ms in instants_of(@whole()) {
     for hole in holes {
       if hole.0 == ms { file.add("\n{times_of(hole)}\n[missing]\n") }
     }
 
-    for note in notes {
-      if note.stretch is some(span) and span.0 == ms {
-        file.add("\n{note.id}\n{times_of(span)}\n{note.words}\n")
+    for alternative in alternatives {
+      if alternative.stretch is some(span) and span.0 == ms {
+        file.add("\n{alternative.id}\n{times_of(span)}\n{alternative.words}\n")
       }
     }
   }
@@ -176,16 +176,21 @@ fn ModelPart.subtitles(self, aid: Aid) -> Text {
 
 fn ModelPart.whole(self) -> (Int, Int)? { @duration_ms.map(end_ms => (0, end_ms)) }
 
+fn ModelPart.remove(edit self, is_gone: fn(ModelAlternative) -> Bool) {
+  @current.retain(each => not is_gone(each))
+  @stale.retain(each => not is_gone(each))
+}
+
 // Each track and millisecond that doesn't reach the reader.
 fn ModelPart.lacks(self, accepts: [Text]) -> List<(Text, Int)> {
   var lacking = List<(Text, Int)>()
-  for (track, aids) in tracks_of(@kind) {
+  for (track, forms) in tracks_of(@kind) {
     for ms in instants_of(@whole()) {
-      is_aided = @notes.any(note => {
-        aids.has(note.aid) and accepts.has(note.aid.name) and note.is_for(ms)
+      is_covered = @current.any(each => {
+        forms.has(each.form) and accepts.has(each.form.name) and each.is_for(ms)
       })
 
-      if not accepts.has(track) and not is_aided { lacking.push((track, ms)) }
+      if not accepts.has(track) and not is_covered { lacking.push((track, ms)) }
     }
   }
 
@@ -196,17 +201,22 @@ fn ModelPost.is_available(self, accepts: [Text]) -> Bool {
   @parts.all(part => not part.is_essential or part.lacks(accepts).is_empty())
 }
 
+// None is the admin.
+fn ModelPost.lets_withdraw(self, who: Int?, alternative: ModelAlternative) -> Bool {
+  who is none or who == alternative.helper or who == @author
+}
+
 // Whether what the reader saw is still there, was enough for them, and hasn't been corrected.
 fn Sight.is_enough(self, now: ModelPost, accepts: [Text]) -> Bool {
   var still_there = copy @post
   for i, part in now.parts {
-    still_there.parts[i].notes.retain(note => part.notes.has(note))
+    still_there.parts[i].current.retain(alternative => part.current.has(alternative))
   }
 
   counted = accepts.filter(form => @accepted.has(form))
   @post.edits == now.edits
     and still_there.is_available(counted)
-    and not now.corrections[@post.corrections.size..].any(aid => counted.has(aid.name))
+    and not now.corrections[@post.corrections.size..].any(form => counted.has(form.name))
 }
 
 fn Reader.has_read(self, index: Int, post: ModelPost) -> Bool {
@@ -296,16 +306,16 @@ fn World.act(edit self, action: Action) {
     :start(who, plans) => @start(who % members, plans)
     :reply(who, pick, plans, stands_alone) =>
       @reply(who % members, pick % @posts.size, plans, stands_alone)
-    :help(who, spot, aid, span) => {
+    :help(who, spot, form, span) => {
       @look(who % members)
-      @help(who % members, spot, aid, spans[span])
+      @help(who % members, spot, form, spans[span])
     }
-    :help_late(who, spot, aid) => @help(who % members, spot, aid, none)
+    :help_late(who, spot, form) => @help(who % members, spot, form, none)
     :withdraw(who, spot, pick) => @withdraw(who.map(each => each % members), spot, pick)
     :correct(who, spot, pick, wording) =>
       @correct(who.map(each => each % members), spot, pick, wording)
-    :send_file(who, spot, aid, cues, is_complete) =>
-      @send_file(who % members, spot, aid, cues.map(cue => cue_spans[cue]), is_complete)
+    :send_file(who, spot, form, cues, is_complete) =>
+      @send_file(who % members, spot, form, cues.map(cue => cue_spans[cue]), is_complete)
     :withdraw_file(who, spot, pick) => @withdraw_file(who.map(each => each % members), spot, pick)
     :replace(spot, plan) => @replace(@posts[spot.among(@posts).0].author, spot, plan)
     :set_essential(spot, is_essential) => {
@@ -360,7 +370,7 @@ fn World.reply(edit self, author: Int, to: Int, plans: [Plan], stands_alone: Boo
 fn World.replace(edit self, who: Int, spot: Spot, plan: Plan) {
   (index, at) = spot.among(@posts)
   was = @posts[index].parts[at]
-  stale = (was.stale + was.notes).sorted_by(note => note.id)
+  stale = (was.stale + was.current).sorted_by(each => each.id)
   @put_part(who, spot, ModelPart { ..@new_part(who, plan), stale })
 }
 
@@ -371,7 +381,7 @@ fn World.put_part(edit self, who: Int, spot: Spot, part: ModelPart) {
   post.parts[at] = part
   while post.parts.sum(each => each.stale.size) > 2_000 {
     edit stale = post.parts[at].stale
-    stale.remove(stale.find_min_by(note => note.id) else panic("the part has a stale note"))
+    stale.remove(stale.find_min_by(each => each.id) else panic("the part has a stale alternative"))
   }
 
   is_valid = post.parts.any(each => each.is_essential)
@@ -380,19 +390,19 @@ fn World.put_part(edit self, who: Int, spot: Spot, part: ModelPart) {
   if expected == 204 { @posts[index] = post }
 }
 
-fn World.help(edit self, who: Int, spot: Spot, aid: Aid, span: (Int, Int)?) {
+fn World.help(edit self, who: Int, spot: Spot, form: ModelForm, span: (Int, Int)?) {
   helper = @readers[who]
   (index, at) = spot.among(helper.screen.map(sight => sight.post))
   (sight, part) = (helper.screen[index], @posts[index].parts[at])
   stretch = if part.duration_ms is none { none } else { span }
   words = "words of step {@steps}"
-  body = scenes.alternative(sight.version, aid.name, words, stretch)
+  body = scenes.alternative(sight.version, form.name, words, stretch)
   reply = helper.client.post("{@path(index)}/parts/{at + 1}/alternatives", body)
 
   is_replaced = sight.post.parts[at].content != part.content
-  suits = tracks_of(part.kind).any(((_, aids)) => aids.has(aid))
+  suits = tracks_of(part.kind).any(((_, forms)) => forms.has(form))
   fits = instants_of(stretch).all(ms => instants_of(part.whole()).has(ms))
-  is_full = @posts[index].parts.sum(each => each.notes.size) >= 2_000
+  is_full = @posts[index].parts.sum(each => each.current.size) >= 2_000
   expected = if is_replaced {
     409
   } else if not (suits and fits) {
@@ -405,62 +415,65 @@ fn World.help(edit self, who: Int, spot: Spot, aid: Aid, span: (Int, Int)?) {
 
   expect reply.status() == expected
   if expected == 201 {
-    note = Note {
+    alternative = ModelAlternative {
       id: reply.int_at("id"),
       helper: who,
-      aid,
+      form,
       stretch: stretch else part.whole(),
       words,
     }
 
-    @posts[index].parts[at].notes.push(note)
+    @posts[index].parts[at].current.push(alternative)
   }
+}
+
+// Returns one of the part's alternatives, current or stale, if it has any.
+fn ModelPart.pick(self, pick: Small) -> ModelAlternative? {
+  all = @current + @stale
+  if all.is_empty() { none } else { all[pick % all.size] }
+}
+
+// None is the admin.
+fn World.client_of(self, who: Int?) -> TestClient {
+  if who is some(member) { @readers[member].client } else { @admin }
 }
 
 fn World.withdraw(edit self, who: Int?, spot: Spot, pick: Small) {
   (index, at) = spot.among(@posts)
-  notes = @posts[index].parts[at].notes + @posts[index].parts[at].stale
-  if notes.is_empty() { return }
-
-  note = notes[pick % notes.size]
-  client = if who is some(member) { @readers[member].client } else { @admin }
-  is_allowed = who is none or who == note.helper or who == @posts[index].author
-  reply = client.delete("{@path(index)}/alternatives/{note.id}")
+  alternative = @posts[index].parts[at].pick(pick) else return
+  (client, is_allowed) = (@client_of(who), @posts[index].lets_withdraw(who, alternative))
+  reply = client.delete("{@path(index)}/alternatives/{alternative.id}")
   expect reply.status() == if is_allowed { 204 } else { 403 }
-  if is_allowed {
-    edit part = @posts[index].parts[at]
-    part.notes.retain(each => each != note)
-    part.stale.retain(each => each != note)
-  }
+  if is_allowed { @posts[index].parts[at].remove(each => each == alternative) }
 }
 
 fn World.correct(edit self, who: Int?, spot: Spot, pick: Small, wording: Wording) {
   (index, at) = spot.among(@posts)
-  notes = @posts[index].parts[at].notes + @posts[index].parts[at].stale
-  if notes.is_empty() { return }
-
-  note = notes[pick % notes.size]
-  member = who else note.helper
+  alternative = @posts[index].parts[at].pick(pick) else return
+  member = who else alternative.helper
   words = match wording {
     :new => "correction of step {@steps}"
-    :same => note.words
+    :same => alternative.words
     :mark => "[missing]"
   }
 
   (client, source) = (@readers[member].client, "{@path(index)}/source")
   version = client.get(source).int_at("version")
-  reply = scenes.correct(client, @path(index), note.id, words)
-  expected = if wording is :mark { 400 } else if member != note.helper { 403 } else { 200 }
+  reply = scenes.correct(client, @path(index), alternative.id, words)
+  expected = if wording is :mark { 400 } else if member != alternative.helper { 403 } else { 200 }
   is_changed = expected == 200 and wording is :new
-  id = if is_changed { version + 1 } else { note.id }
+  id = if is_changed { version + 1 } else { alternative.id }
   expect reply.status() == expected and (expected != 200 or reply.int_at("id") == id)
   expect client.get(source).int_at("version") == if is_changed { id } else { version }
   if is_changed {
-    if @posts[index].parts[at].notes.has(note) { @posts[index].corrections.push(note.aid) }
+    if @posts[index].parts[at].current.has(alternative) {
+      @posts[index].corrections.push(alternative.form)
+    }
+
     edit part = @posts[index].parts[at]
-    edit listed = if part.stale.has(note) { part.stale } else { part.notes }
+    edit listed = if part.stale.has(alternative) { part.stale } else { part.current }
     for edit each in listed {
-      if each == note { each = Note { ..note, id, words } }
+      if each == alternative { each = ModelAlternative { ..alternative, id, words } }
     }
   }
 }
@@ -470,7 +483,7 @@ fn World.send_file(
   edit self,
   who: Int,
   spot: Spot,
-  aid: Aid,
+  form: ModelForm,
   cues: [(Int, Int)],
   is_complete: Bool,
 ) {
@@ -482,18 +495,18 @@ fn World.send_file(
   reply = scenes.send_subtitles(
     helper.client,
     "{@path(index)}/parts/{at + 1}",
-    "version={sight.version}&form={aid.name}&complete={is_complete}",
+    "version={sight.version}&form={form.name}&complete={is_complete}",
     "WEBVTT\n{blocks.join("")}",
   )
 
   duration_ms = instants_of(part.whole()).size
   refusal: (Int, Text)? = if sight.post.parts[at].content != part.content {
     (409, "replaced")
-  } else if not part.can_be_subtitled(aid) {
+  } else if not part.can_be_subtitled(form) {
     (400, "unsuited_form")
   } else if cues.is_empty() or cues.any(cue => cue.0 >= duration_ms) {
     (400, "bad_subtitles")
-  } else if @posts[index].parts.sum(each => each.notes.size) + cues.size > 2_000 {
+  } else if @posts[index].parts.sum(each => each.current.size) + cues.size > 2_000 {
     (409, "too_many_alternatives")
   } else {
     none
@@ -509,25 +522,29 @@ fn World.send_file(
   cut = cues.map(((start_ms, end_ms)) => (start_ms, min(end_ms, duration_ms)))
   for i, covered in covers_of(cut, duration_ms) {
     covers = if is_complete { some(covered) } else { none }
-    note = Note { id: batch + i, helper: who, aid, stretch: cut[i], words: words[i], batch, covers }
-    @posts[index].parts[at].notes.push(note)
+    alternative = ModelAlternative {
+      id: batch + i,
+      helper: who,
+      form,
+      stretch: cut[i],
+      words: words[i],
+      batch,
+      covers,
+    }
+
+    @posts[index].parts[at].current.push(alternative)
   }
 }
 
 fn World.withdraw_file(edit self, who: Int?, spot: Spot, pick: Small) {
   (index, at) = spot.among(@posts)
-  notes = @posts[index].parts[at].notes + @posts[index].parts[at].stale
-  if notes.is_empty() { return }
-
-  note = notes[pick % notes.size]
-  client = if who is some(member) { @readers[member].client } else { @admin }
-  is_allowed = who is none or who == note.helper or who == @posts[index].author
-  expected = if note.batch is none { 404 } else if is_allowed { 204 } else { 403 }
-  expect client.delete("{@path(index)}/subtitles/{note.batch else note.id}").status() == expected
+  alternative = @posts[index].parts[at].pick(pick) else return
+  (client, is_allowed) = (@client_of(who), @posts[index].lets_withdraw(who, alternative))
+  expected = if alternative.batch is none { 404 } else if is_allowed { 204 } else { 403 }
+  reply = client.delete("{@path(index)}/subtitles/{alternative.batch else alternative.id}")
+  expect reply.status() == expected
   if expected == 204 {
-    edit part = @posts[index].parts[at]
-    part.notes.retain(each => each.batch != note.batch)
-    part.stale.retain(each => each.batch != note.batch)
+    @posts[index].parts[at].remove(each => each.batch == alternative.batch)
   }
 }
 
@@ -567,11 +584,11 @@ fn stretch_in(node: json.Node) -> (Int, Int)? {
   (try node.at("start_ms").opt_int(), node.at("end_ms").int())
 }
 
-fn notes_in(alternatives: json.Node) -> List<Note> {
-  alternatives.items().map(each => Note {
+fn alternatives_in(listed: json.Node) -> List<ModelAlternative> {
+  listed.items().map(each => ModelAlternative {
     id: each.at("id").int(),
     helper: each.at("author").text().trim_prefix("reader").to_int() else panic("a reader's name"),
-    aid: Aid.from_name(each.at("form").text()) else panic("an aid"),
+    form: ModelForm.from_name(each.at("form").text()) else panic("an alternative's form"),
     stretch: stretch_in(each.at("stretch")),
     words: each.at("text").text(),
     batch: each.at("batch").opt_int(),
@@ -593,9 +610,9 @@ fn ModelPart.check_view(self, shown: json.Node, accepts: [Text]) {
 
   expect missing == @lacks(accepts)
 
-  offered = @notes.filter(note => accepts.has(note.aid.name))
-  expect notes_in(shown.at("alternatives"))
-    == offered.sorted_by(note => instants_of(note.stretch)[0])
+  offered = @current.filter(alternative => accepts.has(alternative.form.name))
+  expect alternatives_in(shown.at("alternatives"))
+    == offered.sorted_by(alternative => instants_of(alternative.stretch)[0])
 
   original = shown.at("original")
   tracks = tracks_of(@kind).map(((track, _)) => track).filter(track => accepts.has(track))
@@ -646,23 +663,23 @@ fn World.check_source(self, index: Int) {
     expect shown.at("kind").text() == part.kind.name
     expect shown.at(if part.kind is :text { "text" } else { "file" }).text() == part.content
     expect shown.at("duration_ms").opt_int() == part.duration_ms
-    expect notes_in(shown.at("alternatives")) == part.notes.sorted_by(note => note.id)
-    expect notes_in(shown.at("stale")) == part.stale.sorted_by(note => note.id)
+    expect alternatives_in(shown.at("alternatives")) == part.current.sorted_by(each => each.id)
+    expect alternatives_in(shown.at("stale")) == part.stale.sorted_by(each => each.id)
   }
 }
 
-fn World.check_subtitles(self, index: Int, aid: Aid) {
+fn World.check_subtitles(self, index: Int, form: ModelForm) {
   for at, part in @posts[index].parts {
-    played = @readers[0].client.get("{@path(index)}/parts/{at + 1}/subtitles?form={aid.name}")
-    if part.can_be_subtitled(aid) {
-      expect played.body == part.subtitles(aid)
+    played = @readers[0].client.get("{@path(index)}/parts/{at + 1}/subtitles?form={form.name}")
+    if part.can_be_subtitled(form) {
+      expect played.body == part.subtitles(form)
     } else {
       expect played.text_at("error") == "unsuited_form"
     }
   }
 }
 
-data ModelRemedy { aid: Text, readers: Int, instants: List<Int> }
+data ModelRemedy { form: Text, readers: Int, instants: List<Int> }
 
 data ModelGap {
   thread: ModelThread,
@@ -676,21 +693,21 @@ data ModelGap {
   remedies: List<ModelRemedy>,
 }
 
-// The readers who lack some of a track, and accept one of these aids.
-fn World.held_up(self, part: ModelPart, track: Str, aids: [Aid]) -> List<Reader> {
+// The readers who lack some of a track, and accept one of these forms.
+fn World.held_up(self, part: ModelPart, track: Str, forms: [ModelForm]) -> List<Reader> {
   @readers.filter(reader => {
     part.lacks(reader.accepts).any(lack => lack.0 == track)
-      and aids.any(aid => reader.accepts.has(aid.name))
+      and forms.any(form => reader.accepts.has(form.name))
   })
 }
 
-fn World.remedy(self, part: ModelPart, track: Str, aid: Aid) -> ModelRemedy? {
-  helped = @held_up(part, track, [aid])
+fn World.remedy(self, part: ModelPart, track: Str, form: ModelForm) -> ModelRemedy? {
+  helped = @held_up(part, track, [form])
   if helped.is_empty() { return none }
   lacked = instants_of(part.whole())
     .filter(ms => helped.any(reader => part.lacks(reader.accepts).has((track, ms))))
   ModelRemedy {
-    aid: aid.name,
+    form: form.name,
     readers: helped.size,
     instants: if part.kind is :image { [] } else { lacked },
   }
@@ -702,8 +719,8 @@ fn World.gaps(self) -> List<ModelGap> {
   for i, post in @posts {
     dependent_replies = chains.count(chain => chain.has(i))
     for at, part in post.parts {
-      for (track, aids) in tracks_of(part.kind) {
-        readers = @held_up(part, track, aids).size
+      for (track, forms) in tracks_of(part.kind) {
+        readers = @held_up(part, track, forms).size
         if readers == 0 or not part.is_essential { continue }
         found.push(ModelGap {
           thread: post.thread,
@@ -714,8 +731,8 @@ fn World.gaps(self) -> List<ModelGap> {
           readers,
           dependent_replies,
           score: readers * (1 + dependent_replies),
-          remedies: aids
-            .filter_map(aid => @remedy(part, track, aid))
+          remedies: forms
+            .filter_map(form => @remedy(part, track, form))
             .sorted_by(each => -each.readers),
         })
       }
@@ -737,7 +754,7 @@ fn gap_in(entry: json.Node) -> ModelGap {
     dependent_replies: entry.at("dependent_replies").int(),
     score: entry.at("score").int(),
     remedies: entry.at("remedies").items().map(remedy => ModelRemedy {
-      aid: remedy.at("form").text(),
+      form: remedy.at("form").text(),
       readers: remedy.at("readers").int(),
       instants: remedy.at("stretches")
         .items()
@@ -783,12 +800,12 @@ fn World.follow(edit self, actions: [Action]) {
     }
 
     @check_queue()
-    @check_subtitles(@steps / 3 % @posts.size, Aid.all[@steps % 3])
+    @check_subtitles(@steps / 3 % @posts.size, ModelForm.all[@steps % 3])
   }
 
   for index in 0..@posts.size {
     @check_source(index)
-    for aid in Aid.all { @check_subtitles(index, aid) }
+    for form in ModelForm.all { @check_subtitles(index, form) }
   }
 }
 
@@ -816,13 +833,13 @@ fn draw_plans(edit rng: random.Rng) -> Plans {
 }
 
 fn draw(edit rng: random.Rng) -> Action {
-  (who, pick, aid) = (rng.below(6), rng.below(6), Aid.all[rng.below(Aid.all.size)])
+  (who, pick, form) = (rng.below(6), rng.below(6), ModelForm.all[rng.below(ModelForm.all.size)])
   spot = Spot { post: rng.below(6), part: rng.below(6) }
   match rng.below(68) {
     0 => :start(who, draw_plans(edit rng))
     1..=3 => :reply(who, pick, draw_plans(edit rng), rng.chance(0.2))
-    4..=18 => :help(who, spot, aid, pick)
-    19..=21 => :help_late(who, spot, aid)
+    4..=18 => :help(who, spot, form, pick)
+    19..=21 => :help_late(who, spot, form)
     22..=25 => :withdraw(who, spot, pick)
     26 => :withdraw(none, spot, pick)
     27..=29 => :replace(spot, draw_plan(edit rng))
@@ -834,7 +851,7 @@ fn draw(edit rng: random.Rng) -> Action {
     49..=55 => :send_file(
       who,
       spot,
-      aid,
+      form,
       List.filled_by(1 + rng.below(3), _ => rng.below(6)),
       rng.chance(0.6),
     )
@@ -858,10 +875,10 @@ test "the server agrees with a plain model through many corrections" with scenar
   set_time_limit(5m)
   var rng = random.new(each(0..6))
   compare(:audio, List.filled_by(60, _ => {
-    (who, pick, aid) = (rng.below(6), rng.below(6), Aid.all[rng.below(Aid.all.size)])
+    (who, pick, form) = (rng.below(6), rng.below(6), ModelForm.all[rng.below(ModelForm.all.size)])
     spot = Spot { post: 0, part: 0 }
     match rng.below(20) {
-      0..=3 => Action.help(who, spot, aid, pick)
+      0..=3 => Action.help(who, spot, form, pick)
       4..=7 => :correct(none, spot, pick, :new)
       8..=10 => :look(who)
       11..=15 => :mark(who, 0)
