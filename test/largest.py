@@ -32,17 +32,23 @@ def send(token, method, path, body=None, headers={}, refusal=None):
     return response
 
 
-def call(token, method, path, body=None):
+def timed_send(token, method, path, *rest):
+    """Returns the reply's bytes, and prints how long they took to come."""
+    started = time.monotonic()
+    reply = send(token, method, path, *rest).read()
+    print(f"{time.monotonic() - started:.2f} s  {method} {path}")
+    return reply
+
+
+def call(token, method, path, body=None, is_timed=False):
     encoded = None if body is None else json.dumps(body).encode()
-    reply = send(token, method, path, encoded, {"content-type": "application/json"}).read()
+    request = (token, method, path, encoded, {"content-type": "application/json"})
+    reply = timed_send(*request) if is_timed else send(*request).read()
     return json.loads(reply) if reply else None
 
 
 def timed(token, method, path, body=None):
-    started = time.monotonic()
-    reply = call(token, method, path, body)
-    print(f"{time.monotonic() - started:.2f} s  {method} {path}")
-    return reply
+    return call(token, method, path, body, is_timed=True)
 
 
 def join(name, accepts):
@@ -126,17 +132,11 @@ def largest_subtitles(author, reader, pool):
     def send_file(text, version=1, refusal=None):
         assert len(text) <= LARGEST_SUBTITLES
         path = f"{subtitles}?version={version}&form=caption&complete=true"
-        started = time.monotonic()
         body = text.ljust(LARGEST_SUBTITLES, "\n")
-        reply = json.load(send(author, "POST", path, body, {"content-type": "text/vtt"}, refusal))
-        print(f"{time.monotonic() - started:.2f} s  POST {path}")
-        return reply
+        return json.loads(timed_send(author, "POST", path, body, {"content-type": "text/vtt"}, refusal))
 
     def play():
-        started = time.monotonic()
-        played = send(reader, "GET", f"{subtitles}?form=caption").read().decode()
-        print(f"{time.monotonic() - started:.2f} s  GET {subtitles}")
-        return played
+        return timed_send(reader, "GET", f"{subtitles}?form=caption").decode()
 
     # The most cues, lines, tags and escapes that a file can have.
     header, times = "WEBVTT\n", "\n00:00.000-->00:00.001\n"
@@ -172,7 +172,7 @@ def largest_subtitles(author, reader, pool):
     assert played.count("[missing]") == MOST_ALTERNATIVES + 1
 
 
-def long_thread(authors, reader, pool):
+def long_thread(authors, reader, pool, earlier_gaps):
     def sound(author):
         return {"kind": "audio", "file": upload(author, "audio/ogg", b"a", 1), "duration_ms": 5000}
 
@@ -188,7 +188,9 @@ def long_thread(authors, reader, pool):
     assert timed(reader, "GET", f"{thread}?limit=200")["posts"][199]["waiting_on"] == 1
     assert timed(reader, "GET", "/threads")["threads"][0]["posts"] == REPLIES + 1
     queue = timed(reader, "GET", "/queue?limit=200")
-    assert queue["gaps"][0]["dependent_replies"] == REPLIES and queue["total"] == REPLIES // 5 + 5
+    assert queue["gaps"][0]["dependent_replies"] == REPLIES
+    sounds = 1 + REPLIES // 5  # The first post is one, and so is every fifth reply.
+    assert queue["total"] == earlier_gaps + sounds
 
 
 server = subprocess.Popen(
@@ -204,7 +206,8 @@ try:
         largest_post(members[0])
         largest_clip(members[0], deaf, pool)
         largest_subtitles(members[1], deaf, pool)
-        long_thread(members, deaf, pool)
+        # Each of those two videos still has a gap in its picture, and one in its sound.
+        long_thread(members, deaf, pool, earlier_gaps=4)
 finally:
     server.terminate()
     server.wait()
